@@ -1,0 +1,2 @@
+# Compact symbol names
+A library for C that packs function signatures into linker symbols, and unpacks them for crash listings.

@@ -1,0 +1,1 @@
+// Packs function signatures into linker symbols, and unpacks them for crash listings.
