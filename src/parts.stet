@@ -1,0 +1,83 @@
+// A signature is a list of parts. Each part is a name, or is built from one or two earlier parts,
+// so something that's repeated only has to be stored once.
+
+// A part's position in its list.
+pub type Id = Size
+
+// What a part is, as far as the grammar cares. Each rank is allowed where a later one is, except
+// that only a call can have a result.
+pub type Rank = simple_name | qualified_name | generic | call | any_type | list
+
+// The ways to build a part from one other, whose rank can be up to `operand`.
+pub table Unary | before: Str | after: Str | rank: Rank | operand: Rank {
+  pointer       | "*"         | ""         | :any_type  | :any_type
+  reference     | "&"         | ""         | :any_type  | :any_type
+  constant      | "const "    | ""         | :any_type  | :any_type
+  mutable       | "mut "      | ""         | :any_type  | :any_type
+  volatile      | "volatile " | ""         | :any_type  | :any_type
+  slice         | "["         | "]"        | :any_type  | :any_type
+  no_parameters | ""          | "()"       | :call      | :generic
+}
+
+// The ways to build a part from two others, whose ranks can be up to `first` and `second`.
+pub table Binary | before: Str | between: Str | after: Str | rank: Rank | first: Rank
+    | second: Rank {
+  member     | ""  | "::"   | ""  | :qualified_name | :call           | :simple_name
+  arguments  | ""  | "<"    | ">" | :generic        | :qualified_name | :list
+  parameters | ""  | "("    | ")" | :call           | :generic        | :list
+  returning  | ""  | " -> " | ""  | :any_type       | :call           | :any_type
+  array      | "[" | "; "   | "]" | :any_type       | :any_type       | :any_type
+  list       | ""  | ", "   | ""  | :list           | :list           | :any_type
+}
+
+pub type Part = name(Text) | unary(Unary, Id) | binary(Binary, Id, Id)
+
+pub const name_bytes = ascii_set_where(c => c is 'a'..='z' | 'A'..='Z' | '0'..='9' | '_')
+
+// A number, such as an array's length, counts as a name.
+pub fn is_name(word: [u8]) -> Bool {
+  not word.is_empty()
+    and word.all(byte => name_bytes.has(byte))
+    and word != "const"
+    and word != "mut"
+    and word != "volatile"
+}
+
+pub fn Part.rank(self) -> Rank {
+  match self {
+    :name(_) => :simple_name
+    :unary(form, _) => form.rank
+    :binary(form, _, _) => form.rank
+  }
+}
+
+fn Part.ranks_within(self, highest: Rank) -> Bool { Int(@rank()) <= Int(highest) }
+
+pub fn Binary.can_start_with(self, first: Part) -> Bool {
+  if self is :returning { first.rank() is :call } else { first.ranks_within(@first) }
+}
+
+// Whether `part` may come next after `earlier`. Without the ranks, two different parts could read
+// the same, as a pointer to `a::b` and a member of `*a` would.
+pub fn can_follow(earlier: [Part], part: Part) -> Bool {
+  match part {
+    :name(name) => is_name(name)
+    :unary(form, operand) => operand < earlier.size and earlier[operand].ranks_within(form.operand)
+    :binary(form, first, second) => first < earlier.size
+      and second < earlier.size
+      and form.can_start_with(earlier[first])
+      and earlier[second].ranks_within(form.second)
+  }
+}
+
+// Parts that each keep to the grammar, and refer only to earlier ones.
+pub type Parts { pub readonly list: List<Part> }
+
+pub fn Parts.new() -> Parts { Parts { list: [] } }
+
+// Returns none, and adds nothing, if the part can't follow those that are there.
+pub fn Parts.add(edit self, take part: Part) -> Id? {
+  if not can_follow(@list, part) { return none }
+  @list.push(part)
+  @list.size - 1
+}
