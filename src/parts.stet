@@ -81,3 +81,33 @@ pub fn Parts.add(edit self, take part: Part) -> Id? {
   @list.push(part)
   @list.size - 1
 }
+
+pub fn Part.is_function(self) -> Bool { @rank() is :call or self is :binary(:returning, _, _) }
+
+// The last part is the function, and every other part is inside it.
+pub type Signature { pub readonly parts: Parts, pub readonly root: Id }
+
+// Returns none unless the parts make up exactly one function.
+pub fn Signature.of(take parts: Parts) -> Signature? {
+  last = try parts.list.last()
+  if not last.is_function() or has_leftovers(parts) { return none }
+  root = parts.list.size - 1
+  Signature { parts, root }
+}
+
+// Whether some part before the last is never used.
+fn has_leftovers(parts: Parts) -> Bool {
+  var is_used = List.filled(parts.list.size, false)
+  for part in parts.list {
+    match part {
+      :name(_) => {}
+      :unary(_, operand) => is_used[operand] = true
+      :binary(_, first, second) => {
+        is_used[first] = true
+        is_used[second] = true
+      }
+    }
+  }
+
+  is_used.count(used => not used) > 1
+}

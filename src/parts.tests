@@ -26,3 +26,16 @@ test "a pointer has no members, and only a call has a result" {
   expect parts.add(:unary(:no_parameters, 0)) == 2
   expect parts.add(:binary(:returning, 2, 1)) == 3
 }
+
+test "a signature is one function, with nothing left over" {
+  expect Signature.of(Parts()) is none
+  var parts = with_names(["f", "g"])
+  expect Signature.of(parts) is none
+
+  var leftover = parts
+  _ = leftover.add(:unary(:no_parameters, 1))
+  expect Signature.of(leftover) is none
+
+  _ = parts.add(:binary(:parameters, 0, 1))
+  expect Signature.of(parts)?.root == 2
+}

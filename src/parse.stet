@@ -1,0 +1,144 @@
+// Reads a signature's text into parts, and stores each distinct part once.
+//
+// The input decides how deep a signature nests, so this keeps its own stack and never recurses.
+
+import ./parts { Binary, Id, Part, Parts, Signature, Unary }
+import ./problem { Problem }
+import ./tokens { Lexeme, Sign, tokenize }
+
+// A part that has begun, and is waiting for its last operand.
+type Open = unary(Unary) | binary(Binary, Id)
+
+fn Open.after(self) -> Str {
+  match self {
+    :unary(form) => form.after
+    :binary(form, _) => form.after
+  }
+}
+
+fn Open.with_operand(self, operand: Id) -> Part {
+  match self {
+    :unary(form) => :unary(form, operand)
+    :binary(form, first) => :binary(form, first, operand)
+  }
+}
+
+// The token that's being read can't stand where it does.
+type Unexpected {}
+
+type Parser {
+  parts: Parts = Parts(),
+  ids: Map<Part, Id> = Map(),
+  open: List<Open> = [],  // The innermost is last.
+  current: Id? = none,    // The part that has just ended, or none if one has to come next.
+}
+
+pub fn parse(text: [u8]) -> Signature fails Problem {
+  var parser = Parser {}
+  for token in tokenize(text) {
+    parser.accept(token.lexeme) catch _ { fail :bad_signature(token.at) }
+  }
+
+  root = parser.finish() catch _ { fail :bad_signature(text.size) }
+  if Signature.of(parser.parts) is some(signature) and signature.root == root { return signature }
+  panic("each part that was read is inside the function")
+}
+
+fn Parser.accept(edit self, lexeme: Lexeme) fails Unexpected {
+  match lexeme {
+    :name(name) => @accept_name(name)
+    :sign(sign) => if @current is none { @accept_leading(sign) } else { @accept_trailing(sign) }
+  }
+}
+
+fn Parser.accept_name(edit self, name: Str) fails Unexpected {
+  if @current is not none { fail Unexpected {} }
+  @complete(:name(name))
+
+  // In `a::b<c>`, the arguments belong to `a::b`, and not to `b`.
+  if @open.last() is some(:binary(:member, _)) { @close_innermost() }
+}
+
+// Takes a sign that stands where a part has to begin.
+fn Parser.accept_leading(edit self, sign: Sign) fails Unexpected {
+  if @open.last() is some(:binary(:member, _)) { fail Unexpected {} }
+
+  match sign {
+    :star => @open.push(:unary(:pointer))
+    :ampersand => @open.push(:unary(:reference))
+    :constant => @open.push(:unary(:constant))
+    :mutable => @open.push(:unary(:mutable))
+    :volatile => @open.push(:unary(:volatile))
+    :open_square => @open.push(:unary(:slice))
+    :close_round => {
+      some(:binary(:parameters, function)) = @open.pop() else fail Unexpected {}
+      @complete(:unary(:no_parameters, function))
+    }
+    else => fail Unexpected {}
+  }
+}
+
+// Takes a sign that follows a complete part.
+fn Parser.accept_trailing(edit self, sign: Sign) fails Unexpected {
+  match sign {
+    :scope => @begin(:member)
+    :open_angle => @begin(:arguments)
+    :open_round => @begin(:parameters)
+    :arrow => @begin(:returning)
+    :comma => {
+      @close_unbracketed()
+      if @open.last() is not some(:binary(:arguments | :parameters, _)) { fail Unexpected {} }
+      @begin(:list)
+    }
+    :semicolon => {
+      @close_unbracketed()
+      if @open.pop() is not some(:unary(:slice)) { fail Unexpected {} }
+      @begin(:array)
+    }
+    :close_angle | :close_round | :close_square => {
+      @close_unbracketed()
+      if @open.last()?.after() != sign.standard { fail Unexpected {} }
+      @close_innermost()
+    }
+    else => fail Unexpected {}
+  }
+}
+
+// Returns the function, once there are no more tokens.
+fn Parser.finish(edit self) -> Id fails Unexpected {
+  @close_unbracketed()
+  root = @current else fail Unexpected {}
+  if not @open.is_empty() or not @parts.list[root].is_function() { fail Unexpected {} }
+  root
+}
+
+// Makes the current part the first operand of a new one.
+fn Parser.begin(edit self, form: Binary) fails Unexpected {
+  first = @current else fail Unexpected {}
+  if not form.can_start_with(@parts.list[first]) { fail Unexpected {} }
+  @open.push(:binary(form, first))
+  @current = none
+}
+
+// Ends the parts that have no closing bracket of their own, such as pointers and lists.
+fn Parser.close_unbracketed(edit self) fails Unexpected {
+  while @open.last() is some(open) and open.after().is_empty() { @close_innermost() }
+}
+
+fn Parser.close_innermost(edit self) fails Unexpected {
+  operand = @current else fail Unexpected {}
+  open = @open.pop() else fail Unexpected {}
+  @complete(open.with_operand(operand))
+}
+
+// Makes `part` the current one, and stores it unless it has been seen before.
+fn Parser.complete(edit self, part: Part) fails Unexpected {
+  if @ids.get(part) is some(id) {
+    @current = id
+    return
+  }
+
+  id = @parts.add(part) else fail Unexpected {}
+  @ids[part] = id
+  @current = id
+}
