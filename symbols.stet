@@ -2,9 +2,21 @@
 //
 // Input is taken as bytes, so text that isn't UTF-8 is refused like any other mistake.
 
+import ./src/expand { expand }
 import ./src/parse { parse }
 import ./src/problem { Problem }
-import ./src/scheme { write_symbol }
+import ./src/scheme { read_symbol, write_symbol }
 
 // Returns the linker symbol for a signature such as `mm::alloc(usize) -> *mut u8`.
 export fn encode(signature: [u8]) -> Text fails Problem { write_symbol(parse(signature)) }
+
+// Returns the whole signature that a symbol stands for, in standard spacing. A short symbol can
+// stand for a huge one, so this fails with `too_long`, before it expands anything, if that has more
+// than `limit` bytes.
+export fn decode(symbol: [u8], limit: u32) -> Text fails Problem {
+  signature = read_symbol(symbol)
+  expand(signature.parts, signature.root, limit) else fail :too_long
+}
+
+// Returns a line that explains a problem to a person.
+export fn explain(problem: Problem) -> Text { "{problem}" }

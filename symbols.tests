@@ -1,4 +1,6 @@
-import ./src/samples { Function }
+import ./src/samples { Function, samples }
+
+const no_limit = u32.max_value()
 
 // These were worked out by hand from README.md. Symbols stay in built kernels, so they mustn't
 // change.
@@ -14,6 +16,7 @@ const known: List<(Text, Text)> = [
 test "known signatures get their known symbols" {
   (signature, symbol) = each(known)
   expect encode(signature) == symbol
+  expect decode(symbol, no_limit) == signature
 }
 
 test "a symbol is a plain identifier" (function: Function) {
@@ -25,4 +28,66 @@ test "a symbol is a plain identifier" (function: Function) {
 test "repeating a long type costs two bytes" {
   long = "collections::Map<fs::Inode, *mut fs::Page>"
   expect encode("f({long}, u8, {long})").size == encode("f({long}, u8)").size + 2
+}
+
+test "any signature is restored, if the limit allows" (function: Function) {
+  signature = function.written()
+  expect decode(encode(signature), u32(signature.size)) == signature
+  expect decode(encode(signature), u32(signature.size - 1)) fails :too_long
+}
+
+test "references of several letters are restored" {
+  names = List.filled_by(800, i => "T{i}").join(", ")
+  signature = "f({names}, g<{names}>, {names.replace("T", "*T")})"
+  expect decode(encode(signature), no_limit) == signature
+}
+
+test "a reference to its own part, or to a later one, is refused" {
+  expect decode("_K1f1a_bLCE", no_limit) == "f(a, a)"
+  expect decode("_K1f1a_cLCE", no_limit) fails :bad_reference(7)
+  expect decode("_K1f1a_dLCE", no_limit) fails :bad_reference(7)
+  expect decode("_K1fbCE", no_limit) fails :bad_reference(4)
+  expect decode("_KaFE", no_limit) fails :bad_reference(2)
+}
+
+test "other people's names are told apart from damage" {
+  expect decode(each("", "_", "memcpy", "_ZN2mm5allocEm"), no_limit) fails :not_a_symbol
+}
+
+test "damage is refused where it's found" {
+  (symbol, at) = each(
+    ("_KE", 2),       // It's empty.
+    ("_K1fE", 4),     // It isn't a function.
+    ("_K1g1fFE", 7),  // `g` is left over.
+    ("_K1fFEE", 5),
+    ("_K1fCE", 4),   // An operand is missing.
+    ("_K1fPFE", 5),  // A pointer can't be called.
+    ("_K1faFE", 4),  // This operand needs no reference.
+    ("_K01fFE", 2),
+    ("_K1_fFE", 2),
+    ("_K0FE", 2),
+    ("_K9fFE", 2),
+    ("_K99999999999999999999fFE", 2),
+    ("_K3a.bFE", 2),
+    ("_K3mutFE", 2),
+  )
+
+  expect decode(symbol, no_limit) fails :bad_symbol(found) and found == at
+}
+
+test "a symbol that's cut short is never taken for another" {
+  symbol = encode(each(samples))
+  for size in 2..symbol.size { expect decode(symbol[..size], no_limit) fails :bad_symbol(_) }
+}
+
+test "what a damaged symbol decodes to is still a signature" {
+  symbol = encode(each(samples))
+  for at in 0..symbol.size {
+    for byte in "PRKMVSFNGCTALE_abcz019 ".bytes {
+      var damaged = copy symbol.bytes
+      damaged[at] = byte
+      signature = decode(damaged, no_limit) catch _ { continue }
+      expect decode(encode(signature), no_limit) == signature
+    }
+  }
 }

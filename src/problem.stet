@@ -2,11 +2,23 @@
 pub type Problem =
   // The text breaks the grammar of signatures.
   | bad_signature(Size)
+  // The name doesn't begin with `_K`, so it's someone else's, such as a plain C function's.
+  | not_a_symbol
+  // The symbol is damaged or cut short.
+  | bad_symbol(Size)
+  // The symbol refers to a part that isn't complete at that point.
+  | bad_reference(Size)
+  // The signature is longer than the caller's limit.
+  | too_long
 
 Problem is Shown {
   fn text(self) -> Text {
     match self {
       :bad_signature(at) => "not a function's signature, at byte {at}"
+      :not_a_symbol => "not a packed symbol"
+      :bad_symbol(at) => "damaged symbol, at byte {at}"
+      :bad_reference(at) => "reference to a part that isn't complete, at byte {at}"
+      :too_long => "the signature is longer than the limit"
     }
   }
 }
