@@ -33,7 +33,7 @@ pub data Segment { name: Name, arguments: List<Type>, parameters: List<Type>? }
 pub data Path { scopes: List<Segment>, name: Name, arguments: List<Type> }
 pub data Function { path: Path, parameters: List<Type>, result: Type? }
 
-fn listed(types: [Type]) -> Text { types.map(item => item.written()).join(", ") }
+pub fn listed(types: [Type]) -> Text { types.map(item => item.written()).join(", ") }
 
 fn generic(name: Name, arguments: [Type]) -> Text {
   if arguments.is_empty() { name.word } else { "{name.word}<{listed(arguments)}>" }

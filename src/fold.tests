@@ -1,0 +1,101 @@
+import ./parse { parse }
+import ./samples { Function, Path, Type, listed }
+
+fn folded(signature: Str, width: u32) -> Text? { fold(parse(signature), width) }
+
+test "the deepest details go first, and the rightmost of those" {
+  signature = "get(Map<Text, List<Page>>, Option<Inode>) -> Result<Page>"
+  (width, line) = each(
+    (57, signature),
+    (56, "get(Map<Text, List<...>>, Option<Inode>) -> Result<Page>"),
+    (55, "get(Map<Text, List<...>>, Option<Inode>) -> Result<...>"),
+    (54, "get(Map<Text, List<...>>, Option<...>) -> Result<...>"),
+    (52, "get(Map<Text, ...>, Option<...>) -> Result<...>"),
+    (46, "get(Map<...>, Option<...>) -> Result<...>"),
+    (40, "get(Map<...>, Option<...>) -> ..."),
+    (32, "get(Map<...>, ...) -> ..."),
+    (24, "get(...) -> ..."),
+    (15, "get(...) -> ..."),
+  )
+
+  expect folded(signature, u32(width)) == line
+}
+
+test "a detail that's no longer than the mark stays" {
+  expect folded("Ring<u8>::put(u32, Frame) -> u64", 25) == "Ring<u8>::put(...) -> u64"
+}
+
+// A slow model, which writes a line for each amount of detail. It shows all of the levels down to
+// `depth`, and `items` items of the next.
+type Model { depth: Int, items: Int }
+
+fn Model.detail(edit self, types: [Type], level: Int) -> Text {
+  if listed(types).size <= 3 { return listed(types) }
+
+  var shown = List<Text>()
+  for item in types {
+    if level > @depth + 1 or (level == @depth + 1 and @items == 0) {
+      shown.push("...")
+      break
+    }
+
+    if level == @depth + 1 { @items -= 1 }
+    shown.push(@item(item, level))
+  }
+
+  shown.join(", ")
+}
+
+fn Model.arguments(edit self, types: [Type], level: Int) -> Text {
+  if types.is_empty() { "" } else { "<{@detail(types, level + 1)}>" }
+}
+
+fn Model.path(edit self, path: Path, level: Int) -> Text {
+  var out = ""
+  for scope in path.scopes {
+    out.add(scope.name.word + @arguments(scope.arguments, level))
+    if scope.parameters is some(parameters) { out.add("({@detail(parameters, level + 1)})") }
+    out.add("::")
+  }
+
+  out + path.name.word + @arguments(path.arguments, level)
+}
+
+fn Model.function(edit self, function: Function, level: Int) -> Text {
+  var out = @path(function.path, level)
+  out.add("({@detail(function.parameters, level + 1)})")
+  if function.result is some(result) { out.add(" -> {@detail([result], level + 1)}") }
+  out
+}
+
+fn Model.item(edit self, item: Type, level: Int) -> Text {
+  match item {
+    :path(path) => @path(path, level)
+    :function(function) => @function(function, level)
+    :prefixed(prefix, inner) => prefix.word + @item(inner, level)
+    :slice(inner) => "[{@item(inner, level)}]"
+    :array(inner) => "[{@item(inner, level)}; 16]"
+  }
+}
+
+// Returns every way to show the function, from the least detail to the most.
+fn model_lines(function: Function) -> List<Text> {
+  var lines = List<Text>(), depth = 0, items = 0
+  while lines.last() != function.written() {
+    var model = Model { depth, items }
+    lines.push(model.function(function, 0))
+    (depth, items) = if model.items > 0 { (depth + 1, 0) } else { (depth, items + 1) }
+  }
+
+  lines
+}
+
+test "the line is the most detailed one that fits" (function: Function) {
+  lines = model_lines(function)
+  signature = parse(function.written())
+  for line in lines {
+    for width in [line.size - 1, line.size] {
+      expect fold(signature, u32(width)) == lines.last_where(other => other.size <= width)
+    }
+  }
+}
