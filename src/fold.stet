@@ -37,14 +37,17 @@ fn Layout.new(parts: read Parts) -> Layout {
   Layout { parts, full_sizes: full, outline_sizes: outlines }
 }
 
-// Returns the most detailed line that fits, or none if even the function's outline is too wide.
-pub fn fold(signature: Signature, width: u32) -> Text? {
+// Returns the most detailed line that fits.
+pub fn fold(signature: Signature, width: u32) -> Text {
+  require width >= mark.size
+
   if expand(signature.parts, signature.root, width) is some(whole) { return whole }
 
   // Each level makes the line longer, so a binary search finds the deepest that fits.
   layout = Layout(signature.parts)
   root: Piece = :part(signature.root, 0)
-  var line = try layout.draw(root, width), depth: Size = 0, too_deep = signature.parts.list.size
+  var line = layout.draw(root, width) else return layout.name_only(signature.root, width)
+  var depth: Size = 0, too_deep = signature.parts.list.size
   while depth + 1 < too_deep {
     middle = (depth + too_deep) / 2
     if layout.draw(root, width, middle) is some(deeper) {
@@ -60,6 +63,10 @@ pub fn fold(signature: Signature, width: u32) -> Text? {
 
 // The number beside a part is its level.
 type Piece = text(Str) | part(Id, Size) | detail(Id, Size)
+
+fn second_piece(form: Binary, second: Id, level: Size) -> Piece {
+  if has_detail(form) { :detail(second, level + 1) } else { :part(second, level) }
+}
 
 // Writes out the levels down to `depth`, and then as much of the next one, from the left, as makes
 // the line at most `spare` bytes longer. Returns none as soon as the line is wider than `width`.
@@ -94,7 +101,7 @@ fn Layout.push_pieces(self, edit pending: List<Piece>, id: Id, level: Size) {
       pending.extend([:text(form.after), :part(operand, level), :text(form.before)])
     :binary(form, first, second) => pending.extend([
       :text(form.after),
-      if has_detail(form) { :detail(second, level + 1) } else { :part(second, level) },
+      second_piece(form, second, level),
       :text(form.between),
       :part(first, level),
       :text(form.before),
@@ -123,4 +130,66 @@ fn Layout.unfold(self, edit pending: List<Piece>, detail: Id, level: Size, room:
   }
 
   0
+}
+
+// ## When even the outline is too wide
+
+const scope_mark = "...::"
+
+// Folds all that follows the function's name, then its scopes from the outside in, and then the end
+// of the name.
+fn Layout.name_only(self, function: Id, width: Size) -> Text {
+  require width >= mark.size
+
+  (scope, name) = @scope_and_name(function)
+  room = width - mark.size
+  outer = scope else return name[..min(name.size, room)] + mark
+
+  ending = "::" + name
+  if ending.size <= room and @draw(:part(outer, 0), room - ending.size) is some(scopes) {
+    return scopes + ending + mark
+  }
+
+  if room <= scope_mark.size { return mark }
+  if scope_mark.size + name.size > room {
+    return scope_mark + name[..room - scope_mark.size] + mark
+  }
+
+  mark + @inner_scopes(outer, room - mark.size - ending.size) + ending + mark
+}
+
+fn Layout.scope_and_name(self, function: Id) -> (Id?, Str) {
+  var scope: Id? = none, id = function
+  loop {
+    match @parts.list[id] {
+      :name(name) => return (scope, name)
+      :binary(:member, outer, name) => (scope, id) = (outer, name)
+      :unary(_, first) | :binary(_, first, _) => id = first
+    }
+  }
+}
+
+// Returns the outlines of the innermost scopes that fit in `width`, each with `::` before it.
+fn Layout.inner_scopes(self, scope: Id, width: Size) -> Text {
+  var endings = List<Text>(), kept: Size = 0, room = width, id = scope
+  while @ending(id, room) is some((first, ending)) {
+    room -= ending.size
+    endings.push(ending)
+    if @parts.list[id] is :binary(:member, _, _) { kept = endings.size }
+    id = first
+  }
+
+  endings[..kept].reversed().join("")
+}
+
+// Returns a part's first operand and the outline of what follows that, if it fits in `width`.
+fn Layout.ending(self, id: Id, width: Size) -> (Id, Text)? {
+  (first, text) = match @parts.list[id] {
+    :name(_) => return none
+    :unary(form, operand) => (operand, copy form.after)
+    :binary(form, first, second) =>
+      (first, form.between + (try @draw(second_piece(form, second, 0), width)) + form.after)
+  }
+
+  if text.size <= width { (first, text) } else { none }
 }

@@ -1,7 +1,7 @@
 import ./parse { parse }
 import ./samples { Function, Path, Type, listed }
 
-fn folded(signature: Str, width: u32) -> Text? { fold(parse(signature), width) }
+fn folded(signature: Str, width: u32) -> Text { fold(parse(signature), width) }
 
 test "the deepest details go first, and the rightmost of those" {
   signature = "get(Map<Text, List<Page>>, Option<Inode>) -> Result<Page>"
@@ -23,6 +23,28 @@ test "the deepest details go first, and the rightmost of those" {
 
 test "a detail that's no longer than the mark stays" {
   expect folded("Ring<u8>::put(u32, Frame) -> u64", 25) == "Ring<u8>::put(...) -> u64"
+}
+
+test "then the scopes go, from the outside in, and the name goes last" {
+  signature = "kernel::run(Config)::Queue<u8>::push<Task>(Task) -> bool"
+  (width, line) = each(
+    (50, "kernel::run(...)::Queue<u8>::push<...>(...) -> ..."),
+    (49, "kernel::run(...)::Queue<u8>::push..."),
+    (35, "...::run(...)::Queue<u8>::push..."),
+    (32, "...::Queue<u8>::push..."),
+    (22, "...::push..."),
+    (11, "...::pus..."),
+    (9, "...::p..."),
+    (8, "..."),
+    (3, "..."),
+  )
+
+  expect folded(signature, u32(width)) == line
+}
+
+test "a name with no scope is cut short" {
+  expect folded("schedule(Task)", 12) == "schedule..."
+  expect folded("schedule(Task)", 7) == "sche..."
 }
 
 // A slow model, which writes a line for each amount of detail. It shows all of the levels down to
@@ -78,9 +100,24 @@ fn Model.item(edit self, item: Type, level: Int) -> Text {
   }
 }
 
+// Returns the ways to show only a function's name, from the least detail to the most.
+fn model_names(path: Path) -> List<Text> {
+  name = path.name.word
+  lead = if path.scopes.is_empty() { "" } else { "...::" }
+  var lines: List<Text> = ["..."]
+  for size in 1..=name.size { lines.push("{lead}{name[..size]}...") }
+  for hidden in reverse 0..path.scopes.size {
+    var model = Model { depth: 0, items: 0 }
+    shown = model.path(Path { scopes: path.scopes[hidden..], name: path.name, arguments: [] }, 0)
+    lines.push("{if hidden > 0 { lead } else { "" }}{shown}...")
+  }
+
+  lines
+}
+
 // Returns every way to show the function, from the least detail to the most.
 fn model_lines(function: Function) -> List<Text> {
-  var lines = List<Text>(), depth = 0, items = 0
+  var lines = model_names(function.path), depth = 0, items = 0
   while lines.last() != function.written() {
     var model = Model { depth, items }
     lines.push(model.function(function, 0))
@@ -94,7 +131,7 @@ test "the line is the most detailed one that fits" (function: Function) {
   lines = model_lines(function)
   signature = parse(function.written())
   for line in lines {
-    for width in [line.size - 1, line.size] {
+    for width in [max(line.size - 1, 3), line.size] {
       expect fold(signature, u32(width)) == lines.last_where(other => other.size <= width)
     }
   }
