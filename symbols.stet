@@ -3,6 +3,7 @@
 // Input is taken as bytes, so text that isn't UTF-8 is refused like any other mistake.
 
 import ./src/expand { expand }
+import ./src/fold { fold, mark }
 import ./src/parse { parse }
 import ./src/problem { Problem }
 import ./src/scheme { read_symbol, write_symbol }
@@ -16,6 +17,13 @@ export fn encode(signature: [u8]) -> Text fails Problem { write_symbol(parse(sig
 export fn decode(symbol: [u8], limit: u32) -> Text fails Problem {
   signature = read_symbol(symbol)
   expand(signature.parts, signature.root, limit) else fail :too_long
+}
+
+// Returns a symbol's signature in at most `width` bytes, which are also its columns. The deepest
+// details are folded first, and `...` stands wherever something is left out.
+export fn fit(symbol: [u8], width: u32) -> Text fails Problem {
+  if width < mark.size { fail :too_narrow }
+  fold(read_symbol(symbol), width)
 }
 
 // Returns a line that explains a problem to a person.

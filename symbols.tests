@@ -91,3 +91,18 @@ test "what a damaged symbol decodes to is still a signature" {
     }
   }
 }
+
+test "a line fits, and is either whole or marked" {
+  signature = each(samples)
+  symbol = encode(signature)
+  for width in 3..=signature.size + 1 {
+    line = fit(symbol, u32(width))
+    expect line.size <= width
+    expect if width >= signature.size { line == signature } else { line.contains("...") }
+  }
+}
+
+test "a width with no room for the mark is refused, and so is a bad symbol" {
+  expect fit("_K1fFE", u32(each(0..3))) fails :too_narrow
+  expect fit("_K1fbCE", 80) fails :bad_reference(4)
+}

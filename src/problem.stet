@@ -10,6 +10,8 @@ pub type Problem =
   | bad_reference(Size)
   // The signature is longer than the caller's limit.
   | too_long
+  // The width is less than 3, which leaves no room to mark what's folded.
+  | too_narrow
 
 Problem is Shown {
   fn text(self) -> Text {
@@ -19,6 +21,7 @@ Problem is Shown {
       :bad_symbol(at) => "damaged symbol, at byte {at}"
       :bad_reference(at) => "reference to a part that isn't complete, at byte {at}"
       :too_long => "the signature is longer than the limit"
+      :too_narrow => "the width is less than 3"
     }
   }
 }

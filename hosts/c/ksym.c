@@ -1,5 +1,7 @@
-// ksym makes a kernel's symbols, and reads them back. Each command handles its input line by line.
+// ksym makes a kernel's symbols, and puts names to the addresses in its crash logs.
+// Each command handles its input line by line.
 #define _POSIX_C_SOURCE 200809L
+#include <ctype.h>
 #include <errno.h>
 #include <inttypes.h>
 #include <stdio.h>
@@ -9,6 +11,8 @@
 #include "symbols.h"
 
 enum { OK = 0, BAD_INPUT = 1, BAD_USAGE = 2 };
+
+static const char MARK[] = "...";
 
 typedef struct {
   FILE *file;
@@ -76,6 +80,119 @@ static int decode(Lines *input, uint32_t limit) {
   return OK;
 }
 
+typedef struct {
+  uint64_t start, size;
+  char *name;
+} Function;
+
+typedef struct {
+  Function *functions;
+  size_t count;
+} Table;
+
+// Reads a hexadecimal number, with or without 0x, and moves past it and any spaces around it.
+static bool take_hex(char **text, uint64_t *number) {
+  char *start = *text + strspn(*text, " \t"), *end;
+  if (!isxdigit((unsigned char)*start)) return false;
+  errno = 0;
+  *number = strtoull(start, &end, 16);
+  *text = end + strspn(end, " \t");
+  return errno == 0 && (*text > end || *end == '\0');
+}
+
+// Reads "ADDRESS SIZE TYPE NAME", as `nm -S` prints it, if the type is one of those for code.
+static bool parse_function(char *line, Function *function) {
+  if (!take_hex(&line, &function->start) || !take_hex(&line, &function->size)) return false;
+  if (line[0] == '\0' || !strchr("TtWw", line[0]) || line[1] != ' ') return false;
+  function->name = strdup(line + 2);
+  if (!function->name) die("reading the symbols");
+  return true;
+}
+
+static Table load_table(const char *path) {
+  Lines lines = {.file = fopen(path, "r"), .name = path};
+  if (!lines.file) die(path);
+
+  Table table = {0};
+  size_t capacity = 0;
+  while (next_line(&lines)) {
+    if (table.count == capacity) {
+      capacity = capacity ? 2 * capacity : 256;
+      table.functions = realloc(table.functions, capacity * sizeof(Function));
+      if (!table.functions) die("reading the symbols");
+    }
+    if (parse_function(lines.text, &table.functions[table.count])) table.count++;
+  }
+  fclose(lines.file);
+  return table;
+}
+
+static void free_table(Table table) {
+  for (size_t i = 0; i < table.count; i++) free(table.functions[i].name);
+  free(table.functions);
+}
+
+// Returns the smallest function that holds the address, since one in assembly may lie inside another.
+// A crash has few addresses, so the table isn't worth sorting.
+static const Function *find_function(Table table, uint64_t address) {
+  const Function *found = NULL;
+  for (size_t i = 0; i < table.count; i++) {
+    const Function *function = &table.functions[i];
+    bool holds = address >= function->start && address - function->start < function->size;
+    if (holds && (!found || function->size < found->size)) found = function;
+  }
+  return found;
+}
+
+// A name that the library refuses is printed as it is, since that's still the best clue.
+static void print_name(const char *name, uint32_t width) {
+  size_t size = strlen(name);
+  symbols_TextOrProblem line = symbols_fit(bytes(name, size), width);
+  if (line.kind == symbols_TextOrProblem_ok) {
+    put_and_drop(&line.ok, stdout);
+    return;
+  }
+
+  fwrite(name, 1, size <= width ? size : width - strlen(MARK), stdout);
+  if (size > width) fputs(MARK, stdout);
+  if (line.failed.kind != symbols_Problem_not_a_symbol) {
+    symbols_Text why = symbols_explain(&line.failed);
+    fputs(" (", stdout);
+    put_and_drop(&why, stdout);
+    putchar(')');
+  }
+}
+
+// A line that isn't just an address is passed through, so a whole crash log can be piped in.
+static int trace(Lines *input, const char *path, uint32_t width) {
+  Table table = load_table(path);
+  if (table.count == 0) {
+    fprintf(stderr, "ksym: %s: no functions with sizes, as `nm -S` lists them\n", path);
+    free_table(table);
+    return BAD_INPUT;
+  }
+
+  while (next_line(input)) {
+    char *rest = input->text;
+    uint64_t address;
+    if (take_hex(&rest, &address) && rest == input->text + input->size) {
+      const Function *function = find_function(table, address);
+      printf("%016" PRIx64 "  ", address);
+      if (function) {
+        print_name(function->name, width);
+        printf(" +0x%" PRIx64, address - function->start);
+      } else {
+        fputs("??", stdout);
+      }
+    } else {
+      fwrite(input->text, 1, input->size, stdout);
+    }
+    putchar('\n');
+  }
+  free_table(table);
+  return OK;
+}
+
 static bool parse_count(const char *text, uint32_t *count) {
   if (*text == '\0' || text[strspn(text, "0123456789")] != '\0') return false;
   unsigned long long value = strtoull(text, NULL, 10);
@@ -90,9 +207,13 @@ static int run(int argc, char **argv) {
   uint32_t count;
   if (argc == 2 && strcmp(argv[1], "encode") == 0) return encode(&input);
   if (argc == 3 && strcmp(argv[1], "decode") == 0 && parse_count(argv[2], &count)) return decode(&input, count);
+  if (argc == 4 && strcmp(argv[1], "trace") == 0 && parse_count(argv[3], &count) && count >= strlen(MARK)) {
+    return trace(&input, argv[2], count);
+  }
 
   fputs("usage: ksym encode < SIGNATURES\n"
-        "       ksym decode LIMIT < SYMBOLS\n",
+        "       ksym decode LIMIT < SYMBOLS\n"
+        "       ksym trace SYMBOL_FILE WIDTH < CRASH_LOG    (WIDTH is at least 3)\n",
         stderr);
   return BAD_USAGE;
 }

@@ -1,6 +1,8 @@
 """Runs the built ksym, whose path is in KSYM."""
 import os
+import pathlib
 import subprocess
+import tempfile
 import unittest
 
 
@@ -62,7 +64,7 @@ class Coding(unittest.TestCase):
             self.assertEqual(run("decode", 6, text=symbol), (1, "", f"ksym: line 1: {why}\n"))
 
     def test_bad_usage(self):
-        for args in [(), ("decode",), ("decode", -1), ("decode", "9x"), ("decode", 2**32)]:
+        for args in [(), ("decode",), ("decode", -1), ("decode", "9x"), ("decode", 2**32), ("trace", "x", 2)]:
             self.assertEqual(run(*args)[:2], (2, ""))
 
     def test_a_bomb_is_refused_without_being_expanded(self):
@@ -76,3 +78,75 @@ class Coding(unittest.TestCase):
         for signature in HUGE:
             symbol = output("encode", text=signature)
             self.assertTrue(output("decode", len(signature), text=symbol) == signature + "\n")
+
+
+class Tracing(unittest.TestCase):
+    def setUp(self):
+        folder = tempfile.TemporaryDirectory()
+        self.addCleanup(folder.cleanup)
+        self.folder = pathlib.Path(folder.name)
+        self.table = self.folder / "kernel.sym"
+
+    def shown(self, symbol, width):
+        self.table.write_text(f"1000 10 T {symbol}\n")
+        line = output("trace", self.table, width, text="1000")
+        return line.removeprefix("0000000000001000  ").removesuffix(" +0x0\n")
+
+    def test_a_function_holds_only_its_own_addresses(self):
+        self.table.write_text(
+            "0000000000002000 0000000000000010 t _K1gFE\n"
+            "0000000000001000 0000000000000020 T _K1fFE\n"
+            "0000000000001008 0000000000000004 T inner\n"
+            "0000000000003000 0000000000000008 D data\n"
+            "                 U elsewhere\n"
+            "fffffffffffffff0 0000000000000010 T last\n"
+        )
+        log = "PANIC\nfff\n0x1000\n  1009 \n101f\n1020\n2001\n3000\nffffffffffffffff\n10000000000001000\n"
+        self.assertEqual(output("trace", self.table, 20, text=log).splitlines(), [
+            "PANIC",
+            "0000000000000fff  ??",
+            "0000000000001000  f() +0x0",
+            "0000000000001009  inner +0x1",
+            "000000000000101f  f() +0x1f",
+            "0000000000001020  ??",
+            "0000000000002001  g() +0x1",
+            "0000000000003000  ??",
+            "ffffffffffffffff  last +0xf",
+            "10000000000001000",
+        ])
+
+    def test_foreign_and_damaged_names_are_still_shown(self):
+        self.assertEqual(self.shown("interrupt_entry", 15), "interrupt_entry")
+        self.assertEqual(self.shown("interrupt_entry", 14), "interrupt_e...")
+        self.assertEqual(self.shown("_K1fF", 20), "_K1fF (damaged symbol, at byte 5)")
+
+    def test_a_useless_symbol_file_is_reported(self):
+        self.assertEqual(run("trace", self.table, 20)[:2], (1, ""))
+        self.table.write_text("0000000000001000 T no_size\n")
+        self.assertEqual(run("trace", self.table, 20)[:2], (1, ""))
+
+    def test_a_bomb_is_folded(self):
+        self.assertEqual(self.shown(bomb(100_000), 30), "f(P<P<P<...>, ...>, P<...>>)")
+        self.assertLessEqual(len(self.shown(bomb(100_000), 1_000_000)), 1_000_000)
+
+    def test_huge_signatures_are_folded(self):
+        for signature in HUGE:
+            symbol = output("encode", text=signature).strip()
+            for width in [40, len(signature) - 1]:
+                line = self.shown(symbol, width)
+                self.assertTrue(len(line) <= width and "..." in line)
+
+    def test_symbols_survive_a_real_linker(self):
+        signatures = ["mm::alloc(usize) -> *mut u8", "mm::alloc(u32) -> *mut u8", "_x::0<[T; 4]>(&[T; 4])"]
+        symbols = output("encode", text="\n".join(signatures)).split()
+        source = "".join(f"int {symbol}(void) {{ return {i}; }}\n" for i, symbol in enumerate(symbols))
+        program = self.folder / "kernel"
+        subprocess.run(["cc", "-xc", "-", "-o", program], input=source + "int main(void) {}", text=True, check=True)
+
+        listing = subprocess.check_output(["nm", "-S", program], text=True)
+        self.table.write_text(listing)
+        starts = {line.split()[-1]: line.split()[0] for line in listing.splitlines()}
+        self.assertEqual(
+            output("trace", self.table, 80, text="\n".join(starts[symbol] for symbol in symbols)).splitlines(),
+            [f"{starts[symbol]}  {signature} +0x0" for symbol, signature in zip(symbols, signatures)],
+        )
