@@ -72,11 +72,45 @@ pub fn can_follow(earlier: [Part], part: Part) -> Bool {
 
 // Parts that each keep to the grammar, and refer only to earlier ones.
 pub type Parts { pub readonly list: List<Part> }
+  claim every id, part in @list { can_follow(@list[..id], part) }
+  // A back reference points only to a part that's already complete.
+  claim every id, part in @list { refers_only_below(part, id) }
+
+pub spec fn refers_only_below(part: Part, limit: Int) -> Bool {
+  match part {
+    :name(_) => true
+    :unary(_, operand) => operand < limit
+    :binary(_, first, second) => first < limit and second < limit
+  }
+}
+
+// The text that a part stands for.
+pub spec fn spelling(parts: [Part], id: Int) -> [u8] {
+  decreases max(id, 0)
+
+  if not 0 <= id < parts.size or not refers_only_below(parts[id], id) { return [] }
+  match parts[id] {
+    :name(name) => name.bytes
+    :unary(form, operand) => form.before.bytes + spelling(parts, operand) + form.after.bytes
+    :binary(form, first, second) => form.before.bytes
+      + spelling(parts, first)
+      + form.between.bytes
+      + spelling(parts, second)
+      + form.after.bytes
+  }
+}
 
 pub fn Parts.new() -> Parts { Parts { list: [] } }
 
 // Returns none, and adds nothing, if the part can't follow those that are there.
 pub fn Parts.add(edit self, take part: Part) -> Id? {
+  claim (result is not none) == can_follow(old @list, old part)
+  claim if result is some(id) {
+    id == old @list.size and @list == old @list + [old part]
+  } else {
+    @list == old @list
+  }
+
   if not can_follow(@list, part) { return none }
   @list.push(part)
   @list.size - 1
@@ -86,6 +120,9 @@ pub fn Part.is_function(self) -> Bool { @rank() is :call or self is :binary(:ret
 
 // The last part is the function, and every other part is inside it.
 pub type Signature { pub readonly parts: Parts, pub readonly root: Id }
+  claim @root == @parts.list.size - 1 and @parts.list[@root].is_function()
+
+pub spec fn Signature.text(self) -> [u8] { spelling(@parts.list, @root) }
 
 // Returns none unless the parts make up exactly one function.
 pub fn Signature.of(take parts: Parts) -> Signature? {
