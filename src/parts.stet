@@ -120,12 +120,33 @@ pub fn Part.is_function(self) -> Bool { @rank() is :call or self is :binary(:ret
 
 // The last part is the function, and every other part is inside it.
 pub type Signature { pub readonly parts: Parts, pub readonly root: Id }
-  claim @root == @parts.list.size - 1 and @parts.list[@root].is_function()
+  claim @root == @parts.list.size - 1 and is_one_function(@parts.list)
+
+pub spec fn is_one_function(parts: [Part]) -> Bool {
+  parts.last() is some(last)
+    and last.is_function()
+    and every id in 0..parts.size - 1 { is_used(parts, id) }
+}
+
+pub spec fn is_used(parts: [Part], id: Int) -> Bool {
+  any part in parts { refers_to(part, id) }
+}
+
+pub spec fn refers_to(part: Part, id: Int) -> Bool {
+  match part {
+    :name(_) => false
+    :unary(_, operand) => id == operand
+    :binary(_, first, second) => id == first or id == second
+  }
+}
 
 pub spec fn Signature.text(self) -> [u8] { spelling(@parts.list, @root) }
 
 // Returns none unless the parts make up exactly one function.
 pub fn Signature.of(take parts: Parts) -> Signature? {
+  claim (result is not none) == is_one_function(old parts.list)
+  claim if result is some(signature) { signature.parts.list == old parts.list }
+
   last = try parts.list.last()
   if not last.is_function() or has_leftovers(parts) { return none }
   root = parts.list.size - 1
@@ -134,17 +155,23 @@ pub fn Signature.of(take parts: Parts) -> Signature? {
 
 // Whether some part before the last is never used.
 fn has_leftovers(parts: Parts) -> Bool {
-  var is_used = List.filled(parts.list.size, false)
-  for part in parts.list {
+  require not parts.list.is_empty()
+  claim result == not every id in 0..parts.list.size - 1 { is_used(parts.list, id) }
+
+  var marks = List.filled(parts.list.size, false)
+  for at, part in parts.list {
+    invariant marks.size == parts.list.size
+    invariant every id in 0..marks.size { marks[id] == is_used(parts.list[..at], id) }
+
     match part {
       :name(_) => {}
-      :unary(_, operand) => is_used[operand] = true
+      :unary(_, operand) => marks[operand] = true
       :binary(_, first, second) => {
-        is_used[first] = true
-        is_used[second] = true
+        marks[first] = true
+        marks[second] = true
       }
     }
   }
 
-  is_used.count(used => not used) > 1
+  marks[..marks.size - 1].has(false)
 }

@@ -4,8 +4,10 @@
 // operands are simply the newest part that nothing has used yet, and those take no bytes at all.
 // Any other is written as a back reference.
 
-import ./numerals { Base, first_numeral, put_numeral }
-import ./parts { Binary, Id, Part, Parts, Signature, Unary }
+part proofs/scheme
+
+import ./numerals { Base, first_numeral, numeral, put_numeral, starts_with_numeral }
+import ./parts { Binary, Id, Part, Parts, Signature, Unary, can_follow, refers_only_below }
 import ./problem { Problem }
 
 const prefix = "_K"
@@ -34,11 +36,71 @@ table binary_letter(form: Binary) -> Ascii {
 // size, or for that `_`.
 fn needs_separator(name: [u8]) -> Bool { name.first() is some('0'..='9' | '_') }
 
+// ## The bytes of a symbol, for the claims
+
+pub spec fn symbol_bytes(parts: [Part]) -> [u8] { prefix.bytes + body_bytes(parts) + [end_mark] }
+
+spec fn body_bytes(parts: [Part]) -> [u8] {
+  last = parts.last() else return []
+  earlier = parts[..parts.size - 1]
+  body_bytes(earlier) + part_bytes(last, unused_after(earlier))
+}
+
+spec fn unused_after(parts: [Part]) -> [Int] {
+  last = parts.last() else return []
+  without_operands(unused_after(parts[..parts.size - 1]), last) + [parts.size - 1]
+}
+
+spec fn without_operands(unused: [Int], part: Part) -> [Int] {
+  match part {
+    :name(_) => unused
+    :unary(_, operand) => without_newest(unused, operand)
+    :binary(_, first, second) => without_newest(without_newest(unused, second), first)
+  }
+}
+
+spec fn is_newest(unused: [Int], id: Int) -> Bool {
+  unused.size > 0 and unused[unused.size - 1] == id
+}
+
+spec fn without_newest(unused: [Int], id: Int) -> [Int] {
+  if is_newest(unused, id) { unused[..unused.size - 1] } else { unused }
+}
+
+spec fn part_bytes(part: Part, unused: [Int]) -> [u8] {
+  match part {
+    :name(name) => name_record(name)
+    :unary(form, operand) => operand_bytes(operand, unused, []) + [unary_letter(form)]
+    :binary(form, first, second) => operand_bytes(second, unused, [])
+      + operand_bytes(first, without_newest(unused, second), ['_'])
+      + [binary_letter(form)]
+  }
+}
+
+spec fn name_record(name: Str) -> [u8] {
+  numeral(name.size, :digits) + (if needs_separator(name) { ['_'] } else { [] }) + name.bytes
+}
+
+spec fn operand_bytes(id: Id, unused: [Int], tag: [u8]) -> [u8] {
+  if is_newest(unused, id) { [] } else { tag + numeral(id, :letters) }
+}
+
+pub spec fn is_plain(bytes: [u8]) -> Bool {
+  every byte in bytes { byte is 'a'..='z' | 'A'..='Z' | '0'..='9' | '_' }
+}
+
 // ## Writing
 
 pub fn write_symbol(signature: Signature) -> Text {
+  claim result.bytes == symbol_bytes(signature.parts.list)
+  claim is_plain(result)
+
   var out: Text = prefix, unused = List<Id>()
   for id, part in signature.parts.list {
+    invariant out.bytes == prefix.bytes + body_bytes(signature.parts.list[..id])
+    invariant unused == unused_after(signature.parts.list[..id])
+    invariant is_plain(out)
+
     put_part(edit out, edit unused, part)
     unused.push(id)
   }
@@ -48,6 +110,12 @@ pub fn write_symbol(signature: Signature) -> Text {
 }
 
 fn put_part(edit out: Text, edit unused: List<Id>, part: Part) {
+  claim out.bytes == old out.bytes + part_bytes(part, old unused)
+  claim unused == without_operands(old unused, part)
+  claim if is_plain(old out) and (if part is :name(name) { is_plain(name) } else { true }) {
+    is_plain(out)
+  }
+
   match part {
     :name(name) => put_name(edit out, name)
     :unary(form, operand) => {
@@ -64,12 +132,17 @@ fn put_part(edit out: Text, edit unused: List<Id>, part: Part) {
 }
 
 fn put_name(edit out: Text, name: Str) {
+  claim out.bytes == old out.bytes + name_record(name)
+
   put_numeral(edit out, name.size, :digits)
   if needs_separator(name) { out.push('_') }
   out.add(name)
 }
 
 fn put_operand(edit out: Text, edit unused: List<Id>, id: Id, tag: Str) {
+  claim out.bytes == old out.bytes + operand_bytes(id, old unused, tag)
+  claim unused == without_newest(old unused, id)
+
   if unused.last() == id {
     _ = unused.pop()
     return
@@ -98,6 +171,11 @@ fn Reader.is_at_numeral(self, base: Base) -> Bool {
 }
 
 fn Reader.numeral(edit self, base: Base) -> Size? {
+  claim if result is some(number) { old @rest == numeral(number, base) + @rest }
+  claim every number: Size {
+    if starts_with_numeral(old @rest, number, base) { result == number }
+  }
+
   (number, size) = try first_numeral(@rest, base)
   @rest = @rest[size..]
   number
@@ -106,19 +184,64 @@ fn Reader.numeral(edit self, base: Base) -> Size? {
 // Reads a symbol into parts. Nothing is expanded, so the work is in proportion to the symbol's
 // size.
 pub fn read_symbol(symbol: [u8]) -> Signature fails Problem {
+  claim if succeeds { symbol == symbol_bytes(result.parts.list) }
+  claim every signature: Signature {
+    if symbol == symbol_bytes(signature.parts.list) {
+      succeeds and result.parts.list == signature.parts.list
+    }
+  }
+
   rest = symbol.strip_prefix(prefix) else fail :not_a_symbol
   var input = Reader { size: symbol.size, rest }, parts = Parts(), unused = List<Id>()
   while input.rest != [end_mark] {
+    invariant symbol == prefix.bytes + body_bytes(parts.list) + input.rest
+    invariant unused == unused_after(parts.list)
+    invariant every signature: Signature {
+      if symbol == symbol_bytes(signature.parts.list) {
+        parts.list.is_prefix_of(signature.parts.list)
+      }
+    }
+
+    prove every signature: Signature {
+      if symbol == symbol_bytes(signature.parts.list) {
+        parts.list.size < signature.parts.list.size
+          and input.rest.starts_with(part_bytes(signature.parts.list[parts.list.size], unused))
+      }
+    } by {
+      what_follows(signature.parts.list, parts.list, input.rest)
+    }
+
     start = input.at()
     part = read_part(edit input, edit unused, parts.list.size)
     unused.push(parts.add(part) else fail :bad_symbol(start))
   }
 
+  prove every signature: Signature {
+    if symbol == symbol_bytes(signature.parts.list) { parts.list == signature.parts.list }
+  } by {
+    what_follows(signature.parts.list, parts.list, input.rest)
+  }
+
   Signature.of(parts) else fail :bad_symbol(input.at())
+}
+
+spec fn is_readable(part: Part, complete: Int) -> Bool {
+  refers_only_below(part, complete) and if part is :name(name) { name.size > 0 } else { true }
 }
 
 // `complete` is how many parts have been read.
 fn read_part(edit input: Reader, edit unused: List<Id>, complete: Size) -> Part fails Problem {
+  claim if succeeds {
+    old input.rest == part_bytes(result, old unused) + input.rest
+  }
+
+  claim if succeeds { unused == without_operands(old unused, result) }
+  claim every part: Part {
+    if is_readable(part, complete) and (old input.rest).starts_with(part_bytes(part, old unused)) {
+      succeeds and result == part
+    }
+  }
+
   if input.is_at_numeral(:digits) { return :name(read_name(edit input)) }
 
   last = if input.is_at_numeral(:letters) {
@@ -145,6 +268,13 @@ fn read_part(edit input: Reader, edit unused: List<Id>, complete: Size) -> Part 
 }
 
 fn read_name(edit input: Reader) -> Text fails Problem {
+  claim if succeeds { old input.rest == name_record(result) + input.rest }
+  claim every name: Text {
+    if name.size > 0 and (old input.rest).starts_with(name_record(name)) {
+      succeeds and result == name
+    }
+  }
+
   start = input.at()
   size = input.numeral(:digits) else fail :bad_symbol(start)
   has_separator = input.eat('_')
@@ -155,6 +285,16 @@ fn read_name(edit input: Reader) -> Text fails Problem {
 }
 
 fn read_reference(edit input: Reader, unused: [Id], complete: Size) -> Id fails Problem {
+  claim if succeeds { old input.rest == numeral(result, :letters) + input.rest }
+  claim if succeeds { result < complete and not is_newest(unused, result) }
+  claim every id: Id {
+    if id < complete
+        and not is_newest(unused, id)
+        and starts_with_numeral(old input.rest, id, :letters) {
+      succeeds and result == id
+    }
+  }
+
   start = input.at()
   id = input.numeral(:letters) else fail :bad_symbol(start)
   if id >= complete { fail :bad_reference(start) }
