@@ -5,16 +5,41 @@
 import ./src/expand { expand }
 import ./src/fold { fold, mark }
 import ./src/parse { parse }
+import ./src/parts { Signature }
 import ./src/problem { Problem }
-import ./src/scheme { read_symbol, write_symbol }
+import ./src/scheme { is_plain, is_symbol_of, read_symbol, write_symbol }
+import ./src/tokens { in_standard_spacing }
 
 // Returns the linker symbol for a signature such as `mm::alloc(usize) -> *mut u8`.
-export fn encode(signature: [u8]) -> Text fails Problem { write_symbol(parse(signature)) }
+export fn encode(signature: [u8]) -> Text fails Problem {
+  claim if succeeds { is_plain(result) and result.starts_with("_K") }
+  claim if succeeds {
+    any parsed: Signature {
+      is_symbol_of(result, parsed) and parsed.text() == in_standard_spacing(signature)
+    }
+  }
+
+  write_symbol(parse(signature))
+}
 
 // Returns the whole signature that a symbol stands for, in standard spacing. A short symbol can
 // stand for a huge one, so this fails with `too_long`, before it expands anything, if that has more
 // than `limit` bytes.
 export fn decode(symbol: [u8], limit: u32) -> Text fails Problem {
+  claim if succeeds {
+    result.size <= limit and any stored: Signature { is_symbol_of(symbol, stored) }
+  }
+
+  claim every stored: Signature {
+    if is_symbol_of(symbol, stored) {
+      if stored.text().size <= limit {
+        succeeds and result.bytes == stored.text()
+      } else {
+        fails :too_long
+      }
+    }
+  }
+
   signature = read_symbol(symbol)
   expand(signature.parts, signature.root, limit) else fail :too_long
 }

@@ -2,9 +2,11 @@
 //
 // The input decides how deep a signature nests, so this keeps its own stack and never recurses.
 
-import ./parts { Binary, Id, Part, Parts, Signature, Unary }
+part proofs/parse
+
+import ./parts { Binary, Id, Part, Parts, Signature, Unary, spelling }
 import ./problem { Problem }
-import ./tokens { Lexeme, Sign, tokenize }
+import ./tokens { Lexeme, Sign, in_standard_spacing, tokenize, tokens_text }
 
 // A part that has begun, and is waiting for its last operand.
 type Open = unary(Unary) | binary(Binary, Id)
@@ -34,8 +36,13 @@ type Parser {
 }
 
 pub fn parse(text: [u8]) -> Signature fails Problem {
+  claim if succeeds { result.text() == in_standard_spacing(text) }
+
   var parser = Parser {}
-  for token in tokenize(text) {
+  tokens = tokenize(text)
+  for at, token in tokens {
+    invariant parser.is_sound() and parser.text() == tokens_text(tokens[..at])
+
     parser.accept(token.lexeme) catch _ { fail :bad_signature(token.at) }
   }
 
@@ -45,6 +52,9 @@ pub fn parse(text: [u8]) -> Signature fails Problem {
 }
 
 fn Parser.accept(edit self, lexeme: Lexeme) fails Unexpected {
+  proved require @is_sound()
+  claim if succeeds { @is_sound() and @text() == (old self).text() + lexeme.text() }
+
   match lexeme {
     :name(name) => @accept_name(name)
     :sign(sign) => if @current is none { @accept_leading(sign) } else { @accept_trailing(sign) }
@@ -52,6 +62,9 @@ fn Parser.accept(edit self, lexeme: Lexeme) fails Unexpected {
 }
 
 fn Parser.accept_name(edit self, name: Str) fails Unexpected {
+  proved require @is_sound()
+  claim if succeeds { @is_sound() and @text() == (old self).text() + name.bytes }
+
   if @current is not none { fail Unexpected {} }
   @complete(:name(name))
 
@@ -61,6 +74,11 @@ fn Parser.accept_name(edit self, name: Str) fails Unexpected {
 
 // Takes a sign that stands where a part has to begin.
 fn Parser.accept_leading(edit self, sign: Sign) fails Unexpected {
+  proved require @is_sound() and @current is none
+  claim if succeeds {
+    @is_sound() and @text() == (old self).text() + sign.standard.bytes
+  }
+
   if @open.last() is some(:binary(:member, _)) { fail Unexpected {} }
 
   match sign {
@@ -80,6 +98,11 @@ fn Parser.accept_leading(edit self, sign: Sign) fails Unexpected {
 
 // Takes a sign that follows a complete part.
 fn Parser.accept_trailing(edit self, sign: Sign) fails Unexpected {
+  proved require @is_sound()
+  claim if succeeds {
+    @is_sound() and @text() == (old self).text() + sign.standard.bytes
+  }
+
   match sign {
     :scope => @begin(:member)
     :open_angle => @begin(:arguments)
@@ -106,6 +129,11 @@ fn Parser.accept_trailing(edit self, sign: Sign) fails Unexpected {
 
 // Returns the function, once there are no more tokens.
 fn Parser.finish(edit self) -> Id fails Unexpected {
+  proved require @is_sound()
+  claim if succeeds {
+    @is_sound() and spelling(@parts.list, result) == (old self).text()
+  }
+
   @close_unbracketed()
   root = @current else fail Unexpected {}
   if not @open.is_empty() or not @parts.list[root].is_function() { fail Unexpected {} }
@@ -114,6 +142,16 @@ fn Parser.finish(edit self) -> Id fails Unexpected {
 
 // Makes the current part the first operand of a new one.
 fn Parser.begin(edit self, form: Binary) fails Unexpected {
+  proved require @is_sound()
+  claim if succeeds {
+    @is_sound()
+      and @text()
+        == open_text(old @parts.list, old @open)
+          + form.before.bytes
+          + (old self).current_text()
+          + form.between.bytes
+  }
+
   first = @current else fail Unexpected {}
   if not form.can_start_with(@parts.list[first]) { fail Unexpected {} }
   @open.push(:binary(form, first))
@@ -122,10 +160,24 @@ fn Parser.begin(edit self, form: Binary) fails Unexpected {
 
 // Ends the parts that have no closing bracket of their own, such as pointers and lists.
 fn Parser.close_unbracketed(edit self) fails Unexpected {
-  while @open.last() is some(open) and open.after().is_empty() { @close_innermost() }
+  proved require @is_sound()
+  claim if succeeds { @is_sound() and @text() == (old self).text() }
+
+  while @open.last() is some(open) and open.after().is_empty() {
+    invariant @is_sound() and @text() == (old self).text()
+
+    @close_innermost()
+  }
 }
 
 fn Parser.close_innermost(edit self) fails Unexpected {
+  proved require @is_sound()
+  claim if succeeds {
+    @is_sound()
+      and old @open.last() is some(open)
+      and @text() == (old self).text() + open.after().bytes
+  }
+
   operand = @current else fail Unexpected {}
   open = @open.pop() else fail Unexpected {}
   @complete(open.with_operand(operand))
@@ -133,12 +185,20 @@ fn Parser.close_innermost(edit self) fails Unexpected {
 
 // Makes `part` the current one, and stores it unless it has been seen before.
 fn Parser.complete(edit self, part: Part) fails Unexpected {
+  proved require @is_sound()
+  claim if succeeds {
+    @is_sound()
+      and @text() == open_text(old @parts.list, old @open) + part_text(old @parts.list, part)
+  }
+
   if @ids.get(part) is some(id) {
     @current = id
     return
   }
 
   id = @parts.add(part) else fail Unexpected {}
+  proof spellings_stay(old @parts.list, part)
+  proof open_text_stays(old @parts.list, part, @open)
   @ids[part] = id
   @current = id
 }

@@ -38,7 +38,11 @@ fn needs_separator(name: [u8]) -> Bool { name.first() is some('0'..='9' | '_') }
 
 // ## The bytes of a symbol, for the claims
 
-pub spec fn symbol_bytes(parts: [Part]) -> [u8] { prefix.bytes + body_bytes(parts) + [end_mark] }
+pub spec fn is_symbol_of(symbol: [u8], signature: Signature) -> Bool {
+  symbol == symbol_bytes(signature.parts.list)
+}
+
+spec fn symbol_bytes(parts: [Part]) -> [u8] { prefix.bytes + body_bytes(parts) + [end_mark] }
 
 spec fn body_bytes(parts: [Part]) -> [u8] {
   last = parts.last() else return []
@@ -92,7 +96,7 @@ pub spec fn is_plain(bytes: [u8]) -> Bool {
 // ## Writing
 
 pub fn write_symbol(signature: Signature) -> Text {
-  claim result.bytes == symbol_bytes(signature.parts.list)
+  claim is_symbol_of(result, signature)
   claim is_plain(result)
 
   var out: Text = prefix, unused = List<Id>()
@@ -184,11 +188,9 @@ fn Reader.numeral(edit self, base: Base) -> Size? {
 // Reads a symbol into parts. Nothing is expanded, so the work is in proportion to the symbol's
 // size.
 pub fn read_symbol(symbol: [u8]) -> Signature fails Problem {
-  claim if succeeds { symbol == symbol_bytes(result.parts.list) }
+  claim if succeeds { is_symbol_of(symbol, result) }
   claim every signature: Signature {
-    if symbol == symbol_bytes(signature.parts.list) {
-      succeeds and result.parts.list == signature.parts.list
-    }
+    if is_symbol_of(symbol, signature) { succeeds and result.parts.list == signature.parts.list }
   }
 
   rest = symbol.strip_prefix(prefix) else fail :not_a_symbol
@@ -197,13 +199,11 @@ pub fn read_symbol(symbol: [u8]) -> Signature fails Problem {
     invariant symbol == prefix.bytes + body_bytes(parts.list) + input.rest
     invariant unused == unused_after(parts.list)
     invariant every signature: Signature {
-      if symbol == symbol_bytes(signature.parts.list) {
-        parts.list.is_prefix_of(signature.parts.list)
-      }
+      if is_symbol_of(symbol, signature) { parts.list.is_prefix_of(signature.parts.list) }
     }
 
     prove every signature: Signature {
-      if symbol == symbol_bytes(signature.parts.list) {
+      if is_symbol_of(symbol, signature) {
         parts.list.size < signature.parts.list.size
           and input.rest.starts_with(part_bytes(signature.parts.list[parts.list.size], unused))
       }
@@ -217,7 +217,7 @@ pub fn read_symbol(symbol: [u8]) -> Signature fails Problem {
   }
 
   prove every signature: Signature {
-    if symbol == symbol_bytes(signature.parts.list) { parts.list == signature.parts.list }
+    if is_symbol_of(symbol, signature) { parts.list == signature.parts.list }
   } by {
     what_follows(signature.parts.list, parts.list, input.rest)
   }

@@ -26,9 +26,47 @@ pub type Lexeme = name(Text) | sign(Sign)
 
 pub data Token { lexeme: Lexeme, at: Size }
 
+// The text with standard spacing: a space after each keyword, comma and semicolon, one on each side
+// of an arrow, and no others.
+pub spec fn in_standard_spacing(text: [u8]) -> [u8] {
+  decreases text.size
+
+  first = text.first() else return []
+  word = text[..word_size(text)]
+  if word.size > 0 {
+    is_keyword = word == "const" or word == "mut" or word == "volatile"
+    return word + (if is_keyword { [' '] } else { [] }) + in_standard_spacing(text[word.size..])
+  }
+
+  if text.starts_with("->") { return " -> ".bytes + in_standard_spacing(text[2..]) }
+  spaced = if first.is_space() { [] } else if first is ',' | ';' { [first, ' '] } else { [first] }
+  spaced + in_standard_spacing(text[1..])
+}
+
+spec fn word_size(text: [u8]) -> Int {
+  claim 0 <= result <= text.size
+
+  text.find_where(byte => not name_bytes.has(byte)) else text.size
+}
+
+pub spec fn Lexeme.text(self) -> [u8] {
+  match self {
+    :name(name) => name.bytes
+    :sign(sign) => sign.standard.bytes
+  }
+}
+
+pub spec fn tokens_text(tokens: [Token]) -> [u8] { tokens.flat_map(token => token.lexeme.text()) }
+
 // Returns what `rest` starts with, and how many bytes that takes.
 fn first_lexeme(rest: [u8]) -> (Lexeme, Size)? {
+  claim if result is some((lexeme, size)) {
+    0 < size <= rest.size
+      and in_standard_spacing(rest) == lexeme.text() + in_standard_spacing(rest[size..])
+  }
+
   word = rest[..rest.skip(0, name_bytes)]
+  prove word.size == word_size(rest)
   if is_name(word) { return (:name(try word.utf8()), word.size) }
 
   for sign in Sign.all {
@@ -39,8 +77,13 @@ fn first_lexeme(rest: [u8]) -> (Lexeme, Size)? {
 }
 
 pub fn tokenize(text: [u8]) -> List<Token> fails Problem {
+  claim if succeeds { tokens_text(result) == in_standard_spacing(text) }
+
   var tokens = List<Token>(), at: Size = 0
   while at < text.size {
+    invariant at <= text.size
+    invariant tokens_text(tokens) + in_standard_spacing(text[at..]) == in_standard_spacing(text)
+
     if text[at].is_space() {
       at += 1
       continue
