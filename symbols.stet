@@ -47,6 +47,21 @@ export fn decode(symbol: [u8], limit: u32) -> Text fails Problem {
 // Returns a symbol's signature in at most `width` bytes, which are also its columns. The deepest
 // details are folded first, and `...` stands wherever something is left out.
 export fn fit(symbol: [u8], width: u32) -> Text fails Problem {
+  claim if succeeds {
+    result.size <= width and any stored: Signature { is_symbol_of(symbol, stored) }
+  }
+
+  claim every stored: Signature {
+    if is_symbol_of(symbol, stored) and width >= 3 {
+      succeeds
+        and if stored.text().size <= width {
+          result.bytes == stored.text()
+        } else {
+          result.contains("...")
+        }
+    }
+  }
+
   if width < mark.size { fail :too_narrow }
   fold(read_symbol(symbol), width)
 }

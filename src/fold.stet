@@ -4,8 +4,10 @@
 // level 1, the details inside those are at level 2, and so on. This works on the parts, and never
 // expands more than the width, so it can show a signature of any size.
 
+part proofs/fold
+
 import ./expand { CappedSize, expand, full_sizes, too_large }
-import ./parts { Binary, Id, Parts, Signature }
+import ./parts { Binary, Id, Part, Parts, Signature, is_name, refers_only_below, spelling }
 
 // No signature has a dot, so this can't be taken for part of one.
 pub const mark = "..."
@@ -17,11 +19,21 @@ type Layout {
   full_sizes: List<CappedSize>,
   outline_sizes: List<CappedSize>,  // A part's outline is its text with all of its details folded.
 }
+  claim @full_sizes.size == @parts.list.size and @outline_sizes.size == @parts.list.size
+  claim every id, size in @full_sizes { size == min(spelling(@parts.list, id).size, too_large) }
+  claim every id, size in @outline_sizes { size == min(folded_size(@parts.list, id, 0), too_large) }
 
 fn Layout.new(parts: read Parts) -> Layout {
+  claim result.parts.list == parts.list
+
   full = full_sizes(parts)
   var outlines = List<CappedSize>()
-  for part in parts.list {
+  for id, part in parts.list {
+    invariant outlines.size == id
+    invariant every earlier, size in outlines {
+      size == min(folded_size(parts.list, earlier, 0), too_large)
+    }
+
     size = match part {
       :name(name) => name.size
       :unary(form, operand) => form.before.size + outlines[operand] + form.after.size
@@ -40,6 +52,12 @@ fn Layout.new(parts: read Parts) -> Layout {
 // Returns the most detailed line that fits.
 pub fn fold(signature: Signature, width: u32) -> Text {
   require width >= mark.size
+  claim result.size <= width
+  claim if signature.text().size <= width {
+    result.bytes == signature.text()
+  } else {
+    result.contains(mark)
+  }
 
   if expand(signature.parts, signature.root, width) is some(whole) { return whole }
 
@@ -49,6 +67,8 @@ pub fn fold(signature: Signature, width: u32) -> Text {
   var line = layout.draw(root, width) else return layout.name_only(signature.root, width)
   var depth: Size = 0, too_deep = signature.parts.list.size
   while depth + 1 < too_deep {
+    invariant line.size <= width and piece_size(signature.parts.list, root, depth) <= line.size
+
     middle = (depth + too_deep) / 2
     if layout.draw(root, width, middle) is some(deeper) {
       (line, depth) = (deeper, middle)
@@ -71,8 +91,25 @@ fn second_piece(form: Binary, second: Id, level: Size) -> Piece {
 // Writes out the levels down to `depth`, and then as much of the next one, from the left, as makes
 // the line at most `spare` bytes longer. Returns none as soon as the line is wider than `width`.
 fn Layout.draw(self, start: Piece, width: Size, depth: Size = 0, spare: Size = 0) -> Text? {
+  proved require is_in(@parts.list, start) and spare < too_large - mark.size
+  spec least = piece_size(@parts.list, start, depth)
+  claim if result is some(line) { line.size <= width and (spare > 0 or line.size == least) }
+  claim if least + spare <= width { result is not none }
+  claim if result is some(line) {
+    line.bytes == piece_text(@parts.list, start) or line.contains(mark)
+  }
+
   var out = "", pending: List<Piece> = [start], room = spare
   while pending.pop() is some(piece) {
+    invariant out.size <= width
+      and room <= spare
+      and every waiting in pending { is_in(@parts.list, waiting) }
+    invariant out.size + pending_size(@parts.list, pending, depth) + room <= least + spare
+    invariant spare > 0 or out.size + pending_size(@parts.list, pending, depth) == least
+    invariant out.bytes + pending_text(@parts.list, pending) == piece_text(@parts.list, start)
+      or out.contains(mark)
+      or pending.has(:text(mark))
+
     match piece {
       :text(text) => {
         if out.size + text.size > width { return none }
@@ -112,6 +149,16 @@ fn Layout.push_pieces(self, edit pending: List<Piece>, id: Id, level: Size) {
 // Pushes as many of a detail's items as there's room for, and returns the room that's left. Once an
 // item has been left out there's none, so a later one is never shown in its place.
 fn Layout.unfold(self, edit pending: List<Piece>, detail: Id, level: Size, room: Size) -> Size {
+  proved require is_in(@parts.list, :detail(detail, level))
+    and level > 0
+    and @full_sizes[detail] > mark.size
+    and room < too_large - mark.size
+  proved require every waiting in pending { is_in(@parts.list, waiting) }
+  claim result <= room and every waiting in pending { is_in(@parts.list, waiting) }
+  claim pending_size(@parts.list, pending, level - 1) + result
+    <= pending_size(@parts.list, old pending, level - 1) + mark.size + room
+  claim pending == old pending + [:part(detail, level)] or pending.has(:text(mark))
+
   growth = @outline_sizes[detail] - mark.size
   if growth <= room {
     pending.push(:part(detail, level))
@@ -122,6 +169,8 @@ fn Layout.unfold(self, edit pending: List<Piece>, detail: Id, level: Size, room:
   pending.push(:text(mark))
   var items = detail
   while @parts.list[items] is :binary(:list, leading, _) {
+    invariant items <= detail and pending == old pending + [:text(mark)]
+
     items = leading
     if @outline_sizes[items] + Binary.list.between.size <= room {
       pending.extend([:text(Binary.list.between), :part(items, level)])
@@ -139,7 +188,8 @@ const scope_mark = "...::"
 // Folds all that follows the function's name, then its scopes from the outside in, and then the end
 // of the name.
 fn Layout.name_only(self, function: Id, width: Size) -> Text {
-  require width >= mark.size
+  require width >= mark.size and function < @parts.list.size
+  claim result.size <= width and result.contains(mark)
 
   (scope, name) = @scope_and_name(function)
   room = width - mark.size
@@ -159,6 +209,9 @@ fn Layout.name_only(self, function: Id, width: Size) -> Text {
 }
 
 fn Layout.scope_and_name(self, function: Id) -> (Id?, Str) {
+  require function < @parts.list.size
+  claim is_name(result.1) and if result.0 is some(scope) { scope < @parts.list.size } else { true }
+
   var scope: Id? = none, id = function
   loop {
     match @parts.list[id] {
@@ -171,19 +224,35 @@ fn Layout.scope_and_name(self, function: Id) -> (Id?, Str) {
 
 // Returns the outlines of the innermost scopes that fit in `width`, each with `::` before it.
 fn Layout.inner_scopes(self, scope: Id, width: Size) -> Text {
+  require scope < @parts.list.size
+  claim result.size <= width
+
   var endings = List<Text>(), kept: Size = 0, room = width, id = scope
   while @ending(id, room) is some((first, ending)) {
+    invariant id < @parts.list.size and kept <= endings.size
+    invariant room >= 0 and endings.sum(each => each.size) + room == width
+
     room -= ending.size
     endings.push(ending)
     if @parts.list[id] is :binary(:member, _, _) { kept = endings.size }
     id = first
   }
 
-  endings[..kept].reversed().join("")
+  var out = ""
+  for at in reverse 0..kept {
+    invariant out.size + endings[..at].sum(each => each.size) <= width
+
+    out.add(endings[at])
+  }
+
+  out
 }
 
 // Returns a part's first operand and the outline of what follows that, if it fits in `width`.
 fn Layout.ending(self, id: Id, width: Size) -> (Id, Text)? {
+  require id < @parts.list.size
+  claim if result is some((first, text)) { first < id and text.size <= width }
+
   (first, text) = match @parts.list[id] {
     :name(_) => return none
     :unary(form, operand) => (operand, copy form.after)
