@@ -2,6 +2,9 @@
 //
 // Input is taken as bytes, so text that isn't UTF-8 is refused like any other mistake.
 
+// A panic would end the caller, which may be reading a damaged file.
+must not panic
+
 import ./src/expand { expand }
 import ./src/fold { fold, mark }
 import ./src/parse { parse }

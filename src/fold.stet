@@ -85,6 +85,8 @@ pub fn fold(signature: Signature, width: u32) -> Text {
 type Piece = text(Str) | part(Id, Size) | detail(Id, Size)
 
 fn second_piece(form: Binary, second: Id, level: Size) -> Piece {
+  proved require level + 1 <= 1 << 56
+
   if has_detail(form) { :detail(second, level + 1) } else { :part(second, level) }
 }
 
@@ -131,6 +133,8 @@ fn Layout.draw(self, start: Piece, width: Size, depth: Size = 0, spare: Size = 0
 // Pushes what a part is made of, so that its leftmost piece is last.
 fn Layout.push_pieces(self, edit pending: List<Piece>, id: Id, level: Size) {
   from self
+
+  proved require is_in(@parts.list, :part(id, level))
 
   match @parts.list[id] {
     :name(name) => pending.push(:text(name))

@@ -4,7 +4,9 @@
 
 part proofs/parse
 
-import ./parts { Binary, Id, Part, Parts, Signature, Unary, spelling }
+import ./parts {
+  Binary, Id, Part, Parts, Signature, Unary, is_one_function, is_used, refers_to, spelling,
+}
 import ./problem { Problem }
 import ./tokens { Lexeme, Sign, in_standard_spacing, tokenize, tokens_text }
 
@@ -46,9 +48,8 @@ pub fn parse(text: [u8]) -> Signature fails Problem {
     parser.accept(token.lexeme) catch _ { fail :bad_signature(token.at) }
   }
 
-  root = parser.finish() catch _ { fail :bad_signature(text.size) }
-  if Signature.of(parser.parts) is some(signature) and signature.root == root { return signature }
-  panic("each part that was read is inside the function")
+  parser.finish() catch _ { fail :bad_signature(text.size) }
+  Signature.of(parser.parts) else panic("each part that was read is inside the function")
 }
 
 fn Parser.accept(edit self, lexeme: Lexeme) fails Unexpected {
@@ -127,17 +128,20 @@ fn Parser.accept_trailing(edit self, sign: Sign) fails Unexpected {
   }
 }
 
-// Returns the function, once there are no more tokens.
-fn Parser.finish(edit self) -> Id fails Unexpected {
+// Checks that the tokens made up a function, once there are no more.
+fn Parser.finish(edit self) fails Unexpected {
   proved require @is_sound()
+  claim if succeeds { is_one_function(@parts.list) }
   claim if succeeds {
-    @is_sound() and spelling(@parts.list, result) == (old self).text()
+    spelling(@parts.list, @parts.list.size - 1) == (old self).text()
   }
 
   @close_unbracketed()
   root = @current else fail Unexpected {}
   if not @open.is_empty() or not @parts.list[root].is_function() { fail Unexpected {} }
-  root
+
+  // Nothing can refer to the last part, so that's the function.
+  prove not is_used(@parts.list, @parts.list.size - 1)
 }
 
 // Makes the current part the first operand of a new one.
@@ -185,7 +189,8 @@ fn Parser.close_innermost(edit self) fails Unexpected {
 
 // Makes `part` the current one, and stores it unless it has been seen before.
 fn Parser.complete(edit self, part: Part) fails Unexpected {
-  proved require @is_sound()
+  proved require @has_valid_ids()
+  proved require every id in 0..@parts.list.size { @holds(id) or refers_to(part, id) }
   claim if succeeds {
     @is_sound()
       and @text() == open_text(old @parts.list, old @open) + part_text(old @parts.list, part)

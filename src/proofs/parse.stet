@@ -2,7 +2,16 @@
 
 part of parse
 
+// Every part is inside a later one, or is waiting to be.
 spec fn Parser.is_sound(self) -> Bool {
+  @has_valid_ids() and every id in 0..@parts.list.size { @holds(id) or @current == id }
+}
+
+spec fn Parser.holds(self, id: Int) -> Bool {
+  is_used(@parts.list, id) or any open in @open { open is :binary(_, first) and first == id }
+}
+
+spec fn Parser.has_valid_ids(self) -> Bool {
   (every part, id in @ids { id < @parts.list.size and @parts.list[id] == part })
     and refer_below(@open, @parts.list.size)
     and if @current is some(id) { id < @parts.list.size } else { true }
