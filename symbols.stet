@@ -2,8 +2,9 @@
 //
 // Input is taken as bytes, so text that isn't UTF-8 is refused like any other mistake.
 
-// A panic would end the caller, which may be reading a damaged file.
+// The caller may be reading a damaged file, and a panic would end it.
 must not panic
+must terminate
 
 import ./src/expand { expand }
 import ./src/fold { fold, mark }

@@ -1,6 +1,6 @@
 // Writes a part out in full, following its back references.
 
-import ./parts { Id, Part, Parts, spelling }
+import ./parts { Id, Part, Parts, expanded_count, spelling }
 
 // A short list of parts can stand for more text than any number could count, so sizes stop at this,
 // which is more than any limit.
@@ -46,6 +46,11 @@ spec fn pending_text(parts: [Part], pending: [Piece]) -> [u8] {
   text + pending_text(parts, pending[..pending.size - 1])
 }
 
+// An upper bound on the passes that a stack of pieces takes to write.
+spec fn passes_left(parts: [Part], pending: [Piece]) -> Int {
+  pending.sum(piece => if piece is :part(id) { 3 * expanded_count(parts, id) } else { 1 })
+}
+
 // Returns the text of the part `root`, or none if that's longer than `limit`.
 pub fn expand(parts: Parts, root: Id, limit: u32) -> Text? {
   require root < parts.list.size
@@ -62,6 +67,7 @@ pub fn expand(parts: Parts, root: Id, limit: u32) -> Text? {
     }
 
     invariant out.bytes + pending_text(parts.list, pending) == spelling(parts.list, root)
+    decreases passes_left(parts.list, pending)
 
     match piece {
       :text(text) => out.add(text)

@@ -7,7 +7,9 @@
 part proofs/fold
 
 import ./expand { CappedSize, expand, full_sizes, too_large }
-import ./parts { Binary, Id, Part, Parts, Signature, is_name, refers_only_below, spelling }
+import ./parts {
+  Binary, Id, Part, Parts, Signature, expanded_count, is_name, refers_only_below, spelling,
+}
 
 // No signature has a dot, so this can't be taken for part of one.
 pub const mark = "..."
@@ -111,6 +113,7 @@ fn Layout.draw(self, start: Piece, width: Size, depth: Size = 0, spare: Size = 0
     invariant out.bytes + pending_text(@parts.list, pending) == piece_text(@parts.list, start)
       or out.contains(mark)
       or pending.has(:text(mark))
+    decreases passes_left(@parts.list, pending)
 
     match piece {
       :text(text) => {
@@ -161,6 +164,8 @@ fn Layout.unfold(self, edit pending: List<Piece>, detail: Id, level: Size, room:
   claim result <= room and every waiting in pending { is_in(@parts.list, waiting) }
   claim pending_size(@parts.list, pending, level - 1) + result
     <= pending_size(@parts.list, old pending, level - 1) + mark.size + room
+  claim passes_left(@parts.list, pending)
+    <= passes_left(@parts.list, old pending) + 6 * expanded_count(@parts.list, detail)
   claim pending == old pending + [:part(detail, level)] or pending.has(:text(mark))
 
   growth = @outline_sizes[detail] - mark.size
@@ -174,6 +179,7 @@ fn Layout.unfold(self, edit pending: List<Piece>, detail: Id, level: Size, room:
   var items = detail
   while @parts.list[items] is :binary(:list, leading, _) {
     invariant items <= detail and pending == old pending + [:text(mark)]
+    invariant expanded_count(@parts.list, items) <= expanded_count(@parts.list, detail)
 
     items = leading
     if @outline_sizes[items] + Binary.list.between.size <= room {

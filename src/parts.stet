@@ -100,6 +100,19 @@ pub spec fn spelling(parts: [Part], id: Int) -> [u8] {
   }
 }
 
+// How many parts this one expands to, counting each repeat.
+pub spec fn expanded_count(parts: [Part], id: Int) -> Int {
+  claim result >= 1
+  decreases max(id, 0)
+
+  if not 0 <= id < parts.size or not refers_only_below(parts[id], id) { return 1 }
+  match parts[id] {
+    :name(_) => 1
+    :unary(_, operand) => 1 + expanded_count(parts, operand)
+    :binary(_, first, second) => 1 + expanded_count(parts, first) + expanded_count(parts, second)
+  }
+}
+
 pub fn Parts.new() -> Parts { Parts { list: [] } }
 
 // Returns none, and adds nothing, if the part can't follow those that are there.

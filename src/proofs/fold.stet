@@ -64,3 +64,12 @@ spec fn is_in(parts: [Part], piece: Piece) -> Bool {
     :part(id, level) | :detail(id, level) => id + level < parts.size
   }
 }
+
+// An upper bound on the passes that a stack of pieces takes to draw.
+spec fn passes_left(parts: [Part], pending: [Piece]) -> Int {
+  pending.sum(piece => match piece {
+    :text(_) => 1
+    :part(id, _) => 6 * expanded_count(parts, id)
+    :detail(id, _) => 6 * expanded_count(parts, id) + 1
+  })
+}
