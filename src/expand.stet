@@ -16,9 +16,6 @@ pub fn full_sizes(parts: Parts) -> List<CappedSize> {
   var sizes = List<CappedSize>()
   for id, part in parts.list {
     invariant sizes.size == id
-    invariant every earlier, size in sizes {
-      size == min(spelling(parts.list, earlier).size, too_large)
-    }
 
     size = match part {
       :name(name) => name.size

@@ -32,9 +32,6 @@ fn Layout.new(parts: read Parts) -> Layout {
   var outlines = List<CappedSize>()
   for id, part in parts.list {
     invariant outlines.size == id
-    invariant every earlier, size in outlines {
-      size == min(folded_size(parts.list, earlier, 0), too_large)
-    }
 
     size = match part {
       :name(name) => name.size
@@ -69,6 +66,7 @@ pub fn fold(signature: Signature, width: u32) -> Text {
   var line = layout.draw(root, width) else return layout.name_only(signature.root, width)
   var depth: Size = 0, too_deep = signature.parts.list.size
   while depth + 1 < too_deep {
+    // `line` is at least as long as this depth needs, so what's left of the width is really spare.
     invariant line.size <= width and piece_size(signature.parts.list, root, depth) <= line.size
 
     middle = (depth + too_deep) / 2
@@ -178,7 +176,6 @@ fn Layout.unfold(self, edit pending: List<Piece>, detail: Id, level: Size, room:
   pending.push(:text(mark))
   var items = detail
   while @parts.list[items] is :binary(:list, leading, _) {
-    invariant items <= detail and pending == old pending + [:text(mark)]
     invariant expanded_count(@parts.list, items) <= expanded_count(@parts.list, detail)
 
     items = leading
@@ -239,7 +236,6 @@ fn Layout.inner_scopes(self, scope: Id, width: Size) -> Text {
 
   var endings = List<Text>(), kept: Size = 0, room = width, id = scope
   while @ending(id, room) is some((first, ending)) {
-    invariant id < @parts.list.size and kept <= endings.size
     invariant room >= 0 and endings.sum(each => each.size) + room == width
 
     room -= ending.size

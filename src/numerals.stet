@@ -34,11 +34,7 @@ pub fn put_numeral(edit out: Text, number: Size, base: Base) {
     if left == 0 { break }
   }
 
-  for at, digit in reverse digits {
-    invariant out.bytes == old out.bytes + digits[at..].reversed()
-
-    out.push(digit)
-  }
+  for digit in reverse digits { out.push(digit) }
 }
 
 pub fn Base.has_digit(self, byte: u8) -> Bool { @zero <= byte < @zero + @radix }

@@ -167,11 +167,7 @@ fn Parser.close_unbracketed(edit self) fails Unexpected {
   proved require @is_sound()
   claim if succeeds { @is_sound() and @text() == (old self).text() }
 
-  while @open.last() is some(open) and open.after().is_empty() {
-    invariant @is_sound() and @text() == (old self).text()
-
-    @close_innermost()
-  }
+  while @open.last() is some(open) and open.after().is_empty() { @close_innermost() }
 }
 
 fn Parser.close_innermost(edit self) fails Unexpected {

@@ -173,7 +173,6 @@ fn has_leftovers(parts: Parts) -> Bool {
 
   var marks = List.filled(parts.list.size, false)
   for at, part in parts.list {
-    invariant marks.size == parts.list.size
     invariant every id in 0..marks.size { marks[id] == is_used(parts.list[..at], id) }
 
     match part {

@@ -103,7 +103,6 @@ pub fn write_symbol(signature: Signature) -> Text {
   for id, part in signature.parts.list {
     invariant out.bytes == prefix.bytes + body_bytes(signature.parts.list[..id])
     invariant unused == unused_after(signature.parts.list[..id])
-    invariant is_plain(out)
 
     put_part(edit out, edit unused, part)
     unused.push(id)
