@@ -13,3 +13,14 @@
 5. I never get more text than my limit or width, and a damaged or hostile symbol can't crash or hang my tool.
 6. If anything is left out of a printed signature, I can see where.
 7. The deepest details are folded first, and nothing is folded if it all fits.
+
+## Other rules that a user would notice
+- Only functions have symbols. A variable's name, a tuple, a negative number and a variadic `...` are refused. Since no signature has a dot, `...` always means that something was folded.
+- `const`, `mut` and `volatile` can't be names. A type of two words, such as `unsigned long`, needs a name of one.
+- A width under 3 is refused, since the mark wouldn't fit.
+- Every symbol ends in `E`, and one that's cut short is refused. There's no checksum, so a changed byte can give another valid symbol.
+- A symbol is refused if it has a padded number, a needless reference or a part that's never used. One that spells a repeated part out again is accepted, though `encode` never writes one.
+- `ksym encode` and `ksym decode` stop at the first bad line, with status 1. Bad usage gives 2.
+- `ksym trace` looks up each line that's just a hexadecimal number, and passes the others through. The width is for the signature alone, without the address, the offset or a note on damage.
+- An address belongs to the smallest function that holds it, and shows `??` if none does. Symbols that have no size or aren't code are ignored, and a file with no others is refused.
+- `ksym trace` prints a name that isn't a packed symbol as it is, cut to the width. If it's a damaged one, the reason follows.

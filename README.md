@@ -1,5 +1,63 @@
 # Compact symbol names
-A library for C that packs function signatures into linker symbols, and unpacks them for crash listings.
+A library for C that packs function signatures into linker symbols, and unpacks them for crash listings. Repeated parts are written once and then referred back to. `ksym` is a small C tool that uses it, and does the symbol files and address lookup.
+
+## Try it
+```sh
+stet release symbols.stet --lib c -o out
+cc -O2 -iquote out hosts/c/ksym.c out/libsymbols.a -pthread -o out/ksym
+```
+```console
+$ echo 'swap(Vec<T>, Vec<T>)' | out/ksym encode
+_K4swap3Vec1TG_dLCE
+$ echo _K4swap3Vec1TG_dLCE | out/ksym decode 100
+swap(Vec<T>, Vec<T>)
+$ out/ksym trace demo/kernel.sym 60 < demo/crash.log
+PANIC: page fault
+ffffffff80100012  isr_common +0x12
+ffffffff8010082c  mm::unmap(*mut PageTable, usize) +0x4c
+ffffffff80100518  fs::Cache<Map<...>>::evict(&mut fs::Cache<...>, ...) -> ... +0xd8
+ffffffff801002a4  sched::run(CpuId)::pick_next(&mut sched::Queue<...>) -> ... +0xa4
+ffffffff801000f1  kmain(&BootInfo) +0xb1
+```
+100 is the most bytes to expand, and 60 is the width for each signature. For your own kernel, make the symbol file with `nm -S kernel.elf > kernel.sym`.
+
+## Calling it from C
+| Call | Gives |
+|-|-|
+| `symbols_encode(signature)` | The symbol |
+| `symbols_decode(symbol, limit)` | The whole signature, or `too_long` if that has more than `limit` bytes |
+| `symbols_fit(symbol, width)` | The signature in at most `width` columns, with `...` for what's folded |
+| `symbols_explain(&problem)` | A message for a refusal |
+
+```c
+#include <stdio.h>
+#include <string.h>
+#include "symbols.h"
+
+int main(void) {
+  const char *name = "_K4swap3Vec1TG_dLCE";
+  symbols_Bytes symbol = {.data = (const uint8_t *)name, .size = strlen(name)};
+  symbols_TextOrProblem line = symbols_fit(symbol, 18);
+  if (line.kind != symbols_TextOrProblem_ok) return 1;
+
+  printf("%.*s\n", (int)line.ok.size, line.ok.data);  // swap(Vec<T>, ...)
+  symbols_drop_Text(&line.ok);
+}
+```
+Text has no zero byte after it, and is yours to free with `symbols_drop_Text`. The library keeps no state. It aborts if memory runs out, unless the call is inside `symbols_TRY`, so choose a limit that you can afford.
+
+## Signatures
+```text
+function = path "(" [types] ")" ["->" type]
+path     = [(path | path "(" [types] ")") "::"] name ["<" types ">"]
+type     = path | function | prefix type | "[" type "]" | "[" type ";" type "]"
+prefix   = "*" | "&" | "const" | "mut" | "volatile"
+types    = type {"," type}
+```
+A name is ASCII letters, digits and `_`, so `16` is one too. A function can be a scope, as in `run(CpuId)::helper()`, and a type, as in `*fn(&Frame) -> bool`. Spaces between tokens don't matter, and a signature always decodes with the spacing shown here.
+
+## Folding
+A list of generic arguments, a list of parameters and a result are each one level deeper than what they belong to. The deepest level is folded first, an item at a time from the right. Whatever is no longer than `...` isn't folded by itself. If that isn't enough, all that follows the function's name goes, then its scopes from the outside in, and last the end of the name.
 
 ## The scheme
 A symbol is `_K`, then the signature's distinct parts, and then `E`. A part comes after the parts that it's built from, and parts are numbered in that order, in base 26: `a`, `b`, … `z`, `ba`, `bb`.
@@ -19,3 +77,20 @@ A name is its size and then its bytes, as in `5alloc`, with `_` between them if 
 An operand takes no bytes if it's the newest part that hasn't been taken that way yet, and `y` is taken before `x`. Otherwise it's a back reference, which is a part's number just before the letter. Where there are two operands, a reference for `y` comes first, and one for `x` begins with `_`.
 
 So `swap(Vec<T>, Vec<T>)` is `_K4swap3Vec1TG_dLCE`. Its parts are `swap`, `Vec`, `T`, `Vec<T>`, the list and the call, and `_d` refers back to `Vec<T>`.
+
+## What's proved
+These hold for every input, as long as there's enough memory. They're claimed in symbols.stet, proved.stet and src/parts.stet.
+- Once a signature is encoded, decoding gives it back in standard spacing, or says `too_long` exactly when it's longer than the limit.
+- Two signatures get the same symbol only if they differ in nothing but spacing.
+- A symbol is `_K` followed by letters, digits and `_`.
+- A symbol is only accepted if each of its references points to a part that's already complete.
+- A decoded signature is never longer than the limit, and a fitted one is never wider than the width.
+- Any symbol that decodes can be fitted to any width from 3 up. The line is the whole signature if that fits, and otherwise has `...` in it.
+- Encoding, decoding and fitting always end, and never panic.
+
+## What's only tested
+- That `encode` accepts all of the grammar above and nothing else, uses the letters above, and writes a repeated part only once.
+- Which details are folded, and that each of them has its own mark. This is compared with a slow model, on generated signatures.
+- Which problem a refusal reports, and at which byte.
+- That it's quick on hostile input: nesting 200,000 deep, and a symbol that doubles its text 100,000 times.
+- All of `ksym`, including symbols that have been through a real compiler and linker. test/hosts.sh runs those tests, and needs cc, nm and python3.

@@ -150,3 +150,13 @@ class Tracing(unittest.TestCase):
             output("trace", self.table, 80, text="\n".join(starts[symbol] for symbol in symbols)).splitlines(),
             [f"{starts[symbol]}  {signature} +0x0" for symbol, signature in zip(symbols, signatures)],
         )
+
+
+class Readme(unittest.TestCase):
+    def test_the_session_is_as_shown(self):
+        top = pathlib.Path(__file__).parents[2]
+        session = (top / "README.md").read_text().split("```console\n")[1].split("```")[0]
+        for example in session.split("$ ")[1:]:
+            command, shown = example.split("\n", 1)
+            command = command.replace("out/ksym", '"$KSYM"')
+            self.assertEqual(subprocess.check_output(command, shell=True, cwd=top, text=True), shown)
