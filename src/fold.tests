@@ -47,6 +47,30 @@ test "a name with no scope is cut short" {
   expect folded("schedule(Task)", 7) == "sche..."
 }
 
+test "an array's length is at the array's level, and its own details are folded" {
+  signature = "f([Box<Page>; size_of<Frame>(Arch)])"
+  (width, line) = each(
+    (35, "f([Box<Page>; size_of<Frame>(...)])"),
+    (34, "f([Box<Page>; size_of<...>(...)])"),
+    (32, "f([Box<...>; size_of<...>(...)])"),
+    (31, "f(...)"),
+  )
+
+  expect folded(signature, u32(width)) == line
+}
+
+test "a long scope goes whole, and a long name is cut" {
+  signature = "architecture_specific::mm::invalidate_translation_cache(Range)"
+  (width, line) = each(
+    (59, "architecture_specific::mm::invalidate_translation_cache..."),
+    (57, "...::mm::invalidate_translation_cache..."),
+    (39, "...::invalidate_translation_cache..."),
+    (35, "...::invalidate_translation_cach..."),
+  )
+
+  expect folded(signature, u32(width)) == line
+}
+
 // A slow model, which writes a line for each amount of detail. It shows all of the levels down to
 // `depth`, and `items` items of the next.
 type Model { depth: Int, items: Int }
@@ -75,12 +99,12 @@ fn Model.arguments(edit self, types: [Type], level: Int) -> Text {
 fn Model.path(edit self, path: Path, level: Int) -> Text {
   var out = ""
   for scope in path.scopes {
-    out.add(scope.name.word + @arguments(scope.arguments, level))
+    out.add(scope.name.word() + @arguments(scope.arguments, level))
     if scope.parameters is some(parameters) { out.add("({@detail(parameters, level + 1)})") }
     out.add("::")
   }
 
-  out + path.name.word + @arguments(path.arguments, level)
+  out + path.name.word() + @arguments(path.arguments, level)
 }
 
 fn Model.function(edit self, function: Function, level: Int) -> Text {
@@ -96,13 +120,13 @@ fn Model.item(edit self, item: Type, level: Int) -> Text {
     :function(function) => @function(function, level)
     :prefixed(prefix, inner) => prefix.word + @item(inner, level)
     :slice(inner) => "[{@item(inner, level)}]"
-    :array(inner) => "[{@item(inner, level)}; 16]"
+    :array(inner, length) => "[{@item(inner, level)}; {@item(length, level)}]"
   }
 }
 
 // Returns the ways to show only a function's name, from the least detail to the most.
 fn model_names(path: Path) -> List<Text> {
-  name = path.name.word
+  name = path.name.word()
   lead = if path.scopes.is_empty() { "" } else { "...::" }
   var lines: List<Text> = ["..."]
   for size in 1..=name.size { lines.push("{lead}{name[..size]}...") }

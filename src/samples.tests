@@ -10,13 +10,27 @@ pub const samples: List<Text> = [
   "_start::__init::0(_, _1, a_name_that_is_quite_long)",
 ]
 
-// There are few names, so that parts often repeat.
-pub table Name | word: Str {
-  t            | "T"
-  vec          | "Vec"
-  under        | "_x"
-  number       | "16"
-  mutex        | "mutex"
+// There are few of these, so that parts often repeat.
+pub table CommonName | word: Str {
+  t                  | "T"
+  vec                | "Vec"
+  under              | "_x"
+  number             | "16"
+  mutex              | "mutex"
+}
+
+// Any other name is a stretch of this, so it can begin with any kind of byte, and its size can have
+// three digits. A name that's cut in the wrong place reads differently.
+const alphabet = "abcdefghijklmnopqrstuvwxyz_0123456789ABCDEFGHIJKLMNOPQRSTUVWXYZ"
+
+pub type NameSize = Int where 1 <= it <= 120
+pub type Name = common(CommonName) | other(u8, NameSize)
+
+pub fn Name.word(self) -> Text {
+  match self {
+    :common(name) => name.word
+    :other(start, size) => alphabet.repeat(6)[start..start + size]
+  }
 }
 
 pub table Prefix | word: Str {
@@ -27,7 +41,12 @@ pub table Prefix | word: Str {
   volatile       | "volatile "
 }
 
-pub type Type = path(Path) | function(Function) | prefixed(Prefix, Type) | slice(Type) | array(Type)
+pub type Type =
+  | path(Path)
+  | function(Function)
+  | prefixed(Prefix, Type)
+  | slice(Type)
+  | array(Type, Type)
 
 pub data Segment { name: Name, arguments: List<Type>, parameters: List<Type>? }
 pub data Path { scopes: List<Segment>, name: Name, arguments: List<Type> }
@@ -36,7 +55,7 @@ pub data Function { path: Path, parameters: List<Type>, result: Type? }
 pub fn listed(types: [Type]) -> Text { types.map(item => item.written()).join(", ") }
 
 fn generic(name: Name, arguments: [Type]) -> Text {
-  if arguments.is_empty() { name.word } else { "{name.word}<{listed(arguments)}>" }
+  if arguments.is_empty() { name.word() } else { "{name.word()}<{listed(arguments)}>" }
 }
 
 fn Path.written(self) -> Text {
@@ -61,6 +80,6 @@ fn Type.written(self) -> Text {
     :function(function) => function.written()
     :prefixed(prefix, inner) => "{prefix.word}{inner.written()}"
     :slice(inner) => "[{inner.written()}]"
-    :array(inner) => "[{inner.written()}; 16]"
+    :array(inner, length) => "[{inner.written()}; {length.written()}]"
   }
 }
