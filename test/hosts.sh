@@ -3,5 +3,15 @@
 set -eu
 
 stet build --lib c symbols.stet -o dist/c
-cc -O2 -Wall -Wextra -iquote dist/c hosts/c/ksym.c dist/c/libsymbols.a -pthread -o dist/ksym
-KSYM="$PWD/dist/ksym" python3 -B -m unittest discover -s hosts/c
+
+# The arguments go to the C compiler.
+build_and_test() {
+  cc -Wall -Wextra -iquote dist/c "$@" hosts/c/ksym.c dist/c/libsymbols.a -pthread -o dist/ksym
+  KSYM="$PWD/dist/ksym" python3 -B -m unittest discover -s hosts/c
+}
+
+build_and_test -O2
+
+# A sanitizer's usual status is 1, which a test would take for ksym refusing its input.
+export ASAN_OPTIONS=exitcode=99:detect_leaks=1 UBSAN_OPTIONS=exitcode=99
+build_and_test -O1 -g -fsanitize=address,undefined -fno-sanitize-recover=all dist/c/symbols_rt.c

@@ -119,11 +119,33 @@ class Tracing(unittest.TestCase):
         self.assertEqual(self.shown("interrupt_entry", 15), "interrupt_entry")
         self.assertEqual(self.shown("interrupt_entry", 14), "interrupt_e...")
         self.assertEqual(self.shown("_K1fF", 20), "_K1fF (damaged symbol, at byte 5)")
+        self.assertEqual(self.shown("_K1fF", 3), "... (damaged symbol, at byte 5)")
 
     def test_a_useless_symbol_file_is_reported(self):
         self.assertEqual(run("trace", self.table, 20)[:2], (1, ""))
         self.table.write_text("0000000000001000 T no_size\n")
         self.assertEqual(run("trace", self.table, 20)[:2], (1, ""))
+
+    def test_a_symbol_file_that_cannot_be_read_is_reported(self):
+        self.assertEqual(run("trace", self.folder, 20), (1, "", f"ksym: {self.folder}: Is a directory\n"))
+
+    def test_a_line_of_the_symbol_file_may_end_anywhere(self):
+        line = "0x2000 10 T _K1gFE"
+        for size in range(len("0x2000 10 T ")):
+            self.table.write_text(f"\n\0\n\xff\n1000 10 T _K1fFE\n{line[:size]}", encoding="latin-1")
+            self.assertEqual(
+                output("trace", self.table, 20, text="1000\n2000\n\n0x\n1000\0\n"),
+                "0000000000001000  f() +0x0\n0000000000002000  ??\n\n0x\n1000\0\n",
+            )
+
+    def test_a_large_table_keeps_every_function(self):
+        numbers = range(2000)
+        symbols = output("encode", text="".join(f"f{i}()\n" for i in numbers)).split()
+        self.table.write_text("".join(f"{16 * i:x} 10 T {symbols[i]}\n" for i in numbers))
+        self.assertEqual(
+            output("trace", self.table, 20, text="".join(f"{16 * i + 15:x}\n" for i in numbers)).splitlines(),
+            [f"{16 * i + 15:016x}  f{i}() +0xf" for i in numbers],
+        )
 
     def test_a_bomb_is_folded(self):
         self.assertEqual(self.shown(bomb(100_000), 30), "f(P<P<P<...>, ...>, P<...>>)")
