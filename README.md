@@ -44,7 +44,7 @@ int main(void) {
   symbols_drop_Text(&line.ok);
 }
 ```
-Text has no zero byte after it, and is yours to free with `symbols_drop_Text`. The library keeps no state. It aborts if memory runs out, unless the call is inside `symbols_TRY`, so choose a limit that you can afford.
+Text has no zero byte after it, and is yours to free with `symbols_drop_Text`. The library keeps no state. It aborts if memory runs out, unless the call is inside `symbols_TRY`, so choose a limit that you can afford. Text that was made inside `symbols_TRY` has to be freed inside one too, with the same heap, and is lost if a later call on that heap runs out.
 
 ## Signatures
 ```text
@@ -93,4 +93,7 @@ These hold for every input, as long as there's enough memory. They're claimed in
 - Which details are folded, and that each of them has its own mark. This is compared with a slow model, on generated signatures.
 - Which problem a refusal reports, and at which byte.
 - That it's quick on hostile input: nesting 200,000 deep, and a symbol that doubles its text 100,000 times.
-- All of `ksym`, including symbols that have been through a real compiler and linker. test/hosts.sh runs those tests, and needs cc, nm and python3.
+- All of `ksym`, including symbols that have been through a real compiler and linker.
+- The examples above, and running out of memory, both outside `symbols_TRY` and at each allocation of a call inside it.
+
+test/hosts.sh runs the tests from C twice, the second time under the address, leak and undefined-behavior sanitizers. It needs cc with those, nm and python3.

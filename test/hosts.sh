@@ -4,10 +4,11 @@ set -eu
 
 stet build --lib c symbols.stet -o dist/c
 
-# The arguments go to the C compiler.
+# The arguments go to the C compiler, for ksym and for the programs that the tests build.
 build_and_test() {
-  cc -Wall -Wextra -iquote dist/c "$@" hosts/c/ksym.c dist/c/libsymbols.a -pthread -o dist/ksym
-  KSYM="$PWD/dist/ksym" python3 -B -m unittest discover -s hosts/c
+  flags="-Wall -Wextra -iquote dist/c $* dist/c/libsymbols.a -pthread"
+  cc hosts/c/ksym.c $flags -o dist/ksym
+  KSYM="$PWD/dist/ksym" LIBRARY_FLAGS="$flags" python3 -B -m unittest discover -s hosts/c
 }
 
 build_and_test -O2

@@ -1,9 +1,12 @@
-"""Runs the built ksym, whose path is in KSYM."""
+"""Runs the built ksym, whose path is in KSYM, and builds other callers with LIBRARY_FLAGS."""
 import os
 import pathlib
+import signal
 import subprocess
 import tempfile
 import unittest
+
+TOP = pathlib.Path(__file__).parents[2]
 
 
 def run(*args, text=""):
@@ -174,11 +177,39 @@ class Tracing(unittest.TestCase):
         )
 
 
+def readme_block(language):
+    return (TOP / "README.md").read_text().split(f"```{language}\n")[1].split("```")[0]
+
+
 class Readme(unittest.TestCase):
+    def build(self, source):
+        """Returns a function that runs the C program."""
+        folder = tempfile.TemporaryDirectory()
+        self.addCleanup(folder.cleanup)
+        program = pathlib.Path(folder.name) / "program"
+        program.with_suffix(".c").write_text(source)
+        flags = os.environ["LIBRARY_FLAGS"].split()
+        subprocess.run(["cc", program.with_suffix(".c"), *flags, "-o", program], cwd=TOP, check=True)
+        return lambda *args: subprocess.run([program, *args], cwd=folder.name, capture_output=True, text=True, timeout=60)
+
     def test_the_session_is_as_shown(self):
-        top = pathlib.Path(__file__).parents[2]
-        session = (top / "README.md").read_text().split("```console\n")[1].split("```")[0]
-        for example in session.split("$ ")[1:]:
+        for example in readme_block("console").split("$ ")[1:]:
             command, shown = example.split("\n", 1)
             command = command.replace("out/ksym", '"$KSYM"')
-            self.assertEqual(subprocess.check_output(command, shell=True, cwd=top, text=True), shown)
+            self.assertEqual(subprocess.check_output(command, shell=True, cwd=TOP, text=True), shown)
+
+    def test_the_c_example_prints_what_its_comment_says(self):
+        source = readme_block("c")
+        comment = source.split("// ")[1].splitlines(keepends=True)[0]
+        done = self.build(source)()
+        self.assertEqual((done.returncode, done.stdout, done.stderr), (0, comment, ""))
+
+    def test_running_out_of_memory_aborts_unless_it_is_inside_try(self):
+        program = self.build((TOP / "hosts/c/out_of_memory.c").read_text())
+        for args, status, out in [
+            (["starved"], 0, "carried on\n"),
+            (["capped", bomb(24)], 0, "carried on\n"),
+            (["unguarded"], -signal.SIGABRT, ""),
+        ]:
+            done = program(*args)
+            self.assertEqual((done.returncode, done.stdout), (status, out), done.stderr)
