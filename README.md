@@ -85,12 +85,12 @@ These hold for every input, as long as there's enough memory. They're claimed in
 - A symbol is `_K` followed by letters, digits and `_`.
 - A symbol is only accepted if each of its references points to a part that's already complete.
 - A decoded signature is never longer than the limit, and a fitted one is never wider than the width.
-- Any symbol that decodes can be fitted to any width from 3 up. The line is the whole signature if that fits, and otherwise has `...` in it.
+- Any symbol that decodes can be fitted to any width from 3 up. The line is the whole signature if that fits. Otherwise it's the signature with one or more stretches each replaced by `...`, so nothing is dropped without a mark, nothing is added or moved, and no mark stands for nothing. No signature has a dot of its own.
 - Encoding, decoding and fitting always end, and never panic.
 
 ## What's only tested
 - That `encode` accepts all of the grammar above and nothing else, uses the letters above, and writes a repeated part only once.
-- Which details are folded, and that each of them has its own mark. This is compared with a slow model, on generated signatures.
+- Which stretches are folded: that they're the deepest details, and no more than the width calls for. This is compared with a slow model, on generated signatures.
 - Which problem a refusal reports, and at which byte.
 - That it's quick on hostile input: nesting 200,000 deep, and a symbol that doubles its text 100,000 times.
 - All of `ksym`, including symbols that have been through a real compiler and linker.

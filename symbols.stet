@@ -7,9 +7,10 @@ must not panic
 must terminate
 
 import ./src/expand { expand }
-import ./src/fold { fold, mark }
+import ./src/fold { fold }
+import ./src/marks { abridges, mark, whole_or_marked }
 import ./src/parse { parse }
-import ./src/parts { Signature }
+import ./src/parts { Signature, spelling_has_no_dot }
 import ./src/problem { Problem }
 import ./src/scheme { is_plain, is_symbol_of, read_symbol, write_symbol }
 import ./src/tokens { in_standard_spacing }
@@ -34,6 +35,8 @@ export fn decode(symbol: [u8], limit: u32) -> Text fails Problem {
     result.size <= limit and any stored: Signature { is_symbol_of(symbol, stored) }
   }
 
+  // So a dot in a fitted line always belongs to a mark.
+  claim if succeeds { not result.has('.') }
   claim every stored: Signature {
     if is_symbol_of(symbol, stored) {
       if stored.text().size <= limit {
@@ -45,6 +48,7 @@ export fn decode(symbol: [u8], limit: u32) -> Text fails Problem {
   }
 
   signature = read_symbol(symbol)
+  proof spelling_has_no_dot(signature.parts, signature.root)
   expand(signature.parts, signature.root, limit) else fail :too_long
 }
 
@@ -58,6 +62,7 @@ export fn fit(symbol: [u8], width: u32) -> Text fails Problem {
   claim every stored: Signature {
     if is_symbol_of(symbol, stored) and width >= 3 {
       succeeds
+        and abridges(result, stored.text())
         and if stored.text().size <= width {
           result.bytes == stored.text()
         } else {
@@ -67,7 +72,10 @@ export fn fit(symbol: [u8], width: u32) -> Text fails Problem {
   }
 
   if width < mark.size { fail :too_narrow }
-  fold(read_symbol(symbol), width)
+  signature = read_symbol(symbol)
+  line = fold(signature, width)
+  proof whole_or_marked(line, signature.text())
+  line
 }
 
 // Returns a line that explains a problem to a person.

@@ -7,12 +7,11 @@
 part proofs/fold
 
 import ./expand { CappedSize, expand, full_sizes, too_large }
+import ./marks { abridged_in_turn, abridges, folding_more, mark, mark_hides, whole_is_kept }
 import ./parts {
   Binary, Id, Part, Parts, Signature, expanded_count, is_name, refers_only_below, spelling,
+  spelling_has_no_dot,
 }
-
-// No signature has a dot, so this can't be taken for part of one.
-pub const mark = "..."
 
 fn has_detail(form: Binary) -> Bool { form is :arguments | :parameters | :returning }
 
@@ -51,13 +50,10 @@ fn Layout.new(parts: read Parts) -> Layout {
 // Returns the most detailed line that fits.
 pub fn fold(signature: Signature, width: u32) -> Text {
   require width >= mark.size
-  claim result.size <= width
-  claim if signature.text().size <= width {
-    result.bytes == signature.text()
-  } else {
-    result.contains(mark)
-  }
+  claim result.size <= width and abridges(result, signature.text())
+  claim if signature.text().size <= width { result.bytes == signature.text() }
 
+  proof whole_is_kept(signature.text())
   if expand(signature.parts, signature.root, width) is some(whole) { return whole }
 
   // Each level makes the line longer, so a binary search finds the deepest that fits.
@@ -95,12 +91,12 @@ fn second_piece(form: Binary, second: Id, level: Size) -> Piece {
 fn Layout.draw(self, start: Piece, width: Size, depth: Size = 0, spare: Size = 0) -> Text? {
   proved require is_in(@parts.list, start) and spare < too_large - mark.size
   spec least = piece_size(@parts.list, start, depth)
+  spec whole = piece_text(@parts.list, start)
   claim if result is some(line) { line.size <= width and (spare > 0 or line.size == least) }
   claim if least + spare <= width { result is not none }
-  claim if result is some(line) {
-    line.bytes == piece_text(@parts.list, start) or line.contains(mark)
-  }
+  claim if result is some(line) { abridges(line, whole) }
 
+  proof whole_is_kept(whole)
   var out = "", pending: List<Piece> = [start], room = spare
   while pending.pop() is some(piece) {
     invariant out.size <= width
@@ -108,11 +104,10 @@ fn Layout.draw(self, start: Piece, width: Size, depth: Size = 0, spare: Size = 0
       and every waiting in pending { is_in(@parts.list, waiting) }
     invariant out.size + pending_size(@parts.list, pending, depth) + room <= least + spare
     invariant spare > 0 or out.size + pending_size(@parts.list, pending, depth) == least
-    invariant out.bytes + pending_text(@parts.list, pending) == piece_text(@parts.list, start)
-      or out.contains(mark)
-      or pending.has(:text(mark))
+    invariant abridges(out.bytes + pending_text(@parts.list, pending), whole)
     decreases passes_left(@parts.list, pending)
 
+    spec rest = pending_text(@parts.list, pending)
     match piece {
       :text(text) => {
         if out.size + text.size > width { return none }
@@ -122,9 +117,15 @@ fn Layout.draw(self, start: Piece, width: Size, depth: Size = 0, spare: Size = 0
       // Folding a detail that's no longer than the mark would gain nothing.
       :detail(id, level) if level <= depth or @full_sizes[id] <= mark.size =>
         pending.push(:part(id, level))
-      :detail(id, level) if level == depth + 1 and room > 0 =>
+      :detail(id, level) if level == depth + 1 and room > 0 => {
         room = @unfold(edit pending, id, level, room)
-      :detail(_, _) => pending.push(:text(mark))
+        proof cut_abridges(@parts, id, out, pending_text(@parts.list, pending), rest, whole)
+      }
+      :detail(id, _) => {
+        pending.push(:text(mark))
+        proof spelling_has_no_dot(@parts, id)
+        proof folding_more(out, spelling(@parts.list, id), rest, whole)
+      }
     }
   }
 
@@ -164,7 +165,11 @@ fn Layout.unfold(self, edit pending: List<Piece>, detail: Id, level: Size, room:
     <= pending_size(@parts.list, old pending, level - 1) + mark.size + room
   claim passes_left(@parts.list, pending)
     <= passes_left(@parts.list, old pending) + 6 * expanded_count(@parts.list, detail)
-  claim pending == old pending + [:part(detail, level)] or pending.has(:text(mark))
+  claim is_whole_or_cut(
+    pending_text(@parts.list, pending),
+    spelling(@parts.list, detail),
+    pending_text(@parts.list, old pending),
+  )
 
   growth = @outline_sizes[detail] - mark.size
   if growth <= room {
@@ -174,13 +179,21 @@ fn Layout.unfold(self, edit pending: List<Piece>, detail: Id, level: Size, room:
 
   // A list's first operand is the same list without its last item.
   pending.push(:text(mark))
+  proof cut_at(spelling(@parts.list, detail), 0, pending_text(@parts.list, old pending))
   var items = detail
-  while @parts.list[items] is :binary(:list, leading, _) {
+  while @parts.list[items] is :binary(:list, leading, last) {
     invariant expanded_count(@parts.list, items) <= expanded_count(@parts.list, detail)
+    invariant spelling(@parts.list, detail).starts_with(spelling(@parts.list, items))
 
+    proof spelling_has_no_dot(@parts, last)
     items = leading
     if @outline_sizes[items] + Binary.list.between.size <= room {
       pending.extend([:text(Binary.list.between), :part(items, level)])
+      proof cut_at(
+        spelling(@parts.list, detail),
+        spelling(@parts.list, items).size + 2,
+        pending_text(@parts.list, old pending),
+      )
       break
     }
   }
@@ -196,31 +209,61 @@ const scope_mark = "...::"
 // of the name.
 fn Layout.name_only(self, function: Id, width: Size) -> Text {
   require width >= mark.size and function < @parts.list.size
-  claim result.size <= width and result.contains(mark)
+  proved require @parts.list[function].is_function()
+  spec whole = spelling(@parts.list, function)
+  claim result.size <= width and abridges(result, whole)
 
   (scope, name) = @scope_and_name(function)
   room = width - mark.size
-  outer = scope else return name[..min(name.size, room)] + mark
+  outer = scope else {
+    proof rest_is_folded([], [], name[..min(name.size, room)], whole)
+    return name[..min(name.size, room)] + mark
+  }
 
+  spec scope_text = spelling(@parts.list, outer)
   ending = "::" + name
   if ending.size <= room and @draw(:part(outer, 0), room - ending.size) is some(scopes) {
+    proof rest_is_folded(scopes, scope_text, ending, whole)
     return scopes + ending + mark
   }
 
-  if room <= scope_mark.size { return mark }
+  if room <= scope_mark.size {
+    proof mark_hides([], [], whole)
+    return mark
+  }
+
   if scope_mark.size + name.size > room {
+    proof spelling_has_no_dot(@parts, outer)
+    proof mark_hides([], [], scope_text)
+    proof rest_is_folded(mark, scope_text, "::".bytes + name.bytes[..room - scope_mark.size], whole)
     return scope_mark + name[..room - scope_mark.size] + mark
   }
 
-  mark + @inner_scopes(outer, room - mark.size - ending.size) + ending + mark
+  inner = @inner_scopes(outer, room - mark.size - ending.size)
+  proof rest_is_folded(mark.bytes + inner.bytes, scope_text, ending, whole)
+  mark + inner + ending + mark
 }
 
 fn Layout.scope_and_name(self, function: Id) -> (Id?, Str) {
   require function < @parts.list.size
-  claim is_name(result.1) and if result.0 is some(scope) { scope < @parts.list.size } else { true }
+  proved require @parts.list[function].is_function()
+  spec whole = spelling(@parts.list, function)
+  claim is_name(result.1)
+    and if result.0 is some(scope) { is_scope(@parts.list, scope) } else { true }
+  claim goes_on_from(whole, qualifier(@parts.list, result.0) + result.1.bytes)
 
   var scope: Id? = none, id = function
   loop {
+    invariant id < @parts.list.size
+    invariant if scope is some(outer) {
+      is_scope(@parts.list, outer) and @parts.list[id] is :name(_)
+    } else {
+      id == function or is_scope(@parts.list, id)
+    }
+
+    invariant (id == function and scope is none)
+      or goes_on_from(whole, qualifier(@parts.list, scope) + spelling(@parts.list, id))
+
     match @parts.list[id] {
       :name(name) => return (scope, name)
       :binary(:member, outer, name) => (scope, id) = (outer, name)
@@ -231,12 +274,27 @@ fn Layout.scope_and_name(self, function: Id) -> (Id?, Str) {
 
 // Returns the outlines of the innermost scopes that fit in `width`, each with `::` before it.
 fn Layout.inner_scopes(self, scope: Id, width: Size) -> Text {
-  require scope < @parts.list.size
-  claim result.size <= width
+  proved require is_scope(@parts.list, scope)
+  spec whole = spelling(@parts.list, scope)
+  claim result.size <= width and abridges(mark.bytes + result.bytes, whole)
 
+  proof spelling_has_no_dot(@parts, scope)
+  proof mark_hides([], [], whole)
+  spec var passed: [u8] = []
   var endings = List<Text>(), kept: Size = 0, room = width, id = scope
   while @ending(id, room) is some((first, ending)) {
     invariant room >= 0 and endings.sum(each => each.size) + room == width
+    invariant is_scope(@parts.list, id) and whole == spelling(@parts.list, id) + passed
+    invariant abridges(last_first(endings), passed)
+    invariant kept <= endings.size and abridges(mark.bytes + last_first(endings[..kept]), whole)
+
+    spec hidden = spelling(@parts.list, first)
+    spec ending_text = spelling(@parts.list, id)[hidden.size..]
+    proof abridged_in_turn(ending, ending_text, last_first(endings), passed)
+    spec passed = ending_text + passed
+    proof spelling_has_no_dot(@parts, first)
+    proof mark_hides([], [], hidden)
+    proof abridged_in_turn(mark, hidden, ending.bytes + last_first(endings), passed)
 
     room -= ending.size
     endings.push(ending)
@@ -247,6 +305,7 @@ fn Layout.inner_scopes(self, scope: Id, width: Size) -> Text {
   var out = ""
   for at in reverse 0..kept {
     invariant out.size + endings[..at].sum(each => each.size) <= width
+    invariant out.bytes + last_first(endings[..at]) == last_first(endings[..kept])
 
     out.add(endings[at])
   }
@@ -256,14 +315,26 @@ fn Layout.inner_scopes(self, scope: Id, width: Size) -> Text {
 
 // Returns a part's first operand and the outline of what follows that, if it fits in `width`.
 fn Layout.ending(self, id: Id, width: Size) -> (Id, Text)? {
-  require id < @parts.list.size
-  claim if result is some((first, text)) { first < id and text.size <= width }
+  proved require is_scope(@parts.list, id)
+  claim if result is some((first, text)) {
+    first < id
+      and text.size <= width
+      and is_scope(@parts.list, first)
+      and spelling(@parts.list, id).starts_with(spelling(@parts.list, first))
+      and abridges(text, spelling(@parts.list, id)[spelling(@parts.list, first).size..])
+  }
 
   (first, text) = match @parts.list[id] {
     :name(_) => return none
-    :unary(form, operand) => (operand, copy form.after)
-    :binary(form, first, second) =>
-      (first, form.between + (try @draw(second_piece(form, second, 0), width)) + form.after)
+    :unary(form, operand) => {
+      proof whole_is_kept(form.after)
+      (operand, copy form.after)
+    }
+    :binary(form, first, second) => {
+      inside = try @draw(second_piece(form, second, 0), width)
+      proof ends_are_kept(form.between, inside, spelling(@parts.list, second), form.after)
+      (first, form.between + inside + form.after)
+    }
   }
 
   if text.size <= width { (first, text) } else { none }

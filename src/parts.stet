@@ -51,7 +51,7 @@ pub fn Part.rank(self) -> Rank {
   }
 }
 
-fn Part.ranks_within(self, highest: Rank) -> Bool { Int(@rank()) <= Int(highest) }
+pub fn Part.ranks_within(self, highest: Rank) -> Bool { Int(@rank()) <= Int(highest) }
 
 pub fn Binary.can_start_with(self, first: Part) -> Bool {
   if self is :returning { first.rank() is :call } else { first.ranks_within(@first) }
@@ -97,6 +97,22 @@ pub spec fn spelling(parts: [Part], id: Int) -> [u8] {
       + form.between.bytes
       + spelling(parts, second)
       + form.after.bytes
+  }
+}
+
+// So a mark can't be taken for part of a signature, and always stands for something.
+pub proof fn spelling_has_no_dot(parts: Parts, id: Int) {
+  require 0 <= id < parts.list.size
+  claim spelling(parts.list, id).size > 0 and not spelling(parts.list, id).has('.')
+  decreases id
+
+  match parts.list[id] {
+    :name(_) => {}
+    :unary(_, operand) => spelling_has_no_dot(parts, operand)
+    :binary(_, first, second) => {
+      spelling_has_no_dot(parts, first)
+      spelling_has_no_dot(parts, second)
+    }
   }
 }
 

@@ -73,3 +73,68 @@ spec fn passes_left(parts: [Part], pending: [Piece]) -> Int {
     :detail(id, _) => 6 * expanded_count(parts, id) + 1
   })
 }
+
+// Whether `line` is `text`, or else some of its start and a mark, and then `rest`.
+spec fn is_whole_or_cut(line: [u8], text: [u8], rest: [u8]) -> Bool {
+  line == text + rest or any kept in 0..text.size { line == cut_text(text, kept) + rest }
+}
+
+spec fn cut_text(text: [u8], kept: Int) -> [u8] { text.first_items(kept) + mark.bytes }
+
+proof fn cut_at(text: [u8], kept: Int, rest: [u8]) {
+  require 0 <= kept < text.size
+  claim is_whole_or_cut(text[..kept] + mark.bytes + rest, text, rest)
+
+  prove cut_text(text, kept) == text[..kept] + mark.bytes
+}
+
+proof fn cut_abridges(parts: Parts, id: Int, before: [u8], line: [u8], rest: [u8], whole: [u8]) {
+  spec text = spelling(parts.list, id)
+
+  require 0 <= id < parts.list.size
+  require abridges(before + text + rest, whole), is_whole_or_cut(line, text, rest)
+
+  claim abridges(before + line, whole)
+
+  spelling_has_no_dot(parts, id)
+  prove every kept in 0..text.size { abridges(before + cut_text(text, kept) + rest, whole) } by {
+    folding_more(before + text[..kept], text[kept..], rest, whole)
+  }
+}
+
+// Whether a part is a path or a call, which is what `::` can follow.
+spec fn is_scope(parts: [Part], id: Int) -> Bool {
+  0 <= id < parts.size and parts[id].ranks_within(:call)
+}
+
+spec fn qualifier(parts: [Part], scope: Id?) -> [u8] {
+  if scope is some(id) { spelling(parts, id) + "::".bytes } else { [] }
+}
+
+spec fn goes_on_from(text: [u8], start: [u8]) -> Bool {
+  text.starts_with(start) and start.size < text.size
+}
+
+spec fn last_first(texts: [Text]) -> [u8] {
+  last = texts.last() else return []
+  last.bytes + last_first(texts[..texts.size - 1])
+}
+
+proof fn rest_is_folded(line: [u8], text: [u8], kept: [u8], whole: [u8]) {
+  require abridges(line, text), goes_on_from(whole, text + kept)
+  claim abridges(line + kept + mark.bytes, whole)
+
+  whole_is_kept(kept)
+  abridged_in_turn(line, text, kept, kept)
+  mark_hides(line + kept, text + kept, whole[text.size + kept.size..])
+}
+
+proof fn ends_are_kept(before: [u8], line: [u8], text: [u8], after: [u8]) {
+  require abridges(line, text)
+  claim abridges(before + line + after, before + text + after)
+
+  whole_is_kept(before)
+  whole_is_kept(after)
+  abridged_in_turn(before, before, line, text)
+  abridged_in_turn(before + line, before + text, after, after)
+}

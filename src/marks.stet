@@ -1,0 +1,96 @@
+// What it means for a line to show a text with some of it folded away.
+
+// No signature has a dot, so this can't be taken for part of one.
+pub const mark = "..."
+
+// Whether `line` is `text`, with any number of its stretches each replaced by a mark. All else is
+// kept, in order, and no mark stands for nothing.
+pub spec fn abridges(line: [u8], text: [u8]) -> Bool {
+  decreases line.size
+
+  if line.is_empty() { return text.is_empty() }
+  (line.last() == text.last() and abridges(line[..line.size - 1], text[..text.size - 1]))
+    or (line.ends_with(mark)
+      and any cut in 0..text.size { abridges(line[..line.size - mark.size], text[..cut]) })
+}
+
+pub proof fn whole_is_kept(text: [u8]) {
+  claim abridges(text, text)
+
+  if text.size > 0 { whole_is_kept(text[..text.size - 1]) }
+}
+
+pub proof fn mark_hides(line: [u8], text: [u8], hidden: [u8]) {
+  require abridges(line, text), hidden.size > 0
+  claim abridges(line + mark.bytes, text + hidden)
+
+  prove (line + mark.bytes)[..line.size] == line and (text + hidden)[..text.size] == text
+}
+
+pub proof fn abridged_in_turn(line: [u8], text: [u8], next_line: [u8], next_text: [u8]) {
+  require abridges(line, text), abridges(next_line, next_text)
+  claim abridges(line + next_line, text + next_text)
+  decreases next_line.size
+
+  if next_line.is_empty() { return }
+  if next_line.last() == next_text.last()
+      and abridges(next_line[..next_line.size - 1], next_text[..next_text.size - 1]) {
+    abridged_in_turn(line, text, next_line[..next_line.size - 1], next_text[..next_text.size - 1])
+  } else {
+    spec shorter = next_line[..next_line.size - mark.size]
+    prove every cut in 0..next_text.size {
+      if abridges(shorter, next_text[..cut]) { abridges(line + next_line, text + next_text) }
+    } by {
+      abridged_in_turn(line, text, shorter, next_text[..cut])
+      mark_hides(line + shorter, text + next_text[..cut], next_text[cut..])
+    }
+  }
+}
+
+// Any stretch that a line still shows can be folded too.
+pub proof fn folding_more(before: [u8], hidden: [u8], after: [u8], text: [u8]) {
+  require abridges(before + hidden + after, text), hidden.size > 0, not hidden.has('.')
+  claim abridges(before + mark.bytes + after, text)
+  decreases after.size
+
+  spec line = before + hidden + after
+  if after.is_empty() {
+    end_is_kept(before, hidden, text)
+    mark_hides(before, text[..text.size - hidden.size], text[text.size - hidden.size..])
+  } else if line.last() == text.last() and abridges(line[..line.size - 1], text[..text.size - 1]) {
+    folding_more(before, hidden, after[..after.size - 1], text[..text.size - 1])
+  } else {
+    prove line[before.size + hidden.size - 1] != '.'
+    prove after.ends_with(mark)
+    spec shorter = after[..after.size - mark.size]
+    prove line[..line.size - mark.size] == before + hidden + shorter
+    prove every cut in 0..text.size {
+      if abridges(before + hidden + shorter, text[..cut]) {
+        abridges(before + mark.bytes + after, text)
+      }
+    } by {
+      folding_more(before, hidden, shorter, text[..cut])
+      mark_hides(before + mark.bytes + shorter, text[..cut], text[cut..])
+    }
+  }
+}
+
+proof fn end_is_kept(line: [u8], end: [u8], text: [u8]) {
+  require abridges(line + end, text), not end.has('.')
+  claim end.size <= text.size and abridges(line, text[..text.size - end.size])
+  decreases end.size
+
+  if end.size > 0 {
+    end_is_kept(line, end[..end.size - 1], text[..text.size - 1])
+  }
+}
+
+pub proof fn whole_or_marked(line: [u8], text: [u8]) {
+  require abridges(line, text)
+  claim line == text or line.contains(mark)
+  decreases line.size
+
+  if line.size > 0 and not line.ends_with(mark) {
+    whole_or_marked(line[..line.size - 1], text[..text.size - 1])
+  }
+}
