@@ -80,8 +80,8 @@ So `swap(Vec<T>, Vec<T>)` is `_K4swap3Vec1TG_dLCE`. Its parts are `swap`, `Vec`,
 
 ## What's proved
 These hold for every input, as long as there's enough memory. They're claimed in symbols.stet, proved.stet and src/parts.stet.
-- Once a signature is encoded, decoding gives it back in standard spacing, or says `too_long` exactly when it's longer than the limit.
-- Two signatures get the same symbol only if they differ in nothing but spacing.
+- Once a signature is encoded, decoding gives back the same names and signs in standard spacing, or says `too_long` exactly when it's longer than the limit.
+- Two signatures get the same symbol only if they differ in nothing but the spaces between their names and signs. A space that splits one, as in `unsigned long` or `: :`, is a difference.
 - A symbol is `_K` followed by letters, digits and `_`.
 - A symbol is only accepted if each of its references points to a part that's already complete.
 - A decoded signature is never longer than the limit, and a fitted one is never wider than the width.
@@ -90,6 +90,7 @@ These hold for every input, as long as there's enough memory. They're claimed in
 
 ## What's only tested
 - That `encode` accepts all of the grammar above and nothing else, uses the letters above, and writes a repeated part only once.
+- That spaces between tokens never change the symbol.
 - Which stretches are folded: that they're the deepest details, and no more than the width calls for. This is compared with a slow model, on generated signatures.
 - Which problem a refusal reports, and at which byte.
 - That it's quick on hostile input: nesting 200,000 deep, and a symbol that doubles its text 100,000 times.

@@ -8,6 +8,7 @@ must terminate
 
 import ./src/expand { expand }
 import ./src/fold { fold }
+import ./src/grammar { tokens_of }
 import ./src/marks { abridges, mark, whole_or_marked }
 import ./src/parse { parse }
 import ./src/parts { Signature, spelling_has_no_dot }
@@ -20,7 +21,9 @@ export fn encode(signature: [u8]) -> Text fails Problem {
   claim if succeeds { is_plain(result) and result.starts_with("_K") }
   claim if succeeds {
     any parsed: Signature {
-      is_symbol_of(result, parsed) and parsed.text() == in_standard_spacing(signature)
+      is_symbol_of(result, parsed)
+        and parsed.text() == in_standard_spacing(signature)
+        and tokens_of(parsed.text()) == tokens_of(signature)
     }
   }
 

@@ -25,6 +25,25 @@ test "a symbol is a plain identifier" (function: Function) {
   expect symbol.bytes.all(byte => byte.is_letter() or byte.is_digit() or byte == '_')
 }
 
+test "spaces between tokens don't change the symbol" (function: Function) {
+  signature = function.written()
+  tight = signature.replace(", ", ",").replace("; ", ";").replace(" -> ", "->")
+  expect encode(tight) == encode(signature)
+
+  var loose = " {signature.replace(" ", "\t")}\r\n"
+  for sign in ["::", ",", ";", "*", "&", "<", "(", ")", "[", "]"] {
+    loose = loose.replace(sign, " {sign}  ")
+  }
+
+  expect encode(loose) == encode(signature)
+}
+
+test "a space inside a name or a sign is refused, and never dropped" {
+  (split, at) = each(("f(unsigned long)", 11), ("a: :f()", 1), ("f() - > a", 4), ("f(con st a)", 6))
+  expect encode(split) fails :bad_signature(found) and found == at
+  expect encode(split.replace(" ", "")) succeeds
+}
+
 test "repeating a long type costs two bytes" {
   long = "collections::Map<fs::Inode, *mut fs::Page>"
   expect encode("f({long}, u8, {long})").size == encode("f({long}, u8)").size + 2

@@ -4,11 +4,14 @@
 
 part proofs/parse
 
+import ./grammar { tokens_of }
 import ./parts {
   Binary, Id, Part, Parts, Signature, Unary, is_one_function, is_used, refers_to, spelling,
 }
 import ./problem { Problem }
-import ./tokens { Lexeme, Sign, in_standard_spacing, tokenize, tokens_text }
+import ./tokens {
+  Lexeme, Sign, in_standard_spacing, keeps_words_apart, tokenize, tokens_read_back, tokens_text,
+}
 
 // A part that has begun, and is waiting for its last operand.
 type Open = unary(Unary) | binary(Binary, Id)
@@ -39,15 +42,19 @@ type Parser {
 
 pub fn parse(text: [u8]) -> Signature fails Problem {
   claim if succeeds { result.text() == in_standard_spacing(text) }
+  claim if succeeds { tokens_of(result.text()) == tokens_of(text) }
 
   var parser = Parser {}
   tokens = tokenize(text)
   for at, token in tokens {
     invariant parser.is_sound() and parser.text() == tokens_text(tokens[..at])
+    invariant keeps_words_apart(tokens[..at])
+    invariant if at > 0 and tokens[at - 1].lexeme is :name(_) { parser.current is not none }
 
     parser.accept(token.lexeme) catch _ { fail :bad_signature(token.at) }
   }
 
+  proof tokens_read_back(tokens)
   parser.finish() catch _ { fail :bad_signature(text.size) }
   Signature.of(parser.parts) else panic("each part that was read is inside the function")
 }
@@ -55,6 +62,8 @@ pub fn parse(text: [u8]) -> Signature fails Problem {
 fn Parser.accept(edit self, lexeme: Lexeme) fails Unexpected {
   proved require @is_sound()
   claim if succeeds { @is_sound() and @text() == (old self).text() + lexeme.text() }
+  claim if succeeds and lexeme.is_word() { old @current is none }
+  claim if succeeds and lexeme is :name(_) { @current is not none }
 
   match lexeme {
     :name(name) => @accept_name(name)

@@ -1,5 +1,8 @@
 // Splits a signature's text into names and signs, and drops the spaces between them.
 
+part proofs/tokens
+
+import ./grammar { is_keyword, is_name_token, is_word_byte, tokens_of, word_size }
 import ./parts { is_name, name_bytes }
 import ./problem { Problem }
 
@@ -27,26 +30,22 @@ pub type Lexeme = name(Text) | sign(Sign)
 pub data Token { lexeme: Lexeme, at: Size }
 
 // The text with standard spacing: a space after each keyword, comma and semicolon, one on each side
-// of an arrow, and no others.
+// of an arrow, and no others. This would run two names together, so it can't say whether two texts
+// are the same signature. `tokens_of` does that.
 pub spec fn in_standard_spacing(text: [u8]) -> [u8] {
   decreases text.size
 
   first = text.first() else return []
   word = text[..word_size(text)]
   if word.size > 0 {
-    is_keyword = word == "const" or word == "mut" or word == "volatile"
-    return word + (if is_keyword { [' '] } else { [] }) + in_standard_spacing(text[word.size..])
+    return word
+      + (if is_keyword(word) { [' '] } else { [] })
+      + in_standard_spacing(text[word.size..])
   }
 
   if text.starts_with("->") { return " -> ".bytes + in_standard_spacing(text[2..]) }
   spaced = if first.is_space() { [] } else if first is ',' | ';' { [first, ' '] } else { [first] }
   spaced + in_standard_spacing(text[1..])
-}
-
-spec fn word_size(text: [u8]) -> Int {
-  claim 0 <= result <= text.size
-
-  text.find_where(byte => not name_bytes.has(byte)) else text.size
 }
 
 pub spec fn Lexeme.text(self) -> [u8] {
@@ -58,11 +57,26 @@ pub spec fn Lexeme.text(self) -> [u8] {
 
 pub spec fn tokens_text(tokens: [Token]) -> [u8] { tokens.flat_map(token => token.lexeme.text()) }
 
+pub spec fn Lexeme.typed(self) -> [u8] {
+  match self {
+    :name(name) => name.bytes
+    :sign(sign) => sign.typed.bytes
+  }
+}
+
+pub spec fn Lexeme.is_valid(self) -> Bool {
+  if self is :name(name) { is_name_token(name) } else { true }
+}
+
+pub spec fn as_typed(tokens: [Token]) -> [[u8]] { tokens.map(token => token.lexeme.typed()) }
+
 // Returns what `rest` starts with, and how many bytes that takes.
 fn first_lexeme(rest: [u8]) -> (Lexeme, Size)? {
   claim if result is some((lexeme, size)) {
     0 < size <= rest.size
       and in_standard_spacing(rest) == lexeme.text() + in_standard_spacing(rest[size..])
+      and tokens_of(rest) == [lexeme.typed()] + tokens_of(rest[size..])
+      and lexeme.is_valid()
   }
 
   word = rest[..rest.skip(0, name_bytes)]
@@ -78,11 +92,15 @@ fn first_lexeme(rest: [u8]) -> (Lexeme, Size)? {
 
 pub fn tokenize(text: [u8]) -> List<Token> fails Problem {
   claim if succeeds { tokens_text(result) == in_standard_spacing(text) }
+  claim if succeeds {
+    as_typed(result) == tokens_of(text) and every token in result { token.lexeme.is_valid() }
+  }
 
   var tokens = List<Token>(), at: Size = 0
   while at < text.size {
     invariant at <= text.size
     invariant tokens_text(tokens) + in_standard_spacing(text[at..]) == in_standard_spacing(text)
+    invariant as_typed(tokens) + tokens_of(text[at..]) == tokens_of(text)
 
     if text[at].is_space() {
       at += 1

@@ -1,0 +1,47 @@
+// Standard spacing keeps tokens apart, so text that's written in it has the tokens that it was
+// written from.
+
+part of tokens
+
+pub spec fn starts_with_word(text: [u8]) -> Bool { text.size > 0 and is_word_byte(text[0]) }
+
+pub proof fn name_reads_back(name: [u8], rest: [u8]) {
+  require is_name_token(name), not starts_with_word(rest)
+  claim tokens_of(name + rest) == [name] + tokens_of(rest)
+
+  prove word_size(name + rest) == name.size
+}
+
+pub proof fn sign_reads_back(sign: Sign, rest: [u8]) {
+  claim tokens_of(sign.standard.bytes + rest) == [sign.typed.bytes] + tokens_of(rest) by {
+    cases sign
+  }
+}
+
+// Whether no word comes straight after a name. Nothing would keep those two apart.
+pub spec fn keeps_words_apart(tokens: [Token]) -> Bool {
+  every at in 1..tokens.size {
+    not (tokens[at - 1].lexeme is :name(_) and tokens[at].lexeme.is_word())
+  }
+}
+
+pub spec fn Lexeme.is_word(self) -> Bool {
+  self is :name(_) | :sign(:constant | :mutable | :volatile)
+}
+
+pub proof fn tokens_read_back(tokens: [Token]) {
+  require keeps_words_apart(tokens), every token in tokens { token.lexeme.is_valid() }
+  claim tokens_of(tokens_text(tokens)) == as_typed(tokens)
+  claim if starts_with_word(tokens_text(tokens)) { tokens.size > 0 and tokens[0].lexeme.is_word() }
+  decreases tokens.size
+
+  first = tokens.first() else return
+  spec rest = tokens[1..]
+  tokens_read_back(rest)
+  prove tokens == [first] + rest
+  prove tokens_text(tokens) == first.lexeme.text() + tokens_text(rest)
+  match first.lexeme {
+    :name(name) => name_reads_back(name, tokens_text(rest))
+    :sign(sign) => sign_reads_back(sign, tokens_text(rest))
+  }
+}
