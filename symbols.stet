@@ -8,7 +8,8 @@ must terminate
 
 import ./src/expand { expand }
 import ./src/fold { fold }
-import ./src/grammar { tokens_of }
+import ./src/grammar { is_signature, tokens_of }
+import ./src/grammatical { is_grammatical }
 import ./src/marks { abridges, mark, whole_or_marked }
 import ./src/parse { parse }
 import ./src/parts { Signature, spelling_has_no_dot }
@@ -18,6 +19,7 @@ import ./src/tokens { in_standard_spacing }
 
 // Returns the linker symbol for a signature such as `mm::alloc(usize) -> *mut u8`.
 export fn encode(signature: [u8]) -> Text fails Problem {
+  claim if succeeds { is_signature(signature) }
   claim if succeeds { is_plain(result) and result.starts_with("_K") }
   claim if succeeds {
     any parsed: Signature {
@@ -27,7 +29,9 @@ export fn encode(signature: [u8]) -> Text fails Problem {
     }
   }
 
-  write_symbol(parse(signature))
+  parsed = parse(signature)
+  proof is_grammatical(parsed)
+  write_symbol(parsed)
 }
 
 // Returns the whole signature that a symbol stands for, in standard spacing. A short symbol can
@@ -37,6 +41,9 @@ export fn decode(symbol: [u8], limit: u32) -> Text fails Problem {
   claim if succeeds {
     result.size <= limit and any stored: Signature { is_symbol_of(symbol, stored) }
   }
+
+  // Even a damaged symbol can't put anything but a signature in a listing.
+  claim if succeeds { is_signature(result) }
 
   // So a dot in a fitted line always belongs to a mark.
   claim if succeeds { not result.has('.') }
@@ -51,6 +58,7 @@ export fn decode(symbol: [u8], limit: u32) -> Text fails Problem {
   }
 
   signature = read_symbol(symbol)
+  proof is_grammatical(signature)
   proof spelling_has_no_dot(signature.parts, signature.root)
   expand(signature.parts, signature.root, limit) else fail :too_long
 }
