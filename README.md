@@ -80,7 +80,7 @@ So `swap(Vec<T>, Vec<T>)` is `_K4swap3Vec1TG_dLCE`. Its parts are `swap`, `Vec`,
 
 ## What's proved
 These hold for every input, as long as there's enough memory. They're claimed in symbols.stet, proved.stet and src/parts.stet.
-- `encode` accepts nothing outside the grammar above, and no symbol decodes to anything outside it.
+- `encode` accepts every signature in the grammar above and nothing else, and no symbol decodes to anything outside it.
 - Once a signature is encoded, decoding gives back the same names and signs in standard spacing, or says `too_long` exactly when it's longer than the limit.
 - Two signatures get the same symbol only if they differ in nothing but the spaces between their names and signs. A space that splits one, as in `unsigned long` or `: :`, is a difference.
 - A symbol is `_K` followed by letters, digits and `_`.
@@ -90,7 +90,7 @@ These hold for every input, as long as there's enough memory. They're claimed in
 - Encoding, decoding and fitting always end, and never panic.
 
 ## What's only tested
-- That `encode` accepts all of the grammar above, uses the letters above, and writes a repeated part only once.
+- That `encode` uses the letters above, and writes a repeated part only once.
 - That spaces between tokens never change the symbol.
 - Which stretches are folded: that they're the deepest details, and no more than the width calls for. This is compared with a slow model, on generated signatures.
 - Which problem a refusal reports, and at which byte.

@@ -19,7 +19,7 @@ import ./src/tokens { in_standard_spacing }
 
 // Returns the linker symbol for a signature such as `mm::alloc(usize) -> *mut u8`.
 export fn encode(signature: [u8]) -> Text fails Problem {
-  claim if succeeds { is_signature(signature) }
+  claim succeeds == is_signature(signature)
   claim if succeeds { is_plain(result) and result.starts_with("_K") }
   claim if succeeds {
     any parsed: Signature {

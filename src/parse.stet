@@ -4,13 +4,16 @@
 
 part proofs/parse
 
-import ./grammar { tokens_of }
+import ./grammar { is_signature, tokens_of }
 import ./parts {
-  Binary, Id, Part, Parts, Signature, Unary, is_one_function, is_used, refers_to, spelling,
+  Binary, Id, Part, Parts, Signature, Unary, can_follow, is_name, is_one_function, is_used,
+  refers_to, spelling,
 }
 import ./problem { Problem }
+import ./shapes { Form, Shape, takes_every_function, takes_only_tokens }
 import ./tokens {
-  Lexeme, Sign, in_standard_spacing, keeps_words_apart, tokenize, tokens_read_back, tokens_text,
+  as_typed, Lexeme, Sign, in_standard_spacing, keeps_words_apart, tokenize, tokens_read_back,
+  tokens_text,
 }
 
 // A part that has begun, and is waiting for its last operand.
@@ -43,13 +46,22 @@ type Parser {
 pub fn parse(text: [u8]) -> Signature fails Problem {
   claim if succeeds { result.text() == in_standard_spacing(text) }
   claim if succeeds { tokens_of(result.text()) == tokens_of(text) }
+  claim if is_signature(text) { succeeds }
 
+  prove if is_signature(text) {
+    Shape { open: [], current: none }.can_finish_with(tokens_of(text))
+  } by {
+    takes_every_function(tokens_of(text))
+  }
+
+  proof takes_only_tokens(Shape { open: [], current: none }, tokens_of(text))
   var parser = Parser {}
   tokens = tokenize(text)
   for at, token in tokens {
     invariant parser.is_sound() and parser.text() == tokens_text(tokens[..at])
     invariant keeps_words_apart(tokens[..at])
     invariant if at > 0 and tokens[at - 1].lexeme is :name(_) { parser.current is not none }
+    invariant if is_signature(text) { parser.shape().can_finish_with(as_typed(tokens)[at..]) }
 
     parser.accept(token.lexeme) catch _ { fail :bad_signature(token.at) }
   }
@@ -60,10 +72,11 @@ pub fn parse(text: [u8]) -> Signature fails Problem {
 }
 
 fn Parser.accept(edit self, lexeme: Lexeme) fails Unexpected {
-  proved require @is_sound()
+  proved require @is_sound() and lexeme.is_valid()
   claim if succeeds { @is_sound() and @text() == (old self).text() + lexeme.text() }
   claim if succeeds and lexeme.is_word() { old @current is none }
   claim if succeeds and lexeme is :name(_) { @current is not none }
+  claim if (old self).shape().step(lexeme.typed()) is some(next) { succeeds and @shape() == next }
 
   match lexeme {
     :name(name) => @accept_name(name)
@@ -72,8 +85,9 @@ fn Parser.accept(edit self, lexeme: Lexeme) fails Unexpected {
 }
 
 fn Parser.accept_name(edit self, name: Str) fails Unexpected {
-  proved require @is_sound()
+  proved require @is_sound() and is_name(name)
   claim if succeeds { @is_sound() and @text() == (old self).text() + name.bytes }
+  claim if (old self).shape().name() is some(next) { succeeds and @shape() == next }
 
   if @current is not none { fail Unexpected {} }
   @complete(:name(name))
@@ -88,6 +102,8 @@ fn Parser.accept_leading(edit self, sign: Sign) fails Unexpected {
   claim if succeeds {
     @is_sound() and @text() == (old self).text() + sign.standard.bytes
   }
+
+  claim if (old self).shape().leading(sign.typed) is some(next) { succeeds and @shape() == next }
 
   if @open.last() is some(:binary(:member, _)) { fail Unexpected {} }
 
@@ -112,6 +128,8 @@ fn Parser.accept_trailing(edit self, sign: Sign) fails Unexpected {
   claim if succeeds {
     @is_sound() and @text() == (old self).text() + sign.standard.bytes
   }
+
+  claim if (old self).shape().trailing(sign.typed) is some(next) { succeeds and @shape() == next }
 
   match sign {
     :scope => @begin(:member)
@@ -140,6 +158,7 @@ fn Parser.accept_trailing(edit self, sign: Sign) fails Unexpected {
 // Checks that the tokens made up a function, once there are no more.
 fn Parser.finish(edit self) fails Unexpected {
   proved require @is_sound()
+  claim if (old self).shape().can_finish() { succeeds }
   claim if succeeds { is_one_function(@parts.list) }
   claim if succeeds {
     spelling(@parts.list, @parts.list.size - 1) == (old self).text()
@@ -165,6 +184,8 @@ fn Parser.begin(edit self, form: Binary) fails Unexpected {
           + form.between.bytes
   }
 
+  claim if (old self).shape().begin(form) is some(next) { succeeds and @shape() == next }
+
   first = @current else fail Unexpected {}
   if not form.can_start_with(@parts.list[first]) { fail Unexpected {} }
   @open.push(:binary(form, first))
@@ -175,8 +196,15 @@ fn Parser.begin(edit self, form: Binary) fails Unexpected {
 fn Parser.close_unbracketed(edit self) fails Unexpected {
   proved require @is_sound()
   claim if succeeds { @is_sound() and @text() == (old self).text() }
+  claim if (old self).shape().close_unbracketed() is some(next) { succeeds and @shape() == next }
 
-  while @open.last() is some(open) and open.after().is_empty() { @close_innermost() }
+  while @open.last() is some(open) and open.after().is_empty() {
+    invariant if (old self).shape().close_unbracketed() is some(closed) {
+      @shape().close_unbracketed() == closed
+    }
+
+    @close_innermost()
+  }
 }
 
 fn Parser.close_innermost(edit self) fails Unexpected {
@@ -186,6 +214,8 @@ fn Parser.close_innermost(edit self) fails Unexpected {
       and old @open.last() is some(open)
       and @text() == (old self).text() + open.after().bytes
   }
+
+  claim if (old self).shape().close_innermost() is some(next) { succeeds and @shape() == next }
 
   operand = @current else fail Unexpected {}
   open = @open.pop() else fail Unexpected {}
@@ -199,6 +229,11 @@ fn Parser.complete(edit self, part: Part) fails Unexpected {
   claim if succeeds {
     @is_sound()
       and @text() == open_text(old @parts.list, old @open) + part_text(old @parts.list, part)
+  }
+
+  claim if can_follow(old @parts.list, part) { succeeds }
+  claim if succeeds {
+    @open == old @open and @current is some(id) and @parts.list[id] == part
   }
 
   if @ids.get(part) is some(id) {

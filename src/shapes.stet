@@ -6,6 +6,7 @@ part proofs/shapes
 
 import ./grammar { Rule, is_name_token, is_prefix, matches }
 import ./parts { Binary, Rank, Unary }
+import ./tokens { is_token }
 
 // What kind of part something is.
 pub type Form = name | unary(Unary) | binary(Binary)

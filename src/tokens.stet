@@ -70,6 +70,10 @@ pub spec fn Lexeme.is_valid(self) -> Bool {
 
 pub spec fn as_typed(tokens: [Token]) -> [[u8]] { tokens.map(token => token.lexeme.typed()) }
 
+pub spec fn is_token(token: [u8]) -> Bool {
+  is_name_token(token) or any sign in Sign.all { token == sign.typed }
+}
+
 // Returns what `rest` starts with, and how many bytes that takes.
 fn first_lexeme(rest: [u8]) -> (Lexeme, Size)? {
   claim if result is some((lexeme, size)) {
@@ -77,6 +81,10 @@ fn first_lexeme(rest: [u8]) -> (Lexeme, Size)? {
       and in_standard_spacing(rest) == lexeme.text() + in_standard_spacing(rest[size..])
       and tokens_of(rest) == [lexeme.typed()] + tokens_of(rest[size..])
       and lexeme.is_valid()
+  }
+
+  claim if rest.size > 0 and not rest[0].is_space() and is_token(tokens_of(rest)[0]) {
+    result is not none
   }
 
   word = rest[..rest.skip(0, name_bytes)]
@@ -95,6 +103,8 @@ pub fn tokenize(text: [u8]) -> List<Token> fails Problem {
   claim if succeeds {
     as_typed(result) == tokens_of(text) and every token in result { token.lexeme.is_valid() }
   }
+
+  claim if every token in tokens_of(text) { is_token(token) } { succeeds }
 
   var tokens = List<Token>(), at: Size = 0
   while at < text.size {

@@ -14,6 +14,9 @@ spec fn Parser.holds(self, id: Int) -> Bool {
 spec fn Parser.has_valid_ids(self) -> Bool {
   (every part, id in @ids { id < @parts.list.size and @parts.list[id] == part })
     and refer_below(@open, @parts.list.size)
+    and (every open in @open {
+      if open is :binary(form, first) { form.can_start_with(@parts.list[first]) }
+    })
     and if @current is some(id) { id < @parts.list.size } else { true }
 }
 
@@ -60,4 +63,29 @@ proof fn open_text_stays(parts: [Part], added: Part, opens: [Open]) {
 
   spellings_stay(parts, added)
   if opens.size > 0 { open_text_stays(parts, added, opens[..opens.size - 1]) }
+}
+
+spec fn Parser.shape(self) -> Shape {
+  current: Form? = if @current is some(id) and id < @parts.list.size {
+    form_of(@parts.list[id])
+  } else {
+    none
+  }
+
+  Shape { open: @open.map(open => open.form()), current }
+}
+
+spec fn Open.form(self) -> Form {
+  match self {
+    :unary(form) => :unary(form)
+    :binary(form, _) => :binary(form)
+  }
+}
+
+spec fn form_of(part: Part) -> Form {
+  match part {
+    :name(_) => :name
+    :unary(form, _) => :unary(form)
+    :binary(form, _, _) => :binary(form)
+  }
 }

@@ -302,3 +302,15 @@ proof fn takes_list(tokens: [[u8]], at: Int, open: [Form]) {
   runs_past(inside(open), tokens, at)
   takes_operand(tokens[at + 1..], open, :binary(:list))
 }
+
+pub proof fn takes_only_tokens(shape: Shape, tokens: [[u8]]) {
+  claim if shape.run(tokens) is not none {
+    every token in tokens { is_token(token) }
+  }
+
+  decreases tokens.size
+
+  if tokens.size > 0 and shape.step(tokens[0]) is some(next) {
+    takes_only_tokens(next, tokens[1..])
+  }
+}
