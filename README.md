@@ -83,14 +83,14 @@ These hold for every input, as long as there's enough memory. They're claimed in
 - `encode` accepts every signature in the grammar above and nothing else, and no symbol decodes to anything outside it.
 - Once a signature is encoded, decoding gives back the same names and signs in standard spacing, or says `too_long` exactly when it's longer than the limit.
 - Two signatures get the same symbol only if they differ in nothing but the spaces between their names and signs. A space that splits one, as in `unsigned long` or `: :`, is a difference.
-- A symbol is `_K` followed by letters, digits and `_`.
+- A symbol is `_K` followed by letters, digits and `_`, and `encode` never writes the same part twice in one.
 - A symbol is only accepted if each of its references points to a part that's already complete.
 - A decoded signature is never longer than the limit, and a fitted one is never wider than the width.
 - Any symbol that decodes can be fitted to any width from 3 up. The line is the whole signature if that fits. Otherwise it's the signature with one or more stretches each replaced by `...`, so nothing is dropped without a mark, nothing is added or moved, and no mark stands for nothing. No signature has a dot of its own.
 - Encoding, decoding and fitting always end, and never panic.
 
 ## What's only tested
-- That `encode` uses the letters above, and writes a repeated part only once.
+- That `encode` uses the letters above.
 - That spaces between tokens never change the symbol.
 - Which stretches are folded: that they're the deepest details, and no more than the width calls for. This is compared with a slow model, on generated signatures.
 - Which problem a refusal reports, and at which byte.

@@ -12,7 +12,7 @@ import ./src/grammar { is_signature, tokens_of }
 import ./src/grammatical { is_grammatical }
 import ./src/marks { abridges, mark, whole_or_marked }
 import ./src/parse { parse }
-import ./src/parts { Signature, spelling_has_no_dot }
+import ./src/parts { Signature, has_no_repeats, spelling_has_no_dot }
 import ./src/problem { Problem }
 import ./src/scheme { is_plain, is_symbol_of, read_symbol, write_symbol }
 import ./src/tokens { in_standard_spacing }
@@ -26,6 +26,7 @@ export fn encode(signature: [u8]) -> Text fails Problem {
       is_symbol_of(result, parsed)
         and parsed.text() == in_standard_spacing(signature)
         and tokens_of(parsed.text()) == tokens_of(signature)
+        and has_no_repeats(parsed.parts.list)
     }
   }
 

@@ -6,8 +6,8 @@ part proofs/parse
 
 import ./grammar { is_signature, tokens_of }
 import ./parts {
-  Binary, Id, Part, Parts, Signature, Unary, can_follow, is_name, is_one_function, is_used,
-  refers_to, spelling,
+  Binary, Id, Part, Parts, Signature, Unary, can_follow, has_no_repeats, is_name, is_one_function,
+  is_used, refers_to, spelling,
 }
 import ./problem { Problem }
 import ./shapes { Form, Shape, takes_every_function, takes_only_tokens }
@@ -46,6 +46,7 @@ type Parser {
 pub fn parse(text: [u8]) -> Signature fails Problem {
   claim if succeeds { result.text() == in_standard_spacing(text) }
   claim if succeeds { tokens_of(result.text()) == tokens_of(text) }
+  claim if succeeds { has_no_repeats(result.parts.list) }
   claim if is_signature(text) { succeeds }
 
   prove if is_signature(text) {
@@ -159,7 +160,7 @@ fn Parser.accept_trailing(edit self, sign: Sign) fails Unexpected {
 fn Parser.finish(edit self) fails Unexpected {
   proved require @is_sound()
   claim if (old self).shape().can_finish() { succeeds }
-  claim if succeeds { is_one_function(@parts.list) }
+  claim if succeeds { is_one_function(@parts.list) and has_no_repeats(@parts.list) }
   claim if succeeds {
     spelling(@parts.list, @parts.list.size - 1) == (old self).text()
   }

@@ -169,6 +169,10 @@ pub spec fn refers_to(part: Part, id: Int) -> Bool {
   }
 }
 
+pub spec fn has_no_repeats(parts: [Part]) -> Bool {
+  every id in 0..parts.size { not parts[..id].has(parts[id]) }
+}
+
 pub spec fn Signature.text(self) -> [u8] { spelling(@parts.list, @root) }
 
 // Returns none unless the parts make up exactly one function.

@@ -13,6 +13,7 @@ spec fn Parser.holds(self, id: Int) -> Bool {
 
 spec fn Parser.has_valid_ids(self) -> Bool {
   (every part, id in @ids { id < @parts.list.size and @parts.list[id] == part })
+    and (every id, part in @parts.list { @ids.get(part) == id })
     and refer_below(@open, @parts.list.size)
     and (every open in @open {
       if open is :binary(form, first) { form.can_start_with(@parts.list[first]) }
