@@ -19,6 +19,18 @@ test "known signatures get their known symbols" {
   expect decode(symbol, no_limit) == signature
 }
 
+test "a name's size is followed by _ only if the name begins with a digit or _" {
+  first = Char(u8(each(0..128)))
+  name = "{first}{"x".repeat(each(0, 8, 9, 99))}"
+  if first is 'a'..='z' | 'A'..='Z' {
+    expect encode("{name}()") == "_K{name.size}{name}FE"
+  } else if first is '0'..='9' | '_' {
+    expect encode("{name}()") == "_K{name.size}_{name}FE"
+  } else {
+    expect decode("_K{name.size}{each("", "_")}{name}FE", no_limit) fails :bad_symbol(_)
+  }
+}
+
 test "a symbol is a plain identifier" (function: Function) {
   symbol = encode(function.written())
   expect symbol.starts_with("_K")

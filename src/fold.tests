@@ -1,5 +1,5 @@
 import ./parse { parse }
-import ./samples { Function, Path, Type, listed }
+import ./samples { Function, Path, Segment, Type, listed }
 
 fn folded(signature: Str, width: u32) -> Text { fold(parse(signature), width) }
 
@@ -151,7 +151,7 @@ fn model_lines(function: Function) -> List<Text> {
   lines
 }
 
-test "the line is the most detailed one that fits" (function: Function) {
+fn expect_most_detailed(function: Function) {
   lines = model_lines(function)
   signature = parse(function.written())
   for line in lines {
@@ -159,4 +159,44 @@ test "the line is the most detailed one that fits" (function: Function) {
       expect fold(signature, u32(width)) == lines.last_where(other => other.size <= width)
     }
   }
+}
+
+test "the line is the most detailed one that fits" (function: Function) {
+  expect_most_detailed(function)
+}
+
+// A drawn function is seldom more than a few levels deep, so these tests build one level by level.
+type Nesting = argument | first_argument | last_parameter | scope_parameter | result | length
+
+fn nested(inner: Type, nesting: Nesting) -> Type {
+  plain = Path { scopes: [], name: :common(:mutex), arguments: [] }
+  match nesting {
+    :argument => :path(Path { ..plain, arguments: [inner] })
+    :first_argument => :path(Path { ..plain, arguments: [inner, :path(plain)] })
+    :last_parameter =>
+      :function(Function { path: plain, parameters: [:path(plain), inner], result: none })
+    :scope_parameter => :path(Path {
+      ..plain,
+      scopes: [Segment { name: plain.name, arguments: [], parameters: [inner] }],
+    })
+    :result => :function(Function { path: plain, parameters: [], result: inner })
+    :length => :array(:path(plain), inner)
+  }
+}
+
+fn deep_function(nestings: [Nesting]) -> Function {
+  path = Path { scopes: [], name: :common(:mutex), arguments: [] }
+  var parameter: Type = :path(path)
+  for nesting in nestings { parameter = nested(parameter, nesting) }
+  Function { path, parameters: [parameter], result: none }
+}
+
+type Nestings = List<Nesting> where it.size <= 24
+
+test "a deep line is the most detailed one that fits" (nestings: Nestings) {
+  expect_most_detailed(deep_function(nestings))
+}
+
+test "a line is the most detailed one that fits, forty levels down" {
+  expect_most_detailed(deep_function(List.filled(40, each(Nesting.all))))
 }
