@@ -87,6 +87,7 @@ These hold for every input, as long as there's enough memory. They're claimed in
 - A symbol is only accepted if each of its references points to a part that's already complete.
 - A decoded signature is never longer than the limit, and a fitted one is never wider than the width.
 - Any symbol that decodes can be fitted to any width from 3 up. The line is the whole signature if that fits. Otherwise it's the signature with one or more stretches each replaced by `...`, so nothing is dropped without a mark, nothing is added or moved, and no mark stands for nothing. No signature has a dot of its own.
+- If the signature would fit with its details shown down to some level, or with all of them folded, the line is at least that long.
 - Encoding, decoding and fitting always end, and never panic.
 
 ## What's only tested

@@ -7,7 +7,7 @@ must not panic
 must terminate
 
 import ./src/expand { expand }
-import ./src/fold { fold }
+import ./src/fold { fills, fold }
 import ./src/grammar { is_signature, tokens_of }
 import ./src/grammatical { is_grammatical }
 import ./src/marks { abridges, mark, whole_or_marked }
@@ -75,6 +75,7 @@ export fn fit(symbol: [u8], width: u32) -> Text fails Problem {
     if is_symbol_of(symbol, stored) and width >= 3 {
       succeeds
         and abridges(result, stored.text())
+        and fills(result, stored, width)
         and if stored.text().size <= width {
           result.bytes == stored.text()
         } else {

@@ -15,6 +15,42 @@ import ./parts {
 
 fn has_detail(form: Binary) -> Bool { form is :arguments | :parameters | :returning }
 
+// The size of a part's text, with this many levels of its details shown.
+pub spec fn folded_size(parts: [Part], id: Int, levels: Int) -> Int {
+  claim min(spelling(parts, id).size, mark.size) <= result <= spelling(parts, id).size
+  decreases max(id, 0)
+
+  if not 0 <= id < parts.size or not refers_only_below(parts[id], id) { return 0 }
+  match parts[id] {
+    :name(name) => name.size
+    :unary(form, operand) =>
+      form.before.size + folded_size(parts, operand, levels) + form.after.size
+    :binary(form, first, second) => {
+      second_size = if not has_detail(form) {
+        folded_size(parts, second, levels)
+      } else if levels > 0 {
+        folded_size(parts, second, levels - 1)
+      } else {
+        min(spelling(parts, second).size, mark.size)
+      }
+
+      form.before.size
+        + folded_size(parts, first, levels)
+        + form.between.size
+        + second_size
+        + form.after.size
+    }
+  }
+}
+
+// Whether a line is as long as the signature would be, shown down to any level that fits.
+pub spec fn fills(line: [u8], signature: Signature, width: Int) -> Bool {
+  every levels: Size {
+    size = folded_size(signature.parts.list, signature.root, levels)
+    size > width or size <= line.size
+  }
+}
+
 type Layout {
   parts: read Parts,
   full_sizes: List<CappedSize>,
@@ -52,9 +88,12 @@ pub fn fold(signature: Signature, width: u32) -> Text {
   require width >= mark.size
   claim result.size <= width and abridges(result, signature.text())
   claim if signature.text().size <= width { result.bytes == signature.text() }
+  claim fills(result, signature, width)
 
   proof whole_is_kept(signature.text())
   if expand(signature.parts, signature.root, width) is some(whole) { return whole }
+
+  proof deeper_is_longer(signature.parts, signature.root)
 
   // Each level makes the line longer, so a binary search finds the deepest that fits.
   layout = Layout(signature.parts)
@@ -64,6 +103,8 @@ pub fn fold(signature: Signature, width: u32) -> Text {
   while depth + 1 < too_deep {
     // `line` is at least as long as this depth needs, so what's left of the width is really spare.
     invariant line.size <= width and piece_size(signature.parts.list, root, depth) <= line.size
+    invariant depth < too_deep <= signature.parts.list.size
+    invariant folded_size(signature.parts.list, signature.root, too_deep) > width
 
     middle = (depth + too_deep) / 2
     if layout.draw(root, width, middle) is some(deeper) {
@@ -92,7 +133,10 @@ fn Layout.draw(self, start: Piece, width: Size, depth: Size = 0, spare: Size = 0
   proved require is_in(@parts.list, start) and spare < too_large - mark.size
   spec least = piece_size(@parts.list, start, depth)
   spec whole = piece_text(@parts.list, start)
-  claim if result is some(line) { line.size <= width and (spare > 0 or line.size == least) }
+  claim if result is some(line) {
+    least <= line.size <= width and (spare > 0 or line.size == least)
+  }
+
   claim if least + spare <= width { result is not none }
   claim if result is some(line) { abridges(line, whole) }
 
@@ -103,6 +147,7 @@ fn Layout.draw(self, start: Piece, width: Size, depth: Size = 0, spare: Size = 0
       and room <= spare
       and every waiting in pending { is_in(@parts.list, waiting) }
     invariant out.size + pending_size(@parts.list, pending, depth) + room <= least + spare
+    invariant out.size + pending_size(@parts.list, pending, depth) >= least
     invariant spare > 0 or out.size + pending_size(@parts.list, pending, depth) == least
     invariant abridges(out.bytes + pending_text(@parts.list, pending), whole)
     decreases passes_left(@parts.list, pending)
@@ -138,6 +183,15 @@ fn Layout.push_pieces(self, edit pending: List<Piece>, id: Id, level: Size) {
 
   proved require is_in(@parts.list, :part(id, level))
 
+  // Without these, the proof of `draw` takes several times as long.
+  claim pending_text(@parts.list, pending)
+    == spelling(@parts.list, id) + pending_text(@parts.list, old pending)
+  claim every depth: Size {
+    pending_size(@parts.list, pending, depth)
+      == pending_size(@parts.list, old pending, depth)
+        + piece_size(@parts.list, :part(id, level), depth)
+  }
+
   match @parts.list[id] {
     :name(name) => pending.push(:text(name))
     :unary(form, operand) =>
@@ -163,6 +217,8 @@ fn Layout.unfold(self, edit pending: List<Piece>, detail: Id, level: Size, room:
   claim result <= room and every waiting in pending { is_in(@parts.list, waiting) }
   claim pending_size(@parts.list, pending, level - 1) + result
     <= pending_size(@parts.list, old pending, level - 1) + mark.size + room
+  claim pending_size(@parts.list, pending, level - 1)
+    >= pending_size(@parts.list, old pending, level - 1) + mark.size
   claim passes_left(@parts.list, pending)
     <= passes_left(@parts.list, old pending) + 6 * expanded_count(@parts.list, detail)
   claim is_whole_or_cut(

@@ -6,6 +6,8 @@ pub const mark = "..."
 // Whether `line` is `text`, with any number of its stretches each replaced by a mark. All else is
 // kept, in order, and no mark stands for nothing.
 pub spec fn abridges(line: [u8], text: [u8]) -> Bool {
+  opaque
+
   decreases line.size
 
   if line.is_empty() { return text.is_empty() }

@@ -2,34 +2,6 @@
 
 part of fold
 
-// The size of a part's text, with this many levels of its details shown.
-spec fn folded_size(parts: [Part], id: Int, levels: Int) -> Int {
-  claim min(spelling(parts, id).size, mark.size) <= result <= spelling(parts, id).size
-  decreases max(id, 0)
-
-  if not 0 <= id < parts.size or not refers_only_below(parts[id], id) { return 0 }
-  match parts[id] {
-    :name(name) => name.size
-    :unary(form, operand) =>
-      form.before.size + folded_size(parts, operand, levels) + form.after.size
-    :binary(form, first, second) => {
-      second_size = if not has_detail(form) {
-        folded_size(parts, second, levels)
-      } else if levels > 0 {
-        folded_size(parts, second, levels - 1)
-      } else {
-        min(spelling(parts, second).size, mark.size)
-      }
-
-      form.before.size
-        + folded_size(parts, first, levels)
-        + form.between.size
-        + second_size
-        + form.after.size
-    }
-  }
-}
-
 spec fn piece_size(parts: [Part], piece: Piece, depth: Int) -> Int {
   claim result >= 0
 
@@ -137,4 +109,57 @@ proof fn ends_are_kept(before: [u8], line: [u8], text: [u8], after: [u8]) {
   whole_is_kept(after)
   abridged_in_turn(before, before, line, text)
   abridged_in_turn(before + line, before + text, after, after)
+}
+
+// Showing more levels never shortens a text, and it has no more levels than there are parts.
+proof fn deeper_is_longer(parts: Parts, id: Int) {
+  require 0 <= id < parts.list.size
+  claim folded_size(parts.list, id, parts.list.size) == spelling(parts.list, id).size
+  claim every fewer: Size {
+    every more: Size {
+      if fewer <= more {
+        folded_size(parts.list, id, fewer) <= folded_size(parts.list, id, more)
+      }
+    }
+  } by {
+    more_levels_are_longer(parts.list, id, fewer, more)
+  }
+
+  all_levels_are_whole(parts.list, id, parts.list.size)
+}
+
+proof fn more_levels_are_longer(parts: [Part], id: Int, fewer: Int, more: Int) {
+  claim if fewer <= more {
+    folded_size(parts, id, fewer) <= folded_size(parts, id, more)
+  }
+
+  decreases max(id, 0)
+
+  if not 0 <= id < parts.size or not refers_only_below(parts[id], id) { return }
+  match parts[id] {
+    :name(_) => {}
+    :unary(_, operand) => more_levels_are_longer(parts, operand, fewer, more)
+    :binary(_, first, second) => {
+      more_levels_are_longer(parts, first, fewer, more)
+      more_levels_are_longer(parts, second, fewer, more)
+      more_levels_are_longer(parts, second, fewer - 1, more - 1)
+    }
+  }
+}
+
+proof fn all_levels_are_whole(parts: [Part], id: Int, levels: Int) {
+  require levels >= id
+  claim folded_size(parts, id, levels) == spelling(parts, id).size
+  decreases max(id, 0)
+
+  if not 0 <= id < parts.size or not refers_only_below(parts[id], id) { return }
+  match parts[id] {
+    :name(_) => {}
+    :unary(_, operand) => all_levels_are_whole(parts, operand, levels)
+    :binary(_, first, second) => {
+      all_levels_are_whole(parts, first, levels)
+      all_levels_are_whole(parts, second, levels)
+      all_levels_are_whole(parts, second, levels - 1)
+    }
+  }
 }
