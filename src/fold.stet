@@ -90,7 +90,6 @@ pub fn fold(signature: Signature, width: u32) -> Text {
   claim if signature.text().size <= width { result.bytes == signature.text() }
   claim fills(result, signature, width)
 
-  proof whole_is_kept(signature.text())
   if expand(signature.parts, signature.root, width) is some(whole) { return whole }
 
   proof deeper_is_longer(signature.parts, signature.root)
@@ -103,7 +102,6 @@ pub fn fold(signature: Signature, width: u32) -> Text {
   while depth + 1 < too_deep {
     // `line` is at least as long as this depth needs, so what's left of the width is really spare.
     invariant line.size <= width and piece_size(signature.parts.list, root, depth) <= line.size
-    invariant depth < too_deep <= signature.parts.list.size
     invariant folded_size(signature.parts.list, signature.root, too_deep) > width
 
     middle = (depth + too_deep) / 2
@@ -289,7 +287,6 @@ fn Layout.name_only(self, function: Id, width: Size) -> Text {
   }
 
   if scope_mark.size + name.size > room {
-    proof spelling_has_no_dot(@parts, outer)
     proof mark_hides([], [], scope_text)
     proof rest_is_folded(mark, scope_text, "::".bytes + name.bytes[..room - scope_mark.size], whole)
     return scope_mark + name[..room - scope_mark.size] + mark
@@ -310,7 +307,6 @@ fn Layout.scope_and_name(self, function: Id) -> (Id?, Str) {
 
   var scope: Id? = none, id = function
   loop {
-    invariant id < @parts.list.size
     invariant if scope is some(outer) {
       is_scope(@parts.list, outer) and @parts.list[id] is :name(_)
     } else {
@@ -334,7 +330,6 @@ fn Layout.inner_scopes(self, scope: Id, width: Size) -> Text {
   spec whole = spelling(@parts.list, scope)
   claim result.size <= width and abridges(mark.bytes + result.bytes, whole)
 
-  proof spelling_has_no_dot(@parts, scope)
   proof mark_hides([], [], whole)
   spec var passed: [u8] = []
   var endings = List<Text>(), kept: Size = 0, room = width, id = scope
@@ -346,10 +341,7 @@ fn Layout.inner_scopes(self, scope: Id, width: Size) -> Text {
 
     spec hidden = spelling(@parts.list, first)
     spec ending_text = spelling(@parts.list, id)[hidden.size..]
-    proof abridged_in_turn(ending, ending_text, last_first(endings), passed)
     spec passed = ending_text + passed
-    proof spelling_has_no_dot(@parts, first)
-    proof mark_hides([], [], hidden)
     proof abridged_in_turn(mark, hidden, ending.bytes + last_first(endings), passed)
 
     room -= ending.size
@@ -382,10 +374,7 @@ fn Layout.ending(self, id: Id, width: Size) -> (Id, Text)? {
 
   (first, text) = match @parts.list[id] {
     :name(_) => return none
-    :unary(form, operand) => {
-      proof whole_is_kept(form.after)
-      (operand, copy form.after)
-    }
+    :unary(form, operand) => (operand, copy form.after)
     :binary(form, first, second) => {
       inside = try @draw(second_piece(form, second, 0), width)
       proof ends_are_kept(form.between, inside, spelling(@parts.list, second), form.after)

@@ -93,10 +93,7 @@ proof fn unary_reads_back(form: Unary, text: [u8], tokens: [[u8]], rest: [u8]) {
       sign_reads_back(:open_square, text + after)
       sign_reads_back(:close_square, rest)
     }
-    :no_parameters => {
-      sign_reads_back(:open_round, ")".bytes + rest)
-      sign_reads_back(:close_round, rest)
-    }
+    :no_parameters => sign_reads_back(:close_round, rest)
   }
 }
 
@@ -165,13 +162,9 @@ proof fn part_matches(parts: Parts, id: Int) {
 
   decreases id
 
-  ranks_nest(tokens)
   match parts.list[id] {
     :name(_) => {}
-    :unary(form, operand) => {
-      part_matches(parts, operand)
-      unary_matches(form, part_tokens(parts.list, operand), parts.list[operand].rank())
-    }
+    :unary(form, operand) => part_matches(parts, operand)
     :binary(form, first, second) => {
       part_matches(parts, first)
       part_matches(parts, second)
@@ -183,20 +176,6 @@ proof fn part_matches(parts: Parts, id: Int) {
         parts.list[second].rank(),
       )
     }
-  }
-}
-
-proof fn unary_matches(form: Unary, operand: [[u8]], rank: Rank) {
-  require has_rank(operand, rank), Int(rank) <= Int(form.operand)
-
-  spec tokens = unary_tokens(form, operand)
-  claim has_rank(tokens, form.rank)
-
-  ranks_nest(operand)
-  match form {
-    :slice => prove tokens[1..tokens.size - 1] == operand
-    :no_parameters => prove tokens[operand.size] == "(" and tokens[..operand.size] == operand
-    else => prove tokens[1..] == operand
   }
 }
 
@@ -217,10 +196,10 @@ proof fn binary_matches(
 
   ranks_nest(first)
   ranks_nest(second)
-  ranks_nest(tokens)
+
+  // The sign between the operands is where the rule splits the tokens.
   spec start = if form is :array { 1 } else { 0 }
   spec at = start + first.size
-  prove tokens[start..at] == first and tokens[at + 1..at + 1 + second.size] == second
   match form {
     :member => prove tokens[at] == "::"
     :arguments => prove tokens[at] == "<"

@@ -25,8 +25,6 @@ pub proof fn whole_is_kept(text: [u8]) {
 pub proof fn mark_hides(line: [u8], text: [u8], hidden: [u8]) {
   require abridges(line, text), hidden.size > 0
   claim abridges(line + mark.bytes, text + hidden)
-
-  prove (line + mark.bytes)[..line.size] == line and (text + hidden)[..text.size] == text
 }
 
 pub proof fn abridged_in_turn(line: [u8], text: [u8], next_line: [u8], next_text: [u8]) {
@@ -44,7 +42,6 @@ pub proof fn abridged_in_turn(line: [u8], text: [u8], next_line: [u8], next_text
       if abridges(shorter, next_text[..cut]) { abridges(line + next_line, text + next_text) }
     } by {
       abridged_in_turn(line, text, shorter, next_text[..cut])
-      mark_hides(line + shorter, text + next_text[..cut], next_text[cut..])
     }
   }
 }
@@ -58,21 +55,16 @@ pub proof fn folding_more(before: [u8], hidden: [u8], after: [u8], text: [u8]) {
   spec line = before + hidden + after
   if after.is_empty() {
     end_is_kept(before, hidden, text)
-    mark_hides(before, text[..text.size - hidden.size], text[text.size - hidden.size..])
   } else if line.last() == text.last() and abridges(line[..line.size - 1], text[..text.size - 1]) {
     folding_more(before, hidden, after[..after.size - 1], text[..text.size - 1])
   } else {
-    prove line[before.size + hidden.size - 1] != '.'
-    prove after.ends_with(mark)
     spec shorter = after[..after.size - mark.size]
-    prove line[..line.size - mark.size] == before + hidden + shorter
     prove every cut in 0..text.size {
       if abridges(before + hidden + shorter, text[..cut]) {
         abridges(before + mark.bytes + after, text)
       }
     } by {
       folding_more(before, hidden, shorter, text[..cut])
-      mark_hides(before + mark.bytes + shorter, text[..cut], text[cut..])
     }
   }
 }

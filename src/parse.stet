@@ -60,6 +60,8 @@ pub fn parse(text: [u8]) -> Signature fails Problem {
   tokens = tokenize(text)
   for at, token in tokens {
     invariant parser.is_sound() and parser.text() == tokens_text(tokens[..at])
+
+    // A word can't follow a name, so the standard spacing never runs two of them together.
     invariant keeps_words_apart(tokens[..at])
     invariant if at > 0 and tokens[at - 1].lexeme is :name(_) { parser.current is not none }
     invariant if is_signature(text) { parser.shape().can_finish_with(as_typed(tokens)[at..]) }

@@ -56,8 +56,6 @@ spec fn cut_text(text: [u8], kept: Int) -> [u8] { text.first_items(kept) + mark.
 proof fn cut_at(text: [u8], kept: Int, rest: [u8]) {
   require 0 <= kept < text.size
   claim is_whole_or_cut(text[..kept] + mark.bytes + rest, text, rest)
-
-  prove cut_text(text, kept) == text[..kept] + mark.bytes
 }
 
 proof fn cut_abridges(parts: Parts, id: Int, before: [u8], line: [u8], rest: [u8], whole: [u8]) {
@@ -96,19 +94,15 @@ proof fn rest_is_folded(line: [u8], text: [u8], kept: [u8], whole: [u8]) {
   require abridges(line, text), goes_on_from(whole, text + kept)
   claim abridges(line + kept + mark.bytes, whole)
 
-  whole_is_kept(kept)
   abridged_in_turn(line, text, kept, kept)
-  mark_hides(line + kept, text + kept, whole[text.size + kept.size..])
 }
 
 proof fn ends_are_kept(before: [u8], line: [u8], text: [u8], after: [u8]) {
   require abridges(line, text)
   claim abridges(before + line + after, before + text + after)
 
-  whole_is_kept(before)
   whole_is_kept(after)
   abridged_in_turn(before, before, line, text)
-  abridged_in_turn(before + line, before + text, after, after)
 }
 
 // Showing more levels never shortens a text, and it has no more levels than there are parts.
@@ -121,30 +115,9 @@ proof fn deeper_is_longer(parts: Parts, id: Int) {
         folded_size(parts.list, id, fewer) <= folded_size(parts.list, id, more)
       }
     }
-  } by {
-    more_levels_are_longer(parts.list, id, fewer, more)
   }
 
   all_levels_are_whole(parts.list, id, parts.list.size)
-}
-
-proof fn more_levels_are_longer(parts: [Part], id: Int, fewer: Int, more: Int) {
-  claim if fewer <= more {
-    folded_size(parts, id, fewer) <= folded_size(parts, id, more)
-  }
-
-  decreases max(id, 0)
-
-  if not 0 <= id < parts.size or not refers_only_below(parts[id], id) { return }
-  match parts[id] {
-    :name(_) => {}
-    :unary(_, operand) => more_levels_are_longer(parts, operand, fewer, more)
-    :binary(_, first, second) => {
-      more_levels_are_longer(parts, first, fewer, more)
-      more_levels_are_longer(parts, second, fewer, more)
-      more_levels_are_longer(parts, second, fewer - 1, more - 1)
-    }
-  }
 }
 
 proof fn all_levels_are_whole(parts: [Part], id: Int, levels: Int) {

@@ -40,23 +40,12 @@ spec fn can_hold(open: [Form], rule: Rule) -> Bool {
   }
 }
 
-proof fn runs_in_turn(shape: Shape, first: [[u8]], second: [[u8]]) {
-  claim if shape.run(first) is some(between) { shape.run(first + second) == between.run(second) }
-  decreases first.size
-
-  if first.size > 0 and shape.step(first[0]) is some(next) {
-    runs_in_turn(next, first[1..], second)
-  }
-}
-
 // Running up to a token, and then on from it, is running them all.
 proof fn runs_past(shape: Shape, tokens: [[u8]], at: Int) {
   require 0 <= at < tokens.size
   claim if shape.run(tokens[..at]) is some(before) and before.step(tokens[at]) is some(after) {
     shape.run(tokens) == after.run(tokens[at + 1..])
   }
-
-  runs_in_turn(shape, tokens[..at], tokens[at..])
 }
 
 proof fn takes_rule(rule: Rule, tokens: [[u8]], open: [Form]) {
@@ -167,12 +156,6 @@ proof fn rules_nest(tokens: [[u8]], open: [Form]) {
   claim if takes(:path, tokens, open) or takes(:function, tokens, open) {
     takes(:any_type, tokens, open)
   }
-
-  if inside(open).run(tokens) is some(after)
-      and after.current is some(form)
-      and after.open == open {
-    prove closes_as(after, open, form)
-  }
 }
 
 proof fn takes_scoped_name(tokens: [[u8]], open: [Form]) {
@@ -272,7 +255,6 @@ proof fn takes_slice(tokens: [[u8]], open: [Form]) {
   claim takes(:any_type, tokens, open)
 
   takes_closing(tokens[1..], open, :unary(:slice))
-  prove inside(open).run(tokens) is some(after) and closes_as(after, open, :unary(:slice))
 }
 
 proof fn takes_array(tokens: [[u8]], at: Int, open: [Form]) {

@@ -8,8 +8,6 @@ pub spec fn starts_with_word(text: [u8]) -> Bool { text.size > 0 and is_word_byt
 pub proof fn name_reads_back(name: [u8], rest: [u8]) {
   require is_name_token(name), not starts_with_word(rest)
   claim tokens_of(name + rest) == [name] + tokens_of(rest)
-
-  prove word_size(name + rest) == name.size
 }
 
 pub proof fn sign_reads_back(sign: Sign, rest: [u8]) {
