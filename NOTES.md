@@ -11,8 +11,9 @@
 3. My linker accepts every symbol, since it's a plain identifier.
 4. A back reference points only to a part that is already complete. A symbol with any other is refused.
 5. I never get more text than my limit or width, and a damaged or hostile symbol can't crash or hang my tool.
-6. If anything is left out of a printed signature, I can see where.
+6. If anything is left out of a printed signature, I can see where. All the rest is the signature's own text, in order.
 7. The deepest details are folded first, and nothing is folded if it all fits.
+8. Every signature in README.md's grammar gets a symbol, and no other text does.
 
 ## Other rules that a user would notice
 - Only functions have symbols. A variable's name, a tuple, a negative number and a variadic `...` are refused. Since no signature has a dot, `...` always means that something was folded.

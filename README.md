@@ -79,7 +79,7 @@ An operand takes no bytes if it's the newest part that hasn't been taken that wa
 So `swap(Vec<T>, Vec<T>)` is `_K4swap3Vec1TG_dLCE`. Its parts are `swap`, `Vec`, `T`, `Vec<T>`, the list and the call, and `_d` refers back to `Vec<T>`.
 
 ## What's proved
-These hold for every input, as long as there's enough memory. They're claimed in symbols.stet, proved.stet and src/parts.stet.
+These hold for every input, as long as there's enough memory. They're claimed in symbols.stet, proved.stet and src/parts.stet. For those claims, src/grammar.stet restates the grammar and src/marks.stet says what a folded line is, and neither calls the code that it judges. The proofs stop at the library's exports, so they don't cover the C that's generated around those, or `ksym`.
 - `encode` accepts every signature in the grammar above and nothing else, and no symbol decodes to anything outside it.
 - Once a signature is encoded, decoding gives back the same names and signs in standard spacing, or says `too_long` exactly when it's longer than the limit.
 - Two signatures get the same symbol only if they differ in nothing but the spaces between their names and signs. A space that splits one, as in `unsigned long` or `: :`, is a difference.
@@ -87,13 +87,13 @@ These hold for every input, as long as there's enough memory. They're claimed in
 - A symbol is only accepted if each of its references points to a part that's already complete.
 - A decoded signature is never longer than the limit, and a fitted one is never wider than the width.
 - Any symbol that decodes can be fitted to any width from 3 up. The line is the whole signature if that fits. Otherwise it's the signature with one or more stretches each replaced by `...`, so nothing is dropped without a mark, nothing is added or moved, and no mark stands for nothing. No signature has a dot of its own.
-- If the signature would fit with its details shown down to some level, or with all of them folded, the line is at least that long.
+- If the signature would fit with its details shown down to some level, or with all of them folded, the line is at least that long. That's only about its length: the choice of what to fold is only tested.
 - Encoding, decoding and fitting always end, and never panic.
 
 ## What's only tested
-- That `encode` uses the letters above.
+- That a symbol is spelled as "The scheme" says. The proofs would hold for other letters too, so known symbols pin these.
 - That spaces between tokens never change the symbol.
-- Which stretches are folded: that they're the deepest details, and no more than the width calls for. This is compared with a slow model, on generated signatures.
+- What counts as a level, and which stretches are folded: the deepest details, from the right, and no more than the width calls for. This is compared with a slow model, on generated signatures with names of up to 120 bytes, and down to 40 levels.
 - Which problem a refusal reports, and at which byte.
 - That it's quick on hostile input: nesting 200,000 deep, and a symbol that doubles its text 100,000 times.
 - All of `ksym`, including symbols that have been through a real compiler and linker.
