@@ -124,6 +124,9 @@ class Tracing(unittest.TestCase):
         self.assertEqual(self.shown("_K1fF", 20), "_K1fF (damaged symbol, at byte 5)")
         self.assertEqual(self.shown("_K1fF", 3), "... (damaged symbol, at byte 5)")
 
+    def test_a_cold_path_is_named_for_its_function(self):
+        self.assertEqual(self.shown("_K5kmainFE.cold", 20), "kmain() [clone .cold]")
+
     def test_a_useless_symbol_file_is_reported(self):
         self.assertEqual(run("trace", self.table, 20)[:2], (1, ""))
         self.table.write_text("0000000000001000 T no_size\n")
