@@ -179,6 +179,46 @@ class Tracing(unittest.TestCase):
             [f"{starts[symbol]}  {signature} +0x0" for symbol, signature in zip(symbols, signatures)],
         )
 
+    def test_all_the_code_that_an_optimizer_makes_of_a_function_is_named_for_it(self):
+        signatures = ["mm::unmap(*mut Page, usize)", "mm::check(*Page, usize) -> u32"]
+        unmap, check = output("encode", text="\n".join(signatures)).split()
+        source = f"""
+            #include <stdlib.h>
+            volatile int state;
+            static int {check}(int *page, int count) {{ return *page * state + count; }}
+            int {unmap}(int *page) {{
+              if (state) {{ state = 2; abort(); }}
+              return {check}(page, 7) + 1;
+            }}
+            int main(int count, char **args) {{ return {unmap}(&count); }}
+        """
+        for flags in ["-O0", "-O2", "-O3", "-Os", "-O2 -flto", "-O2 -fPIC"]:
+            program = self.folder / "kernel"
+            command = ["cc", *flags.split(), "-fno-inline", "-xc", "-", "-o", program]
+            subprocess.run(command, input=source, text=True, check=True)
+            listing = subprocess.check_output(["nm", "-S", program], text=True)
+            self.table.write_text(listing)
+            for symbol, signature in zip([unmap, check], signatures):
+                starts = [line.split()[0] for line in listing.splitlines() if symbol in line]
+                self.assertTrue(starts)
+                for start in starts:
+                    with self.subTest(flags=flags, start=start):
+                        self.assertIn(f"  {signature} ", output("trace", self.table, 80, text=start))
+
+    def test_any_clone_is_shown_as_its_function_and_then_its_suffix(self):
+        words = [".cold", ".isra", ".lto_priv", ".__uniq", ".0", ".8812345", ".E"]
+        for suffix in words + [first + second for first in words for second in words]:
+            symbol = "_K4swap3Vec1TG_dLCE" + suffix
+            self.assertEqual(self.shown(symbol, 18), f"swap(Vec<T>, ...) [clone {suffix}]")
+            self.assertEqual(output("decode", 20, text=symbol), f"swap(Vec<T>, Vec<T>) [clone {suffix}]\n")
+
+    def test_a_suffix_hides_no_damage(self):
+        for rest in [".", "...", "..cold", ".cold.", ".cold x", ".\x1b", "cold", "cold.0"]:
+            self.assertEqual(self.shown(f"_K1fFE{rest}", 20), f"_K1fFE{rest} (damaged symbol, at byte 5)")
+            self.assertEqual(run("decode", 20, text=f"_K1fFE{rest}")[:2], (1, ""))
+        self.assertEqual(self.shown("_K1fF.cold", 20), "_K1fF.cold (damaged symbol, at byte 5)")
+        self.assertEqual(self.shown("memcpy.cold", 20), "memcpy.cold")
+
 
 def readme_block(language):
     return (TOP / "README.md").read_text().split(f"```{language}\n")[1].split("```")[0]
