@@ -21,6 +21,8 @@ ffffffff801000f1  kmain(&BootInfo) +0xb1
 ```
 100 is the most bytes to expand, and 60 is the width for each signature. For your own kernel, make the symbol file with `nm -S kernel.elf > kernel.sym`.
 
+An optimizer adds a suffix such as `.cold` or `.isra.0` to the symbol when it splits or copies a function. `ksym` shows that after the signature, as in `kmain() [clone .cold]`. The library takes just the symbol, so a caller of your own has to cut the suffix off too.
+
 ## Calling it from C
 | Call | Gives |
 |-|-|
@@ -96,7 +98,7 @@ These hold for every input, as long as there's enough memory. They're claimed in
 - What counts as a level, and which stretches are folded: the deepest details, from the right, and no more than the width calls for. This is compared with a slow model, on generated signatures with names of up to 120 bytes, and down to 40 levels.
 - Which problem a refusal reports, and at which byte.
 - That it's quick on hostile input: nesting 200,000 deep, and a symbol that doubles its text 100,000 times.
-- All of `ksym`, including symbols that have been through a real compiler and linker.
+- All of `ksym`, including symbols that have been through a real compiler and linker, with and without optimization.
 - The examples above, and running out of memory, both outside `symbols_TRY` and at each allocation of a call inside it.
 
 test/hosts.sh runs the tests from C twice, the second time under the address, leak and undefined-behavior sanitizers. It needs cc with those, nm and python3.

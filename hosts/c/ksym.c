@@ -51,10 +51,30 @@ static void put_and_drop(symbols_Text *text, FILE *file) {
   symbols_drop_Text(text);
 }
 
+// An optimizer names the pieces and copies of a function by adding words to its symbol, each after
+// a dot, as in `.cold` or `.isra.0`. Returns the size of the name without those.
+static size_t symbol_size(const char *name, size_t size) {
+  size_t end = size;
+  for (size_t at = size; at-- > 0;) {
+    if (name[at] == '.' && at + 1 < end) {
+      end = at;
+    } else if (!isalnum((unsigned char)name[at]) && name[at] != '_') {
+      return size;
+    }
+  }
+  return end;
+}
+
+// An offset is from the start of the piece, so the reader has to know which one it is.
+static void put_suffix(const char *suffix) {
+  if (*suffix) printf(" [clone %s]", suffix);
+}
+
 // Prints a result as a line, or reports why there's none and returns false.
-static bool print_result(symbols_TextOrProblem result, const Lines *input) {
+static bool print_result(symbols_TextOrProblem result, const char *suffix, const Lines *input) {
   if (result.kind == symbols_TextOrProblem_ok) {
     put_and_drop(&result.ok, stdout);
+    put_suffix(suffix);
     putchar('\n');
     return true;
   }
@@ -68,14 +88,15 @@ static bool print_result(symbols_TextOrProblem result, const Lines *input) {
 // These two stop at the first bad line, so that each line of output matches its line of input.
 static int encode(Lines *input) {
   while (next_line(input)) {
-    if (!print_result(symbols_encode(bytes(input->text, input->size)), input)) return BAD_INPUT;
+    if (!print_result(symbols_encode(bytes(input->text, input->size)), "", input)) return BAD_INPUT;
   }
   return OK;
 }
 
 static int decode(Lines *input, uint32_t limit) {
   while (next_line(input)) {
-    if (!print_result(symbols_decode(bytes(input->text, input->size), limit), input)) return BAD_INPUT;
+    size_t end = symbol_size(input->text, input->size);
+    if (!print_result(symbols_decode(bytes(input->text, end), limit), input->text + end, input)) return BAD_INPUT;
   }
   return OK;
 }
@@ -146,10 +167,11 @@ static const Function *find_function(Table table, uint64_t address) {
 
 // A name that the library refuses is printed as it is, since that's still the best clue.
 static void print_name(const char *name, uint32_t width) {
-  size_t size = strlen(name);
-  symbols_TextOrProblem line = symbols_fit(bytes(name, size), width);
+  size_t size = strlen(name), end = symbol_size(name, size);
+  symbols_TextOrProblem line = symbols_fit(bytes(name, end), width);
   if (line.kind == symbols_TextOrProblem_ok) {
     put_and_drop(&line.ok, stdout);
+    put_suffix(name + end);
     return;
   }
 
