@@ -47,6 +47,16 @@ test "a name with no scope is cut short" {
   expect folded("schedule(Task)", 7) == "sche..."
 }
 
+test "a name isn't cut to make room for a mark that saves nothing" {
+  (signature, width, line) = each(
+    ("paging::flush_tlb()", 16, "...::flush_tlb()"),
+    ("paging::flush_tlb(T)", 17, "...::flush_tlb(T)"),
+    ("mm::alloc(usize)", 11, "mm::allo..."),
+  )
+
+  expect folded(signature, u32(width)) == line
+}
+
 test "an array's length is at the array's level, and its own details are folded" {
   signature = "f([Box<Page>; size_of<Frame>(Arch)])"
   (width, line) = each(
