@@ -238,6 +238,7 @@ fn Layout.unfold(self, edit pending: List<Piece>, detail: Id, level: Size, room:
   while @parts.list[items] is :binary(:list, leading, last) {
     invariant expanded_count(@parts.list, items) <= expanded_count(@parts.list, detail)
     invariant spelling(@parts.list, detail).starts_with(spelling(@parts.list, items))
+    invariant saved(@parts.list, items) <= saved(@parts.list, detail)
 
     proof spelling_has_no_dot(@parts, last)
     items = leading
@@ -264,6 +265,7 @@ const scope_mark = "...::"
 fn Layout.name_only(self, function: Id, width: Size) -> Text {
   require width >= mark.size and function < @parts.list.size
   proved require @parts.list[function].is_function()
+    and spelling(@parts.list, function).size > width
   spec whole = spelling(@parts.list, function)
   claim result.size <= width and abridges(result, whole)
 
@@ -327,6 +329,7 @@ fn Layout.scope_and_name(self, function: Id) -> (Id?, Str) {
 // Returns the outlines of the innermost scopes that fit in `width`, each with `::` before it.
 fn Layout.inner_scopes(self, scope: Id, width: Size) -> Text {
   proved require is_scope(@parts.list, scope)
+  proved require folded_size(@parts.list, scope, 0) > mark.size + width
   spec whole = spelling(@parts.list, scope)
   claim result.size <= width and abridges(mark.bytes + result.bytes, whole)
 
@@ -336,6 +339,7 @@ fn Layout.inner_scopes(self, scope: Id, width: Size) -> Text {
   while @ending(id, room) is some((first, ending)) {
     invariant room >= 0 and endings.sum(each => each.size) + room == width
     invariant is_scope(@parts.list, id) and whole == spelling(@parts.list, id) + passed
+    invariant folded_size(@parts.list, id, 0) > mark.size + room
     invariant abridges(last_first(endings), passed)
     invariant kept <= endings.size and abridges(mark.bytes + last_first(endings[..kept]), whole)
 
@@ -367,6 +371,7 @@ fn Layout.ending(self, id: Id, width: Size) -> (Id, Text)? {
   claim if result is some((first, text)) {
     first < id
       and text.size <= width
+      and folded_size(@parts.list, first, 0) + text.size == folded_size(@parts.list, id, 0)
       and is_scope(@parts.list, first)
       and spelling(@parts.list, id).starts_with(spelling(@parts.list, first))
       and abridges(text, spelling(@parts.list, id)[spelling(@parts.list, first).size..])

@@ -4,7 +4,7 @@
 pub const mark = "..."
 
 // Whether `line` is `text`, with any number of its stretches each replaced by a mark. All else is
-// kept, in order, and no mark stands for nothing.
+// kept, in order, and each mark stands for more than its own size.
 pub spec fn abridges(line: [u8], text: [u8]) -> Bool {
   opaque
 
@@ -12,8 +12,9 @@ pub spec fn abridges(line: [u8], text: [u8]) -> Bool {
 
   if line.is_empty() { return text.is_empty() }
   (line.last() == text.last() and abridges(line[..line.size - 1], text[..text.size - 1]))
-    or (line.ends_with(mark)
-      and any cut in 0..text.size { abridges(line[..line.size - mark.size], text[..cut]) })
+    or (line.ends_with(mark) and any cut in 0..text.size - mark.size {
+      abridges(line[..line.size - mark.size], text[..cut])
+    })
 }
 
 pub proof fn whole_is_kept(text: [u8]) {
@@ -23,7 +24,7 @@ pub proof fn whole_is_kept(text: [u8]) {
 }
 
 pub proof fn mark_hides(line: [u8], text: [u8], hidden: [u8]) {
-  require abridges(line, text), hidden.size > 0
+  require abridges(line, text), hidden.size > mark.size
   claim abridges(line + mark.bytes, text + hidden)
 }
 
@@ -38,7 +39,7 @@ pub proof fn abridged_in_turn(line: [u8], text: [u8], next_line: [u8], next_text
     abridged_in_turn(line, text, next_line[..next_line.size - 1], next_text[..next_text.size - 1])
   } else {
     spec shorter = next_line[..next_line.size - mark.size]
-    prove every cut in 0..next_text.size {
+    prove every cut in 0..next_text.size - mark.size {
       if abridges(shorter, next_text[..cut]) { abridges(line + next_line, text + next_text) }
     } by {
       abridged_in_turn(line, text, shorter, next_text[..cut])
@@ -48,7 +49,7 @@ pub proof fn abridged_in_turn(line: [u8], text: [u8], next_line: [u8], next_text
 
 // Any stretch that a line still shows can be folded too.
 pub proof fn folding_more(before: [u8], hidden: [u8], after: [u8], text: [u8]) {
-  require abridges(before + hidden + after, text), hidden.size > 0, not hidden.has('.')
+  require abridges(before + hidden + after, text), hidden.size > mark.size, not hidden.has('.')
   claim abridges(before + mark.bytes + after, text)
   decreases after.size
 
@@ -59,7 +60,7 @@ pub proof fn folding_more(before: [u8], hidden: [u8], after: [u8], text: [u8]) {
     folding_more(before, hidden, after[..after.size - 1], text[..text.size - 1])
   } else {
     spec shorter = after[..after.size - mark.size]
-    prove every cut in 0..text.size {
+    prove every cut in 0..text.size - mark.size {
       if abridges(before + hidden + shorter, text[..cut]) {
         abridges(before + mark.bytes + after, text)
       }

@@ -46,15 +46,21 @@ spec fn passes_left(parts: [Part], pending: [Piece]) -> Int {
   })
 }
 
+// How much shorter a part's outline is than its text.
+spec fn saved(parts: [Part], id: Int) -> Int {
+  spelling(parts, id).size - folded_size(parts, id, 0)
+}
+
 // Whether `line` is `text`, or else some of its start and a mark, and then `rest`.
 spec fn is_whole_or_cut(line: [u8], text: [u8], rest: [u8]) -> Bool {
-  line == text + rest or any kept in 0..text.size { line == cut_text(text, kept) + rest }
+  line == text + rest
+    or any kept in 0..text.size - mark.size { line == cut_text(text, kept) + rest }
 }
 
 spec fn cut_text(text: [u8], kept: Int) -> [u8] { text.first_items(kept) + mark.bytes }
 
 proof fn cut_at(text: [u8], kept: Int, rest: [u8]) {
-  require 0 <= kept < text.size
+  require 0 <= kept < text.size - mark.size
   claim is_whole_or_cut(text[..kept] + mark.bytes + rest, text, rest)
 }
 
@@ -67,7 +73,9 @@ proof fn cut_abridges(parts: Parts, id: Int, before: [u8], line: [u8], rest: [u8
   claim abridges(before + line, whole)
 
   spelling_has_no_dot(parts, id)
-  prove every kept in 0..text.size { abridges(before + cut_text(text, kept) + rest, whole) } by {
+  prove every kept in 0..text.size - mark.size {
+    abridges(before + cut_text(text, kept) + rest, whole)
+  } by {
     folding_more(before + text[..kept], text[kept..], rest, whole)
   }
 }
@@ -91,7 +99,8 @@ spec fn last_first(texts: [Text]) -> [u8] {
 }
 
 proof fn rest_is_folded(line: [u8], text: [u8], kept: [u8], whole: [u8]) {
-  require abridges(line, text), goes_on_from(whole, text + kept)
+  require abridges(line, text), whole.starts_with(text + kept)
+  require whole.size - (text + kept).size > mark.size
   claim abridges(line + kept + mark.bytes, whole)
 
   abridged_in_turn(line, text, kept, kept)
