@@ -59,7 +59,7 @@ types    = type {"," type}
 A name is ASCII letters, digits and `_`, so `16` is one too. A function can be a scope, as in `run(CpuId)::helper()`, and a type, as in `*fn(&Frame) -> bool`. Spaces between tokens don't matter, and a signature always decodes with the spacing shown here.
 
 ## Folding
-A list of generic arguments, a list of parameters and a result are each one level deeper than what they belong to. The deepest level is folded first, an item at a time from the right. Whatever is no longer than `...` isn't folded by itself. If that isn't enough, all that follows the function's name goes, then its scopes from the outside in, and last the end of the name.
+A list of generic arguments, a list of parameters and a result are each one level deeper than what they belong to. The deepest level is folded first, an item at a time from the right. If that isn't enough, all that follows the function's name goes, then its scopes from the outside in, and last the end of the name. Whatever is no longer than `...` is never folded by itself, be it a detail, a scope such as `mm`, or the `()` after the name.
 
 ## The scheme
 A symbol is `_K`, then the signature's distinct parts, and then `E`. A part comes after the parts that it's built from, and parts are numbered in that order, in base 26: `a`, `b`, … `z`, `ba`, `bb`.
@@ -88,7 +88,7 @@ These hold for every input, as long as there's enough memory. They're claimed in
 - A symbol is `_K` followed by letters, digits and `_`, and `encode` never writes the same part twice in one.
 - A symbol is only accepted if each of its references points to a part that's already complete.
 - A decoded signature is never longer than the limit, and a fitted one is never wider than the width.
-- Any symbol that decodes can be fitted to any width from 3 up. The line is the whole signature if that fits. Otherwise it's the signature with one or more stretches each replaced by `...`, so nothing is dropped without a mark, nothing is added or moved, and no mark stands for nothing. No signature has a dot of its own.
+- Any symbol that decodes can be fitted to any width from 3 up. The line is the whole signature if that fits. Otherwise it's the signature with one or more stretches each replaced by `...`, so nothing is dropped without a mark, nothing is added or moved, and each mark stands for more than three bytes. No signature has a dot of its own.
 - If the signature would fit with its details shown down to some level, or with all of them folded, the line is at least that long. That's only about its length: the choice of what to fold is only tested.
 - Encoding, decoding and fitting always end, and never panic.
 

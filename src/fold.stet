@@ -258,10 +258,8 @@ fn Layout.unfold(self, edit pending: List<Piece>, detail: Id, level: Size, room:
 
 // ## When even the outline is too wide
 
-const scope_mark = "...::"
-
 // Folds all that follows the function's name, then its scopes from the outside in, and then the end
-// of the name.
+// of the name. Here too, what's no longer than the mark isn't folded by itself.
 fn Layout.name_only(self, function: Id, width: Size) -> Text {
   require width >= mark.size and function < @parts.list.size
   proved require @parts.list[function].is_function()
@@ -277,26 +275,51 @@ fn Layout.name_only(self, function: Id, width: Size) -> Text {
   }
 
   spec scope_text = spelling(@parts.list, outer)
-  ending = "::" + name
-  if ending.size <= room and @draw(:part(outer, 0), room - ending.size) is some(scopes) {
-    proof rest_is_folded(scopes, scope_text, ending, whole)
-    return scopes + ending + mark
+  spec ending_text = "::".bytes + name.bytes + after_name(@parts.list, function)
+  rest = @rest_or_mark(function)
+  ending = "::" + name + rest
+  proof ends_are_kept("::".bytes + name.bytes, rest, after_name(@parts.list, function), [])
+  if ending.size <= width and @draw(:part(outer, 0), width - ending.size) is some(scopes) {
+    proof abridged_in_turn(scopes, scope_text, ending, ending_text)
+    return scopes + ending
   }
 
-  if room <= scope_mark.size {
+  if ending.size <= room {
+    inner = @inner_scopes(outer, room - ending.size)
+    proof abridged_in_turn(mark.bytes + inner.bytes, scope_text, ending, ending_text)
+    return mark + inner + ending
+  }
+
+  lead = expand(@parts, outer, u32(mark.size)) else mark
+  kept = room - lead.size - "::".size
+  if kept <= 0 {
     proof mark_hides([], [], whole)
     return mark
   }
 
-  if scope_mark.size + name.size > room {
-    proof mark_hides([], [], scope_text)
-    proof rest_is_folded(mark, scope_text, "::".bytes + name.bytes[..room - scope_mark.size], whole)
-    return scope_mark + name[..room - scope_mark.size] + mark
+  proof whole_is_kept(scope_text)
+  prove if scope_text.size > mark.size { abridges(mark, scope_text) } by {
+    mark_hides([], [], scope_text)
   }
 
-  inner = @inner_scopes(outer, room - mark.size - ending.size)
-  proof rest_is_folded(mark.bytes + inner.bytes, scope_text, ending, whole)
-  mark + inner + ending + mark
+  proof rest_is_folded(lead, scope_text, "::".bytes + name.bytes[..kept], whole)
+  lead + "::" + name[..kept] + mark
+}
+
+// Returns all that follows the function's name if that's as short as `()` or `(T)`, or else a mark.
+fn Layout.rest_or_mark(self, function: Id) -> Text {
+  proved require function < @parts.list.size and @parts.list[function].is_function()
+  spec rest = after_name(@parts.list, function)
+  claim result.size == min(rest.size, mark.size) and abridges(result, rest)
+
+  if @parts.list[function].rank() is :call
+      and @ending(function, mark.size) is some((path, parameters))
+      and @parts.list[path].ranks_within(:qualified_name) {
+    return parameters
+  }
+
+  proof mark_hides([], [], rest)
+  mark
 }
 
 fn Layout.scope_and_name(self, function: Id) -> (Id?, Str) {
@@ -305,7 +328,8 @@ fn Layout.scope_and_name(self, function: Id) -> (Id?, Str) {
   spec whole = spelling(@parts.list, function)
   claim is_name(result.1)
     and if result.0 is some(scope) { is_scope(@parts.list, scope) } else { true }
-  claim goes_on_from(whole, qualifier(@parts.list, result.0) + result.1.bytes)
+  claim whole
+    == qualifier(@parts.list, result.0) + result.1.bytes + after_name(@parts.list, function)
 
   var scope: Id? = none, id = function
   loop {
@@ -315,8 +339,10 @@ fn Layout.scope_and_name(self, function: Id) -> (Id?, Str) {
       id == function or is_scope(@parts.list, id)
     }
 
-    invariant (id == function and scope is none)
-      or goes_on_from(whole, qualifier(@parts.list, scope) + spelling(@parts.list, id))
+    invariant whole
+      == qualifier(@parts.list, scope)
+        + up_to_name(@parts.list, id)
+        + after_name(@parts.list, function)
 
     match @parts.list[id] {
       :name(name) => return (scope, name)
@@ -375,6 +401,14 @@ fn Layout.ending(self, id: Id, width: Size) -> (Id, Text)? {
       and is_scope(@parts.list, first)
       and spelling(@parts.list, id).starts_with(spelling(@parts.list, first))
       and abridges(text, spelling(@parts.list, id)[spelling(@parts.list, first).size..])
+  }
+
+  claim if @parts.list[id] is :unary(_, first) | :binary(_, first, _) {
+    if result is some((found, _)) {
+      found == first
+    } else {
+      folded_size(@parts.list, id, 0) > folded_size(@parts.list, first, 0) + width
+    }
   }
 
   (first, text) = match @parts.list[id] {

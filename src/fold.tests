@@ -134,16 +134,25 @@ fn Model.item(edit self, item: Type, level: Int) -> Text {
   }
 }
 
+fn shorter(text: Str) -> Text {
+  if text.size <= 3 { text } else { "..." }
+}
+
 // Returns the ways to show only a function's name, from the least detail to the most.
-fn model_names(path: Path) -> List<Text> {
+fn model_names(function: Function) -> List<Text> {
+  path = function.path
   name = path.name.word()
-  lead = if path.scopes.is_empty() { "" } else { "...::" }
+  qualified = Path { ..path, arguments: [] }.written()
+  scopes = qualified.trim_suffix(name).trim_suffix("::")
+  lead = if scopes.is_empty() { "" } else { "{shorter(scopes)}::" }
+  rest = shorter(function.written()[qualified.size..])
   var lines: List<Text> = ["..."]
-  for size in 1..=name.size { lines.push("{lead}{name[..size]}...") }
+  for size in 1..name.size { lines.push("{lead}{name[..size]}...") }
+  lines.push("{lead}{name}{rest}")
   for hidden in reverse 0..path.scopes.size {
     var model = Model { depth: 0, items: 0 }
     shown = model.path(Path { scopes: path.scopes[hidden..], name: path.name, arguments: [] }, 0)
-    lines.push("{if hidden > 0 { lead } else { "" }}{shown}...")
+    lines.push("{if hidden > 0 { "...::" } else { "" }}{shown}{rest}")
   }
 
   lines
@@ -151,7 +160,7 @@ fn model_names(path: Path) -> List<Text> {
 
 // Returns every way to show the function, from the least detail to the most.
 fn model_lines(function: Function) -> List<Text> {
-  var lines = model_names(function.path), depth = 0, items = 0
+  var lines = model_names(function), depth = 0, items = 0
   while lines.last() != function.written() {
     var model = Model { depth, items }
     lines.push(model.function(function, 0))

@@ -58,7 +58,7 @@ fn generic(name: Name, arguments: [Type]) -> Text {
   if arguments.is_empty() { name.word() } else { "{name.word()}<{listed(arguments)}>" }
 }
 
-fn Path.written(self) -> Text {
+pub fn Path.written(self) -> Text {
   var out = ""
   for scope in @scopes {
     out.add(generic(scope.name, scope.arguments))

@@ -89,8 +89,21 @@ spec fn qualifier(parts: [Part], scope: Id?) -> [u8] {
   if scope is some(id) { spelling(parts, id) + "::".bytes } else { [] }
 }
 
-spec fn goes_on_from(text: [u8], start: [u8]) -> Bool {
-  text.starts_with(start) and start.size < text.size
+// The text of a function or a path, as far as the end of its own name.
+spec fn up_to_name(parts: [Part], id: Int) -> [u8] {
+  claim spelling(parts, id).starts_with(result)
+  decreases max(id, 0)
+
+  if not 0 <= id < parts.size or not refers_only_below(parts[id], id) { return [] }
+  match parts[id] {
+    :unary(:no_parameters, first) => up_to_name(parts, first)
+    :binary(:arguments | :parameters | :returning, first, _) => up_to_name(parts, first)
+    else => spelling(parts, id)
+  }
+}
+
+spec fn after_name(parts: [Part], id: Int) -> [u8] {
+  spelling(parts, id)[up_to_name(parts, id).size..]
 }
 
 spec fn last_first(texts: [Text]) -> [u8] {
