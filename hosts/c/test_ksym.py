@@ -1,6 +1,7 @@
 """Runs the built ksym, whose path is in KSYM, and builds other callers with LIBRARY_FLAGS."""
 import os
 import pathlib
+import select
 import signal
 import subprocess
 import tempfile
@@ -218,6 +219,37 @@ class Tracing(unittest.TestCase):
             self.assertEqual(run("decode", 20, text=f"_K1fFE{rest}")[:2], (1, ""))
         self.assertEqual(self.shown("_K1fF.cold", 20), "_K1fF.cold (damaged symbol, at byte 5)")
         self.assertEqual(self.shown("memcpy.cold", 20), "memcpy.cold")
+
+
+class LiveInput(unittest.TestCase):
+    """A kernel that has crashed just hangs, so its log stays open until someone kills the pipeline."""
+
+    # Each way that a line can come out, as the command, its input and its output.
+    TRACE = ["trace", TOP / "demo/kernel.sym", "60"]
+    LINES = [
+        (["encode"], b"f()\n", b"_K1fFE\n"),
+        (["decode", "9"], b"_K1fFE\n", b"f()\n"),
+        (TRACE, b"PANIC\n", b"PANIC\n"),
+        (TRACE, b"ffffffff80100040\n", b"ffffffff80100040  kmain(&BootInfo) +0x0\n"),
+    ]
+
+    def start(self, args, line, stdout):
+        command = [os.environ["KSYM"], *args]
+        ksym = subprocess.Popen(command, bufsize=0, stdin=subprocess.PIPE, stdout=stdout, stderr=subprocess.PIPE)
+        ksym.stdin.write(line)
+        return ksym
+
+    def test_each_line_comes_out_before_the_input_ends(self):
+        for args, line, shown in self.LINES:
+            with self.subTest(line), self.start(args, line, subprocess.PIPE) as ksym:
+                self.assertTrue(select.select([ksym.stdout], [], [], 10)[0], "nothing came out")
+                self.assertEqual(ksym.stdout.readline(), shown)
+
+    def test_a_full_disk_is_reported_before_the_input_ends(self):
+        for args, line, _ in self.LINES:
+            with self.subTest(line), open("/dev/full", "wb") as full, self.start(args, line, full) as ksym:
+                self.assertEqual(ksym.wait(10), 1)
+                self.assertEqual(ksym.stderr.read(), b"ksym: standard output: No space left on device\n")
 
 
 def readme_block(language):
