@@ -41,6 +41,12 @@ static bool next_line(Lines *lines) {
   return true;
 }
 
+// A crashed kernel's log may never end, so a line can't wait for more, and nor can a failed write.
+static void end_line(void) {
+  putchar('\n');
+  if (fflush(stdout) != 0 || ferror(stdout)) die("standard output");
+}
+
 static symbols_Bytes bytes(const char *text, size_t size) {
   return (symbols_Bytes){.data = (const uint8_t *)text, .size = size};
 }
@@ -75,7 +81,7 @@ static bool print_result(symbols_TextOrProblem result, const char *suffix, const
   if (result.kind == symbols_TextOrProblem_ok) {
     put_and_drop(&result.ok, stdout);
     put_suffix(suffix);
-    putchar('\n');
+    end_line();
     return true;
   }
   symbols_Text why = symbols_explain(&result.failed);
@@ -209,7 +215,7 @@ static int trace(Lines *input, const char *path, uint32_t width) {
     } else {
       fwrite(input->text, 1, input->size, stdout);
     }
-    putchar('\n');
+    end_line();
   }
   free_table(table);
   return OK;
@@ -222,7 +228,7 @@ static bool parse_count(const char *text, uint32_t *count) {
   return value <= UINT32_MAX;
 }
 
-static int run(int argc, char **argv) {
+int main(int argc, char **argv) {
   static Lines input = {.name = "standard input"};
   input.file = stdin;
 
@@ -238,10 +244,4 @@ static int run(int argc, char **argv) {
         "       ksym trace SYMBOL_FILE WIDTH < CRASH_LOG    (WIDTH is at least 3)\n",
         stderr);
   return BAD_USAGE;
-}
-
-int main(int argc, char **argv) {
-  int status = run(argc, argv);
-  if (fflush(stdout) != 0 || ferror(stdout)) die("standard output");
-  return status;
 }
