@@ -92,8 +92,8 @@ class Tracing(unittest.TestCase):
         self.table = self.folder / "kernel.sym"
 
     def shown(self, symbol, width):
-        self.table.write_text(f"1000 10 T {symbol}\n")
-        line = output("trace", self.table, width, text="1000")
+        self.table.write_text(f"1000 10 T {symbol}\n", encoding="utf-8")
+        line = output("trace", self.table, width, text="1000").encode("latin-1").decode(errors="replace")
         return line.removeprefix("0000000000001000  ").removesuffix(" +0x0\n")
 
     def test_a_function_holds_only_its_own_addresses(self):
@@ -124,6 +124,9 @@ class Tracing(unittest.TestCase):
         self.assertEqual(self.shown("interrupt_entry", 14), "interrupt_e...")
         self.assertEqual(self.shown("_K1fF", 20), "_K1fF (damaged symbol, at byte 5)")
         self.assertEqual(self.shown("_K1fF", 3), "... (damaged symbol, at byte 5)")
+
+    def test_a_foreign_name_is_cut_between_characters(self):
+        self.assertEqual(self.shown("größe_ändern", 6), "gr...")
 
     def test_a_cold_path_is_named_for_its_function(self):
         self.assertEqual(self.shown("_K5kmainFE.cold", 20), "kmain() [clone .cold]")
