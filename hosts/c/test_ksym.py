@@ -128,6 +128,13 @@ class Tracing(unittest.TestCase):
     def test_a_foreign_name_is_cut_between_characters(self):
         self.assertEqual(self.shown("größe_ändern", 6), "gr...")
 
+    def test_a_foreign_name_keeps_all_the_whole_characters_that_fit(self):
+        for name in ["aé中𝛼z" * 2, "𝛼中éa" * 2]:
+            lines = [name[:size] + "..." for size in range(len(name))] + [name]
+            for width in range(3, len(name.encode()) + 1):
+                with self.subTest(name=name, width=width):
+                    self.assertEqual(self.shown(name, width), [line for line in lines if len(line.encode()) <= width][-1])
+
     def test_a_cold_path_is_named_for_its_function(self):
         self.assertEqual(self.shown("_K5kmainFE.cold", 20), "kmain() [clone .cold]")
 
