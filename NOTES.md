@@ -26,4 +26,4 @@
 - A clone's suffix is one or more words of letters, digits and `_`, each after a dot. Anything else after a symbol is damage. The suffix doesn't count toward `ksym decode`'s limit.
 - `ksym trace` looks up each line that's just a hexadecimal number, and passes the others through. The width is for the signature alone, without the address, the offset or a note on a clone or on damage.
 - An address belongs to the smallest function that holds it, and shows `??` if none does. Symbols that have no size or aren't code are ignored, and a file with no others is refused.
-- `ksym trace` prints a name that isn't a packed symbol as it is, cut to the width. If it's a damaged one, the reason follows.
+- `ksym trace` prints a name that isn't a packed symbol as it is, cut to the width, which counts bytes but never splits a UTF-8 character. If it's a damaged one, the reason follows.

@@ -171,6 +171,9 @@ static const Function *find_function(Table table, uint64_t address) {
   return found;
 }
 
+// A C function's name may be in UTF-8.
+static bool continues_character(char byte) { return (byte & 0xc0) == 0x80; }
+
 // A name that the library refuses is printed as it is, since that's still the best clue.
 static void print_name(const char *name, uint32_t width) {
   size_t size = strlen(name), end = symbol_size(name, size);
@@ -181,7 +184,9 @@ static void print_name(const char *name, uint32_t width) {
     return;
   }
 
-  fwrite(name, 1, size <= width ? size : width - strlen(MARK), stdout);
+  size_t kept = size <= width ? size : width - strlen(MARK);
+  while (kept > 0 && continues_character(name[kept])) kept--;
+  fwrite(name, 1, kept, stdout);
   if (size > width) fputs(MARK, stdout);
   if (line.failed.kind != symbols_Problem_not_a_symbol) {
     symbols_Text why = symbols_explain(&line.failed);
