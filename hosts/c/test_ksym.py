@@ -143,6 +143,10 @@ class Tracing(unittest.TestCase):
         self.table.write_text("0000000000001000 T no_size\n")
         self.assertEqual(run("trace", self.table, 20)[:2], (1, ""))
 
+    def test_a_size_of_zero_is_no_size(self):
+        self.table.write_text("0000000000001000 0000000000000000 T isr\n")
+        self.assertEqual(run("trace", self.table, 20)[:2], (1, ""))
+
     def test_a_symbol_file_that_cannot_be_read_is_reported(self):
         self.assertEqual(run("trace", self.folder, 20), (1, "", f"ksym: {self.folder}: Is a directory\n"))
 
