@@ -147,6 +147,17 @@ class Tracing(unittest.TestCase):
         self.table.write_text("0000000000001000 0000000000000000 T isr\n")
         self.assertEqual(run("trace", self.table, 20)[:2], (1, ""))
 
+    def test_a_symbol_file_is_accepted_just_if_it_can_name_an_address(self):
+        for size in ["", "0 ", "0000000000000000 ", "1 ", "0000000000000010 "]:
+            for kind in "TtWwAaBbDdRrVU":
+                self.table.write_text(f"1000 {size}{kind} isr\n")
+                is_function = kind in "TtWw" and "1" in size
+                with self.subTest(size=size, kind=kind):
+                    self.assertEqual(
+                        run("trace", self.table, 20, text="1000")[:2],
+                        (0, "0000000000001000  isr +0x0\n") if is_function else (1, ""),
+                    )
+
     def test_a_symbol_file_that_cannot_be_read_is_reported(self):
         self.assertEqual(run("trace", self.folder, 20), (1, "", f"ksym: {self.folder}: Is a directory\n"))
 
