@@ -130,6 +130,7 @@ static bool take_hex(char **text, uint64_t *number) {
 // Reads "ADDRESS SIZE TYPE NAME", as `nm -S` prints it, if the type is one of those for code.
 static bool parse_function(char *line, Function *function) {
   if (!take_hex(&line, &function->start) || !take_hex(&line, &function->size)) return false;
+  if (function->size == 0) return false;  // That's how llvm-nm shows that there's no size.
   if (line[0] == '\0' || !strchr("TtWw", line[0]) || line[1] != ' ') return false;
   function->name = strdup(line + 2);
   if (!function->name) die("reading the symbols");
