@@ -88,7 +88,7 @@ These hold for every input, as long as there's enough memory. They're claimed in
 - A symbol is `_K` followed by letters, digits and `_`, and `encode` never writes the same part twice in one.
 - A symbol is only accepted if each of its references points to a part that's already complete.
 - A decoded signature is never longer than the limit, and a fitted one is never wider than the width.
-- Any symbol that decodes can be fitted to any width from 3 up. The line is the whole signature if that fits. Otherwise it's the signature with one or more stretches each replaced by `...`, so nothing is dropped without a mark, nothing is added or moved, and each mark stands for more than three bytes. No signature has a dot of its own.
+- Any symbol that decodes can be fitted to any width from 3 up, and a narrower one is refused. The line is the whole signature if that fits. Otherwise it's the signature with one or more stretches each replaced by `...`, so nothing is dropped without a mark, nothing is added or moved, and each mark stands for more than three bytes. No signature has a dot of its own.
 - If the signature would fit with its details shown down to some level, or with all of them folded, the line is at least that long. That's only about its length: the choice of what to fold is only tested.
 - Encoding, decoding and fitting always end, and never panic.
 

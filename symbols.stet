@@ -71,6 +71,8 @@ export fn fit(symbol: [u8], width: u32) -> Text fails Problem {
     result.size <= width and any stored: Signature { is_symbol_of(symbol, stored) }
   }
 
+  // A narrower line would leave something out with no room to mark it.
+  claim if width < 3 { fails :too_narrow }
   claim every stored: Signature {
     if is_symbol_of(symbol, stored) and width >= 3 {
       succeeds
