@@ -95,7 +95,7 @@ These hold for every input, as long as there's enough memory. They're claimed in
 ## What's only tested
 - That a symbol is spelled as "The scheme" says. The proofs would hold for other letters too, so known symbols pin these.
 - That spaces between tokens never change the symbol.
-- What counts as a level, and which stretches are folded: the deepest details, from the right, and no more than the width calls for. This is compared with a slow model, on generated signatures with names of up to 120 bytes, and down to 40 levels.
+- Which stretches are folded: the deepest details, from the right, and no more than the width calls for. This is compared with a slow model, on generated signatures with names of up to 120 bytes, and down to 40 levels.
 - Which problem a refusal reports, and at which byte.
 - That it's quick on hostile input: nesting 200,000 deep, and a symbol that doubles its text 100,000 times.
 - All of `ksym`, including symbols that have been through a real compiler and linker, with and without optimization.

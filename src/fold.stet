@@ -15,7 +15,8 @@ import ./parts {
 
 fn has_detail(form: Binary) -> Bool { form is :arguments | :parameters | :returning }
 
-// The size of a part's text, with this many levels of its details shown.
+// The size of a part's text, with this many levels of its details shown. This doesn't call
+// `has_detail`, so that the claims judge that too.
 pub spec fn folded_size(parts: [Part], id: Int, levels: Int) -> Int {
   claim min(spelling(parts, id).size, mark.size) <= result <= spelling(parts, id).size
   decreases max(id, 0)
@@ -26,7 +27,7 @@ pub spec fn folded_size(parts: [Part], id: Int, levels: Int) -> Int {
     :unary(form, operand) =>
       form.before.size + folded_size(parts, operand, levels) + form.after.size
     :binary(form, first, second) => {
-      second_size = if not has_detail(form) {
+      second_size = if form is :member | :array | :list {
         folded_size(parts, second, levels)
       } else if levels > 0 {
         folded_size(parts, second, levels - 1)
