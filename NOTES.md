@@ -20,10 +20,10 @@
 - `const`, `mut` and `volatile` can't be names. A type of two words, such as `unsigned long`, needs a name of one.
 - A width under 3 is refused, since the mark wouldn't fit.
 - Every symbol ends in `E`, and one that's cut short is refused. There's no checksum, so a changed byte can give another valid symbol.
-- A symbol is refused if it has a padded number, a needless reference or a part that's never used. One that spells a repeated part out again is accepted, though `encode` never writes one.
+- A symbol is refused if it has a padded number, a needless reference or a part that's never used. One that spells a repeated part out again, or has its parts in another order, is accepted, though `encode` never writes one.
 - `ksym encode` and `ksym decode` stop at the first bad line, with status 1. Bad usage gives 2.
 - `ksym` writes each line as soon as it has read it, so it can follow a live log, and ends it with a plain LF. It stops at the first write that fails, with status 1.
 - A clone's suffix is one or more words of letters, digits and `_`, each after a dot. Anything else after a symbol is damage. The suffix doesn't count toward `ksym decode`'s limit.
 - `ksym trace` looks up each line that's just a hexadecimal number, and passes the others through. The width is for the signature alone, without the address, the offset or a note on a clone or on damage.
-- An address belongs to the smallest function that holds it, and shows `??` if none does. Symbols that have no size or aren't code are ignored, and a file with no others is refused.
+- An address belongs to the smallest function that holds it, or to the first in the file if there's a tie, and shows `??` if none does. Symbols that have no size or aren't code are ignored, and a file with no others is refused.
 - `ksym trace` prints a name that isn't a packed symbol as it is, cut to the width, which counts bytes but never splits a UTF-8 character. If it's a damaged one, the reason follows.

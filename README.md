@@ -96,7 +96,8 @@ These hold for every input, as long as there's enough memory. They're claimed in
 - That a symbol is spelled as "The scheme" says. The proofs would hold for other letters too, so known symbols pin these.
 - That spaces between tokens never change the symbol.
 - Which stretches are folded: the deepest details, from the right, and no more than the width calls for. This is compared with a slow model, on generated signatures with names of up to 120 bytes, and down to 40 levels.
-- Which problem a refusal reports, and at which byte.
+- That a symbol that's cut short is refused.
+- Which problem a refusal reports, and at which byte, apart from `too_long` and `too_narrow` as above.
 - That it's quick on hostile input: nesting 200,000 deep, and a symbol that doubles its text 100,000 times.
 - All of `ksym`, including symbols that have been through a real compiler and linker, with and without optimization.
 - The examples above, and running out of memory, both outside `symbols_TRY` and at each allocation of a call inside it.

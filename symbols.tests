@@ -106,9 +106,26 @@ test "damage is refused where it's found" {
   expect decode(symbol, no_limit) fails :bad_symbol(found) and found == at
 }
 
-test "a symbol that's cut short is never taken for another" {
-  symbol = encode(each(samples))
+fn expect_cuts_are_refused(signature: Str) {
+  symbol = encode(signature)
   for size in 2..symbol.size { expect decode(symbol[..size], no_limit) fails :bad_symbol(_) }
+}
+
+test "a symbol that's cut short is never taken for another" {
+  expect_cuts_are_refused(each(samples))
+
+  // These have names that end as a symbol does.
+  expect_cuts_are_refused(each("f()::E()", "f() -> FE", "f()::_K1fFE()"))
+}
+
+test "any symbol that's cut short is refused" (function: Function) {
+  expect_cuts_are_refused(function.written())
+}
+
+test "a symbol is read even if it repeats a part, or has its parts in another order" {
+  (symbol, signature) = each(("_K1f1a1aLCE", "f(a, a)"), ("_K1a1faCE", "f(a)"))
+  expect decode(symbol, no_limit) == signature
+  expect encode(signature) != symbol
 }
 
 test "what a damaged symbol decodes to is still a signature" {

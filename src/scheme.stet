@@ -156,8 +156,8 @@ fn put_operand(edit out: Text, edit unused: List<Id>, id: Id, tag: Str) {
 }
 
 // ## Reading
-// A part can be written in only one way. Any other spelling is damage, and is refused, since it
-// would put a wrong name in a crash listing.
+// A list of parts can be written in only one way. Any other spelling is damage, and is refused,
+// since it would put a wrong name in a crash listing. The list needn't be one that `parse` makes.
 
 type Reader { size: Size, rest: [u8] } where rest.size <= size
 
