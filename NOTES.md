@@ -4,6 +4,10 @@
 - **How does the tool hand over a signature?** SPEC.md names no source language. The library takes text, in a small notation of its own, which README.md gives. Names are ASCII letters, digits and `_`, so a kernel with other names would need an escape in the scheme.
 - **Is spacing part of "the exact signature"?** We say no: `f(a,b)` and `f(a, b)` are one signature, with one symbol, and it decodes with the standard spacing.
 - **What happens at "the caller's limit"?** There are two calls. Decoding is exact, so it refuses a signature that is longer than its limit. Printing folds to its width, however long the signature is.
+- **Are a crash log's addresses return addresses?** `ksym trace` looks each one up as it is. If a function ends in a call of `panic()`, its return address is one past its end, so the listing names the next function, at `+0x0`, or shows `??`. A kernel avoids that by logging each return address less one. `ksym` could subtract it, if the log said which lines those are.
+- **Does the kernel have assembly with no `.size`?** Its addresses show `??`. They could go to the nearest symbol before them instead, but then a wild address would get a name too.
+- **Does a symbol need a checksum?** It has none, so a changed byte, above all in a name, often gives another valid symbol. Adding one, or refusing the symbols that `encode` never writes, would catch more damage. A checksum would change every symbol.
+- **Can a log have a line such as `1` or `dead` that isn't an address?** `ksym trace` takes it for one. It could ask for `0x`, or for 8 digits or more. It doesn't look up an address inside other text, as in `RIP: 0x1000`.
 
 ## Rules that must always hold
 1. Decoding a symbol gives back the signature that I encoded.
@@ -11,7 +15,7 @@
 3. My linker accepts every symbol, since it's a plain identifier.
 4. A back reference points only to a part that is already complete. A symbol with any other is refused.
 5. I never get more text than my limit or width, and a damaged or hostile symbol can't crash or hang my tool.
-6. If anything is left out of a printed signature, I can see where. All the rest is the signature's own text, in order.
+6. If anything is left out of a printed signature, I can see where. All the rest is the signature's own text, in order, and no mark replaces text as short as itself.
 7. The deepest details are folded first, and nothing is folded if it all fits.
 8. Every signature in README.md's grammar gets a symbol, and no other text does.
 
@@ -19,7 +23,7 @@
 - Only functions have symbols. A variable's name, a tuple, a negative number and a variadic `...` are refused. Since no signature has a dot, `...` always means that something was folded.
 - `const`, `mut` and `volatile` can't be names. A type of two words, such as `unsigned long`, needs a name of one.
 - A width under 3 is refused, since the mark wouldn't fit.
-- Every symbol ends in `E`, and one that's cut short is refused. There's no checksum, so a changed byte can give another valid symbol.
+- Every symbol ends in `E`, and one that's cut short is refused.
 - A symbol is refused if it has a padded number, a needless reference or a part that's never used. One that spells a repeated part out again, or has its parts in another order, is accepted, though `encode` never writes one.
 - `ksym encode` and `ksym decode` stop at the first bad line, with status 1. Bad usage gives 2.
 - `ksym` writes each line as soon as it has read it, so it can follow a live log, and ends it with a plain LF. It stops at the first write that fails, with status 1.
