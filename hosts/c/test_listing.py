@@ -1,5 +1,8 @@
 """Checks which lines and addresses of a crash log `ksym trace` names, and for which functions."""
+import collections
 import pathlib
+import random
+import re
 import subprocess
 import tempfile
 import unittest
@@ -13,6 +16,9 @@ KERNEL = """\
 ffffffffffffff00 100 T top
 """
 
+# The addresses at the bottom, in the middle and at the top of memory.
+PLACES = [(middle + step) % 2**64 for middle in [0, 2**63] for step in range(-24, 24)]
+
 
 def listing(log, table=KERNEL, width=60):
     """Takes and returns a list of lines."""
@@ -20,6 +26,33 @@ def listing(log, table=KERNEL, width=60):
         file.write(table)
         file.flush()
         return output("trace", file.name, width, text="".join(line + "\n" for line in log)).split("\n")[:-1]
+
+
+Function = collections.namedtuple("Function", "start size name")
+
+
+def symbol_file(functions):
+    return "".join(f"{start:x} {size:x} T {name}\n" for start, size, name in functions)
+
+
+def drawn_tables():
+    """Yields functions in no order, which nest, overlap, touch, tie and run past the top of memory."""
+    draw = random.Random(1)
+    for _ in range(200):
+        starts = [draw.choice(PLACES) for _ in range(draw.choice([1, 2, 3, 10, 40]))]
+        sizes = [1, 2, 3, 4, 8, 13] * 8 + [2**63, 2**64 - 1]
+        yield [Function(start, draw.choice(sizes), f"f{i}") for i, start in enumerate(starts)]
+
+
+def named(functions, address):
+    """A slow model of the names for an address. Python's sums don't wrap, and min takes the first of a tie."""
+    holding = [(f.size, f"{f.name} +{address - f.start:#x}") for f in functions if f.start <= address < f.start + f.size]
+    ending = [(f.size, f"{f.name} +{f.size:#x} [end]") for f in functions if f.start + f.size == address]
+    return ", or ".join(min(found, key=lambda pair: pair[0])[1] for found in [holding, ending] if found)
+
+
+def looked_up(functions, address):
+    return f"{address:016x}  {named(functions, address) or '??'}"
 
 
 class LastCalls(unittest.TestCase):
@@ -67,3 +100,24 @@ class LastCalls(unittest.TestCase):
                 table = subprocess.check_output(["nm", "-S", program], text=True)
                 [line] = listing([subprocess.check_output(program, text=True)], table)
                 self.assertIn(" mm::oom(usize) ", line)
+
+    def test_every_address_is_listed_as_the_model_lists_it(self):
+        for functions in drawn_tables():
+            self.assertEqual(
+                listing(map(hex, PLACES), symbol_file(functions)),
+                [looked_up(functions, address) for address in PLACES],
+                functions,
+            )
+
+    def test_no_name_is_false_and_no_reading_is_missed(self):
+        for functions in drawn_tables():
+            by_name = {function.name: function for function in functions}
+            for address, line in zip(PLACES, listing(map(hex, PLACES), symbol_file(functions)), strict=True):
+                shown = set()
+                for name, offset, end in re.findall(r"(\w+) \+(\w+)( \[end])?", line):
+                    start, size, _ = by_name[name]
+                    self.assertEqual(start + int(offset, 16), address, (line, functions))
+                    self.assertTrue(address - start == size if end else address - start < size, (line, functions))
+                    shown.add(bool(end))
+                possible = {address - start == size for start, size, _ in functions if 0 <= address - start <= size}
+                self.assertEqual(shown, possible, (line, functions))
