@@ -23,6 +23,18 @@ ffffffff801000f1  kmain(&BootInfo) +0xb1
 
 An optimizer adds a suffix such as `.cold` or `.isra.0` to the symbol when it splits or copies a function. `ksym` shows that after the signature, as in `kmain() [clone .cold]`. The library takes just the symbol, so a caller of your own has to cut the suffix off too.
 
+## Reading a crash log
+A function *holds* the addresses of its bytes, and *ends at* its start plus its size, with no wrapping around. If its last instruction is a call, as of `panic()`, the return address is the one that it ends at. A log doesn't say which addresses are return addresses, so `ksym trace` shows both readings:
+
+| The address | Is shown as |
+|-|-|
+| A function holds it | `NAME +0xOFFSET` |
+| A function ends at it | `NAME +0xSIZE [end]` |
+| Both | `NAME +0xOFFSET, or NAME +0xSIZE [end]` |
+| Neither | `??` |
+
+Where several functions hold it, or several end at it, the smallest is shown, and then the first in the file. Each name gets the whole width.
+
 ## Calling it from C
 | Call | Gives |
 |-|-|

@@ -160,14 +160,25 @@ static void free_table(Table table) {
   free(table.functions);
 }
 
-// Returns the smallest function that holds the address, since one in assembly may lie inside another.
+// A log doesn't say which of its addresses are return addresses, and that of a function's last call
+// is one past its last byte. So an address has two readings, and either may be NULL.
+typedef struct {
+  const Function *holding, *ending;
+} Readings;
+
+// The smallest function wins, since one in assembly may lie inside another.
+static void keep_better(const Function **best, const Function *other) {
+  if (!*best || other->size < (*best)->size) *best = other;
+}
+
 // A crash has few addresses, so the table isn't worth sorting.
-static const Function *find_function(Table table, uint64_t address) {
-  const Function *found = NULL;
+static Readings look_up(Table table, uint64_t address) {
+  Readings found = {0};
   for (size_t i = 0; i < table.count; i++) {
     const Function *function = &table.functions[i];
-    bool holds = address >= function->start && address - function->start < function->size;
-    if (holds && (!found || function->size < found->size)) found = function;
+    if (address < function->start) continue;
+    if (address - function->start < function->size) keep_better(&found.holding, function);
+    if (address - function->start == function->size) keep_better(&found.ending, function);
   }
   return found;
 }
@@ -197,6 +208,20 @@ static void print_name(const char *name, uint32_t width) {
   }
 }
 
+static void print_address(uint64_t address, Readings found, uint32_t width) {
+  printf("%016" PRIx64 "  ", address);
+  if (found.holding) {
+    print_name(found.holding->name, width);
+    printf(" +0x%" PRIx64, address - found.holding->start);
+  }
+  if (found.ending) {
+    if (found.holding) fputs(", or ", stdout);
+    print_name(found.ending->name, width);
+    printf(" +0x%" PRIx64 " [end]", found.ending->size);
+  }
+  if (!found.holding && !found.ending) fputs("??", stdout);
+}
+
 // A line that isn't just an address is passed through, so a whole crash log can be piped in.
 static int trace(Lines *input, const char *path, uint32_t width) {
   Table table = load_table(path);
@@ -210,14 +235,7 @@ static int trace(Lines *input, const char *path, uint32_t width) {
     char *rest = input->text;
     uint64_t address;
     if (take_hex(&rest, &address) && rest == input->text + input->size) {
-      const Function *function = find_function(table, address);
-      printf("%016" PRIx64 "  ", address);
-      if (function) {
-        print_name(function->name, width);
-        printf(" +0x%" PRIx64, address - function->start);
-      } else {
-        fputs("??", stdout);
-      }
+      print_address(address, look_up(table, address), width);
     } else {
       fwrite(input->text, 1, input->size, stdout);
     }

@@ -1,6 +1,7 @@
 """Runs the built ksym, whose path is in KSYM, and builds other callers with LIBRARY_FLAGS."""
 import os
 import pathlib
+import re
 import select
 import signal
 import subprocess
@@ -105,14 +106,15 @@ class Tracing(unittest.TestCase):
             "                 U elsewhere\n"
             "fffffffffffffff0 0000000000000010 T last\n"
         )
-        log = "PANIC\nfff\n0x1000\n  1009 \n101f\n1020\n2001\n3000\nffffffffffffffff\n10000000000001000\n"
+        log = "PANIC\nfff\n0x1000\n  1009 \n101f\n1020\n0x1021\n2001\n3000\nffffffffffffffff\n10000000000001000\n"
         self.assertEqual(output("trace", self.table, 20, text=log).splitlines(), [
             "PANIC",
             "0000000000000fff  ??",
             "0000000000001000  f() +0x0",
             "0000000000001009  inner +0x1",
             "000000000000101f  f() +0x1f",
-            "0000000000001020  ??",
+            "0000000000001020  f() +0x20 [end]",
+            "0000000000001021  ??",
             "0000000000002001  g() +0x1",
             "0000000000003000  ??",
             "ffffffffffffffff  last +0xf",
@@ -204,9 +206,14 @@ class Tracing(unittest.TestCase):
         listing = subprocess.check_output(["nm", "-S", program], text=True)
         self.table.write_text(listing)
         starts = {line.split()[-1]: line.split()[0] for line in listing.splitlines()}
+        names = dict(zip(symbols, signatures))
+        ends = {
+            f"{int(start, 16) + int(size, 16):016x}": f", or {names.get(name, name)} +{int(size, 16):#x} [end]"
+            for start, size, name in re.findall(r"(\w+) (\w+) [Tt] (\w+)", listing)
+        }
         self.assertEqual(
             output("trace", self.table, 80, text="\n".join(starts[symbol] for symbol in symbols)).splitlines(),
-            [f"{starts[symbol]}  {signature} +0x0" for symbol, signature in zip(symbols, signatures)],
+            [f"{starts[symbol]}  {names[symbol]} +0x0" + ends.get(starts[symbol], "") for symbol in symbols],
         )
 
     def test_all_the_code_that_an_optimizer_makes_of_a_function_is_named_for_it(self):
@@ -259,7 +266,7 @@ class LiveInput(unittest.TestCase):
         (["encode"], b"f()\n", b"_K1fFE\n"),
         (["decode", "9"], b"_K1fFE\n", b"f()\n"),
         (TRACE, b"PANIC\n", b"PANIC\n"),
-        (TRACE, b"ffffffff80100040\n", b"ffffffff80100040  kmain(&BootInfo) +0x0\n"),
+        (TRACE, b"ffffffff80100040\n", b"ffffffff80100040  kmain(&BootInfo) +0x0, or isr_common +0x40 [end]\n"),
     ]
 
     def start(self, args, line, stdout):
