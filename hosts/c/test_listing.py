@@ -121,3 +121,15 @@ class LastCalls(unittest.TestCase):
                     shown.add(bool(end))
                 possible = {address - start == size for start, size, _ in functions if 0 <= address - start <= size}
                 self.assertEqual(shown, possible, (line, functions))
+
+
+class StrayNumbers(unittest.TestCase):
+    def test_a_short_number_is_looked_up_only_if_it_has_a_name(self):
+        self.assertEqual(listing(["14", "dead", "0000014", "00000014", "1004", "1030"]), [
+            "14",
+            "dead",
+            "0000014",
+            "0000000000000014  ??",
+            "0000000000001004  mm::oom(usize) +0x4",
+            "0000000000001030  sched::idle() +0x10 [end]",
+        ])
