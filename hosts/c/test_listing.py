@@ -55,6 +55,33 @@ def looked_up(functions, address):
     return f"{address:016x}  {named(functions, address) or '??'}"
 
 
+def number(word):
+    """Returns the word's value, if it's a hexadecimal number of 64 bits."""
+    if re.fullmatch("(0[xX])?[0-9a-fA-F]+", word) and int(word, 16) < 2**64:
+        return int(word, 16)
+
+
+def is_full(word):
+    return word.startswith(("0x", "0X")) or len(word) >= 8
+
+
+def model(functions, line):
+    """Returns the lines that a line of the log should give."""
+    word = line.strip(" \t")
+    address = number(word)
+    if address is not None and (is_full(word) or named(functions, address)):
+        return [looked_up(functions, address)]
+    return [line]
+
+
+def drawn_word(draw):
+    """Returns a number, spelled in any way, or something that is nearly one."""
+    value = draw.choice([draw.randrange(24), draw.choice(PLACES), draw.choice(PLACES) + 2**64, 0xDEAD])
+    digits = format(value, draw.choice("xX")).zfill(draw.choice([1, 1, 6, 7, 8, 9, 16, 17, 40]))
+    before = draw.choice(["", "0x", "0X"] * 5 + ["x", "_", "00x", "0x0x"])
+    return before + draw.choice([digits] * 15 + [""]) + draw.choice([""] * 15 + ["h", "_", "x"])
+
+
 class LastCalls(unittest.TestCase):
     def test_both_readings_are_shown_and_each_gets_the_whole_width(self):
         self.assertEqual(listing(["0x1020"]), ["0000000000001020  sched::idle() +0x0, or mm::oom(usize) +0x20 [end]"])
@@ -133,3 +160,14 @@ class StrayNumbers(unittest.TestCase):
             "0000000000001004  mm::oom(usize) +0x4",
             "0000000000001030  sched::idle() +0x10 [end]",
         ])
+
+    def test_a_line_of_one_word_is_rewritten_just_if_it_is_an_address(self):
+        draw = random.Random(2)
+        spaces = ["", "", " ", "\t", " " * 8]
+        for functions in drawn_tables():
+            log = [draw.choice(spaces) + drawn_word(draw) + draw.choice(spaces) for _ in range(100)]
+            self.assertEqual(
+                listing(log, symbol_file(functions)),
+                [shown for line in log for shown in model(functions, line)],
+                functions,
+            )
