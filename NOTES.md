@@ -6,7 +6,6 @@
 - **What happens at "the caller's limit"?** There are two calls. Decoding is exact, so it refuses a signature that is longer than its limit. Printing folds to its width, however long the signature is.
 - **Does the kernel have assembly with no `.size`?** Its addresses show `??`. They could go to the nearest symbol before them instead, but then a wild address would get a name too.
 - **Does a symbol need a checksum?** It has none, so a changed byte, above all in a name, often gives another valid symbol. Adding one, or refusing the symbols that `encode` never writes, would catch more damage. A checksum would change every symbol.
-- **Can a log have a line such as `1` or `dead` that isn't an address?** `ksym trace` takes it for one. It could ask for `0x`, or for 8 digits or more. It doesn't look up an address inside other text, as in `RIP: 0x1000`.
 
 ## Rules that must always hold
 1. Decoding a symbol gives back the signature that I encoded.
@@ -18,6 +17,7 @@
 7. The deepest details are folded first, and nothing is folded if it all fits.
 8. Every signature in README.md's grammar gets a symbol, and no other text does.
 9. An address that is looked up names a function only if the function holds it or ends at it. If some function holds it, one that does is named, and likewise if some function ends at it.
+10. Every line of my log that isn't looked up as a whole comes out with its text unchanged, once, and in order.
 
 ## Other rules that a user would notice
 - Only functions have symbols. A variable's name, a tuple, a negative number and a variadic `...` are refused. Since no signature has a dot, `...` always means that something was folded.
@@ -28,6 +28,6 @@
 - `ksym encode` and `ksym decode` stop at the first bad line, with status 1. Bad usage gives 2.
 - `ksym` writes each line as soon as it has read it, so it can follow a live log, and ends it with a plain LF. It stops at the first write that fails, with status 1.
 - A clone's suffix is one or more words of letters, digits and `_`, each after a dot. Anything else after a symbol is damage. The suffix doesn't count toward `ksym decode`'s limit.
-- `ksym trace` looks up each line that's just a hexadecimal number, and passes the others through. The width is for each signature alone, without the address, the offset, `[end]` or a note on a clone or on damage.
+- `ksym trace`'s width is for each signature alone, without the address, the offset, `[end]` or a note on a clone or on damage.
 - Symbols that have no size or aren't code are ignored, and a file with no others is refused.
 - `ksym trace` prints a name that isn't a packed symbol as it is, cut to the width, which counts bytes but never splits a UTF-8 character. If it's a damaged one, the reason follows.

@@ -24,6 +24,11 @@ ffffffff801000f1  kmain(&BootInfo) +0xb1
 An optimizer adds a suffix such as `.cold` or `.isra.0` to the symbol when it splits or copies a function. `ksym` shows that after the signature, as in `kmain() [clone .cold]`. The library takes just the symbol, so a caller of your own has to cut the suffix off too.
 
 ## Reading a crash log
+A hexadecimal number is *full* if it begins with `0x` or `0X`, or has eight digits or more. Only a number that fits in 64 bits can be an address.
+- A line that is just a full number is looked up, and replaced by the answer. Spaces and tabs around the number don't matter.
+- A line that is just a shorter number, such as `14` or `dead`, is looked up only if a function holds it or ends at it.
+- Any other line passes through unchanged.
+
 A function *holds* the addresses of its bytes, and *ends at* its start plus its size, with no wrapping around. If its last instruction is a call, as of `panic()`, the return address is the one that it ends at. A log doesn't say which addresses are return addresses, so `ksym trace` shows both readings:
 
 | The address | Is shown as |

@@ -166,6 +166,8 @@ typedef struct {
   const Function *holding, *ending;
 } Readings;
 
+static bool has_name(Readings found) { return found.holding || found.ending; }
+
 // The smallest function wins, since one in assembly may lie inside another.
 static void keep_better(const Function **best, const Function *other) {
   if (!*best || other->size < (*best)->size) *best = other;
@@ -219,10 +221,30 @@ static void print_address(uint64_t address, Readings found, uint32_t width) {
     print_name(found.ending->name, width);
     printf(" +0x%" PRIx64 " [end]", found.ending->size);
   }
-  if (!found.holding && !found.ending) fputs("??", stdout);
+  if (!has_name(found)) fputs("??", stdout);
+}
+
+// Takes the text of a hexadecimal number. One that isn't full may well be an error code or a word.
+static bool is_full(const char *number) {
+  return strspn(number, "0123456789abcdefABCDEF") >= 8 || (number[0] == '0' && tolower(number[1]) == 'x');
 }
 
 // A line that isn't just an address is passed through, so a whole crash log can be piped in.
+static void trace_line(const Lines *line, Table table, uint32_t width) {
+  char *start = line->text + strspn(line->text, " \t"), *rest = start;
+  uint64_t address;
+  if (take_hex(&rest, &address) && rest == line->text + line->size) {
+    Readings found = look_up(table, address);
+    if (is_full(start) || has_name(found)) {
+      print_address(address, found, width);
+      end_line();
+      return;
+    }
+  }
+  fwrite(line->text, 1, line->size, stdout);
+  end_line();
+}
+
 static int trace(Lines *input, const char *path, uint32_t width) {
   Table table = load_table(path);
   if (table.count == 0) {
@@ -231,16 +253,7 @@ static int trace(Lines *input, const char *path, uint32_t width) {
     return BAD_INPUT;
   }
 
-  while (next_line(input)) {
-    char *rest = input->text;
-    uint64_t address;
-    if (take_hex(&rest, &address) && rest == input->text + input->size) {
-      print_address(address, look_up(table, address), width);
-    } else {
-      fwrite(input->text, 1, input->size, stdout);
-    }
-    end_line();
-  }
+  while (next_line(input)) trace_line(input, table, width);
   free_table(table);
   return OK;
 }

@@ -106,7 +106,7 @@ class Tracing(unittest.TestCase):
             "                 U elsewhere\n"
             "fffffffffffffff0 0000000000000010 T last\n"
         )
-        log = "PANIC\nfff\n0x1000\n  1009 \n101f\n1020\n0x1021\n2001\n3000\nffffffffffffffff\n10000000000001000\n"
+        log = "PANIC\n0xfff\n0x1000\n  1009 \n101f\n1020\n0x1021\n2001\n0x3000\nffffffffffffffff\n10000000000001000\n"
         self.assertEqual(output("trace", self.table, 20, text=log).splitlines(), [
             "PANIC",
             "0000000000000fff  ??",
@@ -172,7 +172,7 @@ class Tracing(unittest.TestCase):
         for size in range(len("0x2000 10 T ")):
             self.table.write_text(f"\n\0\n\xff\n1000 10 T _K1fFE\n{line[:size]}", encoding="latin-1")
             self.assertEqual(
-                output("trace", self.table, 20, text="1000\n2000\n\n0x\n1000\0\n"),
+                output("trace", self.table, 20, text="1000\n0x2000\n\n0x\n1000\0\n"),
                 "0000000000001000  f() +0x0\n0000000000002000  ??\n\n0x\n1000\0\n",
             )
 
