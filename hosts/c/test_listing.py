@@ -171,3 +171,24 @@ class StrayNumbers(unittest.TestCase):
                 [shown for line in log for shown in model(functions, line)],
                 functions,
             )
+
+
+class LabelledAddresses(unittest.TestCase):
+    def test_each_address_in_a_line_is_named_after_it(self):
+        line = "RIP: 0x1004 RSP: 0x7000 from [<00001030>] RAX=0X1004"
+        self.assertEqual(listing([line]), [
+            line,
+            "  0000000000001004  mm::oom(usize) +0x4",
+            "  0000000000001030  sched::idle() +0x10 [end]",
+            "  0000000000001004  mm::oom(usize) +0x4",
+        ])
+
+    def test_other_words_add_nothing(self):
+        line = "size 1004 at_0x1004 0x1004h 0x10000000000001004"
+        self.assertEqual(listing([line]), [line])
+
+    def test_an_added_line_has_both_readings_at_the_whole_width(self):
+        self.assertEqual(
+            listing(["RIP: 0x1020"], width=12),
+            ["RIP: 0x1020", "  0000000000001020  ...::idle() +0x0, or mm::oom(...) +0x20 [end]"],
+        )
