@@ -12,11 +12,12 @@ TOP = pathlib.Path(__file__).parents[2]
 
 
 def run(*args, text=""):
+    # Python's text mode would turn a CR in the output into an LF.
     done = subprocess.run(
         [os.environ["KSYM"], *map(str, args)],
-        input=text, capture_output=True, encoding="latin-1", timeout=60,
+        input=text.encode("latin-1"), capture_output=True, timeout=60,
     )
-    return done.returncode, done.stdout, done.stderr
+    return done.returncode, done.stdout.decode("latin-1"), done.stderr.decode("latin-1")
 
 
 def output(*args, text):
@@ -267,6 +268,7 @@ class LiveInput(unittest.TestCase):
         (["decode", "9"], b"_K1fFE\n", b"f()\n"),
         (TRACE, b"PANIC\n", b"PANIC\n"),
         (TRACE, b"ffffffff80100040\n", b"ffffffff80100040  kmain(&BootInfo) +0x0, or isr_common +0x40 [end]\n"),
+        (TRACE, b"RIP: ffffffff80100012\n", b"RIP: ffffffff80100012\n  ffffffff80100012  isr_common +0x12\n"),
     ]
 
     def start(self, args, line, stdout):
@@ -278,8 +280,9 @@ class LiveInput(unittest.TestCase):
     def test_each_line_comes_out_before_the_input_ends(self):
         for args, line, shown in self.LINES:
             with self.subTest(line), self.start(args, line, subprocess.PIPE) as ksym:
-                self.assertTrue(select.select([ksym.stdout], [], [], 10)[0], "nothing came out")
-                self.assertEqual(ksym.stdout.readline(), shown)
+                for expected in shown.splitlines(keepends=True):
+                    self.assertTrue(select.select([ksym.stdout], [], [], 10)[0], "nothing came out")
+                    self.assertEqual(ksym.stdout.readline(), expected)
 
     def test_a_full_disk_is_reported_before_the_input_ends(self):
         for args, line, _ in self.LINES:

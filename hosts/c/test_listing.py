@@ -71,7 +71,8 @@ def model(functions, line):
     address = number(word)
     if address is not None and (is_full(word) or named(functions, address)):
         return [looked_up(functions, address)]
-    return [line]
+    addresses = [number(word) for word in re.findall("[0-9A-Za-z_]+", line) if is_full(word)]
+    return [line] + [f"  {looked_up(functions, at)}" for at in addresses if at is not None and named(functions, at)]
 
 
 def drawn_word(draw):
@@ -192,3 +193,23 @@ class LabelledAddresses(unittest.TestCase):
             listing(["RIP: 0x1020"], width=12),
             ["RIP: 0x1020", "  0000000000001020  ...::idle() +0x0, or mm::oom(...) +0x20 [end]"],
         )
+
+    def test_any_byte_but_a_letter_a_digit_or_an_underscore_parts_two_words(self):
+        functions = [Function(0x1000, 0x20, "f")]
+        others = [chr(byte) for byte in range(256) if chr(byte) != "\n"]
+        log = [line for other in others for line in [f"0x1004{other}00001008", f"{other}0x1004{other} "]]
+        self.assertEqual(listing(log, symbol_file(functions)), [shown for line in log for shown in model(functions, line)])
+
+    def test_any_log_is_listed_as_the_model_lists_it(self):
+        draw = random.Random(3)
+        gaps = [" ", " ", "\t", "", "RIP: ", "=", "-", "+", ".", "[<", ">]", "\0", "\xe9", "\r ", "\x1b[1m"]
+        for functions in drawn_tables():
+            log = [
+                "".join(draw.choice([drawn_word(draw), draw.choice(gaps)]) for _ in range(draw.randrange(12)))
+                for _ in range(60)
+            ]
+            self.assertEqual(
+                listing(log, symbol_file(functions)),
+                [shown for line in log for shown in model(functions, line)],
+                functions,
+            )
