@@ -57,6 +57,8 @@ static void put_and_drop(symbols_Text *text, FILE *file) {
   symbols_drop_Text(text);
 }
 
+static bool is_word_byte(char byte) { return isalnum((unsigned char)byte) || byte == '_'; }
+
 // An optimizer names the pieces and copies of a function by adding words to its symbol, each after
 // a dot, as in `.cold` or `.isra.0`. Returns the size of the name without those.
 static size_t symbol_size(const char *name, size_t size) {
@@ -64,7 +66,7 @@ static size_t symbol_size(const char *name, size_t size) {
   for (size_t at = size; at-- > 0;) {
     if (name[at] == '.' && at + 1 < end) {
       end = at;
-    } else if (!isalnum((unsigned char)name[at]) && name[at] != '_') {
+    } else if (!is_word_byte(name[at])) {
       return size;
     }
   }
@@ -117,14 +119,21 @@ typedef struct {
   size_t count;
 } Table;
 
-// Reads a hexadecimal number, with or without 0x, and moves past it and any spaces around it.
-static bool take_hex(char **text, uint64_t *number) {
-  char *start = *text + strspn(*text, " \t"), *end;
-  if (!isxdigit((unsigned char)*start)) return false;
+// Reads a hexadecimal number, with or without 0x. Returns its end, or NULL if there's none that fits.
+static char *read_hex(const char *text, uint64_t *number) {
+  if (!isxdigit((unsigned char)*text)) return NULL;
+  char *end;
   errno = 0;
-  *number = strtoull(start, &end, 16);
+  *number = strtoull(text, &end, 16);
+  return errno == 0 ? end : NULL;
+}
+
+// Reads a hexadecimal number that stands alone, and moves past it and any spaces around it.
+static bool take_hex(char **text, uint64_t *number) {
+  char *end = read_hex(*text + strspn(*text, " \t"), number);
+  if (!end) return false;
   *text = end + strspn(end, " \t");
-  return errno == 0 && (*text > end || *end == '\0');
+  return *text > end || *end == '\0';
 }
 
 // Reads "ADDRESS SIZE TYPE NAME", as `nm -S` prints it, if the type is one of those for code.
@@ -229,6 +238,22 @@ static bool is_full(const char *number) {
   return strspn(number, "0123456789abcdefABCDEF") >= 8 || (number[0] == '0' && tolower(number[1]) == 'x');
 }
 
+// A word that has no name adds nothing, since most numbers in a register dump aren't code.
+static void trace_words(const Lines *line, Table table, uint32_t width) {
+  for (const char *at = line->text; at < line->text + line->size; at++) {
+    const char *word = at;
+    while (is_word_byte(*at)) at++;
+    uint64_t address;
+    if (read_hex(word, &address) != at || !is_full(word)) continue;
+
+    Readings found = look_up(table, address);
+    if (!has_name(found)) continue;
+    fputs("  ", stdout);
+    print_address(address, found, width);
+    end_line();
+  }
+}
+
 // A line that isn't just an address is passed through, so a whole crash log can be piped in.
 static void trace_line(const Lines *line, Table table, uint32_t width) {
   char *start = line->text + strspn(line->text, " \t"), *rest = start;
@@ -243,6 +268,7 @@ static void trace_line(const Lines *line, Table table, uint32_t width) {
   }
   fwrite(line->text, 1, line->size, stdout);
   end_line();
+  trace_words(line, table, width);
 }
 
 static int trace(Lines *input, const char *path, uint32_t width) {
