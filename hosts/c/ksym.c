@@ -114,9 +114,28 @@ typedef struct {
   char *name;
 } Function;
 
+// A log doesn't say which of its addresses are return addresses, and that of a function's last call
+// is one past its last byte. So an address has two readings, and either may be NULL.
 typedef struct {
-  Function *functions;
+  const Function *holding, *ending;
+} Readings;
+
+// The edges are the addresses at which functions start or end, and they cut memory into stretches.
+// All of a stretch is held by the same functions, however those overlap.
+typedef struct {
+  uint64_t address;
+  const Function *ending;
+} Edge;
+
+typedef struct {
+  Function *functions;  // In the file's order.
   size_t count;
+  Edge *edges;  // In rising order with no repeats, from an edge at 0.
+  size_t edge_count;
+
+  // A segment tree. Node edge_count + i is the stretch from edge i, and node n lies under node n / 2.
+  // A function is entered at the few nodes that together cover its stretches, and each keeps its best.
+  const Function **holders;
 } Table;
 
 // Reads a hexadecimal number, with or without 0x. Returns its end, or NULL if there's none that fits.
@@ -167,32 +186,83 @@ static Table load_table(const char *path) {
 static void free_table(Table table) {
   for (size_t i = 0; i < table.count; i++) free(table.functions[i].name);
   free(table.functions);
+  free(table.edges);
+  free(table.holders);
 }
 
-// A log doesn't say which of its addresses are return addresses, and that of a function's last call
-// is one past its last byte. So an address has two readings, and either may be NULL.
-typedef struct {
-  const Function *holding, *ending;
-} Readings;
-
-static bool has_name(Readings found) { return found.holding || found.ending; }
-
-// The smallest function wins, since one in assembly may lie inside another.
+// The smallest function wins, since one in assembly may lie inside another, and then the first in the file.
 static void keep_better(const Function **best, const Function *other) {
-  if (!*best || other->size < (*best)->size) *best = other;
+  if (!other) return;
+  if (!*best || other->size < (*best)->size || (other->size == (*best)->size && other < *best)) *best = other;
 }
 
-// A crash has few addresses, so the table isn't worth sorting.
-static Readings look_up(Table table, uint64_t address) {
-  Readings found = {0};
-  for (size_t i = 0; i < table.count; i++) {
-    const Function *function = &table.functions[i];
-    if (address < function->start) continue;
-    if (address - function->start < function->size) keep_better(&found.holding, function);
-    if (address - function->start == function->size) keep_better(&found.ending, function);
+// A function that reaches the top of memory ends at no address.
+static bool has_end(const Function *function) { return function->size <= UINT64_MAX - function->start; }
+
+static int compare_edges(const void *left, const void *right) {
+  uint64_t a = ((const Edge *)left)->address, b = ((const Edge *)right)->address;
+  return (a > b) - (a < b);
+}
+
+static void list_edges(Table *table) {
+  Edge *edges = table->edges = calloc(1 + 2 * table->count, sizeof(Edge));
+  if (!edges) die("reading the symbols");
+  size_t count = 1;
+  for (size_t i = 0; i < table->count; i++) {
+    const Function *function = &table->functions[i];
+    edges[count++].address = function->start;
+    if (has_end(function)) edges[count++] = (Edge){.address = function->start + function->size, .ending = function};
   }
+  qsort(edges, count, sizeof(Edge), compare_edges);
+
+  size_t last = 0;
+  for (size_t i = 1; i < count; i++) {
+    if (edges[i].address == edges[last].address) {
+      keep_better(&edges[last].ending, edges[i].ending);
+    } else {
+      edges[++last] = edges[i];
+    }
+  }
+  table->edge_count = last + 1;
+}
+
+// Returns the index of the last edge at or before the address.
+static size_t stretch_of(Table table, uint64_t address) {
+  size_t low = 0, high = table.edge_count;
+  while (high - low > 1) {
+    size_t middle = low + (high - low) / 2;
+    if (table.edges[middle].address <= address) {
+      low = middle;
+    } else {
+      high = middle;
+    }
+  }
+  return low;
+}
+
+static void enter_holders(Table *table) {
+  table->holders = calloc(2 * table->edge_count, sizeof(Function *));
+  if (!table->holders) die("reading the symbols");
+  for (size_t i = 0; i < table->count; i++) {
+    const Function *function = &table->functions[i];
+    size_t from = stretch_of(*table, function->start);
+    size_t to = has_end(function) ? stretch_of(*table, function->start + function->size) : table->edge_count;
+    for (from += table->edge_count, to += table->edge_count; from < to; from /= 2, to /= 2) {
+      if (from % 2) keep_better(&table->holders[from++], function);
+      if (to % 2) keep_better(&table->holders[--to], function);
+    }
+  }
+}
+
+static Readings look_up(Table table, uint64_t address) {
+  size_t stretch = stretch_of(table, address);
+  Readings found = {0};
+  for (size_t node = table.edge_count + stretch; node > 0; node /= 2) keep_better(&found.holding, table.holders[node]);
+  if (table.edges[stretch].address == address) found.ending = table.edges[stretch].ending;
   return found;
 }
+
+static bool has_name(Readings found) { return found.holding || found.ending; }
 
 // A C function's name may be in UTF-8.
 static bool continues_character(char byte) { return (byte & 0xc0) == 0x80; }
@@ -279,6 +349,8 @@ static int trace(Lines *input, const char *path, uint32_t width) {
     return BAD_INPUT;
   }
 
+  list_edges(&table);
+  enter_holders(&table);
   while (next_line(input)) trace_line(input, table, width);
   free_table(table);
   return OK;
