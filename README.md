@@ -40,6 +40,45 @@ A function *holds* the addresses of its bytes, and *ends at* its start plus its 
 
 Where several functions hold it, or several end at it, the smallest is shown, and then the first in the file. Each name gets the whole width.
 
+```console
+$ cat demo/fault.log
+error code
+14
+RIP: 0xffffffff8010082c RSP: 0xffffc90000013f58
+0xffffffff80100040
+0xffffffff80100900
+0xffffffff80100901
+$ out/ksym trace demo/kernel.sym 60 < demo/fault.log
+error code
+14
+RIP: 0xffffffff8010082c RSP: 0xffffc90000013f58
+  ffffffff8010082c  mm::unmap(*mut PageTable, usize) +0x4c
+ffffffff80100040  kmain(&BootInfo) +0x0, or isr_common +0x40 [end]
+ffffffff80100900  mm::unmap(*mut PageTable, usize) +0x120 [end]
+ffffffff80100901  ??
+```
+These rules can still take a plain number for an address. A full number alone on a line is always looked up, even if it's a decimal count. A shorter one alone, or a full one inside a line, gets a name if it happens to fall in a function or at its end:
+```console
+$ cat demo/low.sym
+1000 20 T start
+$ printf '12345678\n1004\nflags 0x1010\n' | out/ksym trace demo/low.sym 60
+0000000012345678  ??
+0000000000001004  start +0x4
+flags 0x1010
+  0000000000001010  start +0x10
+```
+
+Assembly with no size gets no name, since a wild address would otherwise get one too. Give it a size with `.size`, after its last instruction:
+```asm
+    .text
+    .globl isr_common
+    .type isr_common, @function
+isr_common:
+    nop
+    nop
+    .size isr_common, . - isr_common
+```
+
 ## Calling it from C
 | Call | Gives |
 |-|-|
@@ -116,7 +155,8 @@ These hold for every input, as long as there's enough memory. They're claimed in
 - That a symbol that's cut short is refused.
 - Which problem a refusal reports, and at which byte, apart from `too_long` and `too_narrow` as above.
 - That it's quick on hostile input: nesting 200,000 deep, and a symbol that doubles its text 100,000 times.
-- All of `ksym`, including symbols that have been through a real compiler and linker, with and without optimization.
+- All of `ksym`, including symbols and return addresses from a real compiler and linker, with and without optimization. Its listing is compared with a slow model, on generated logs and symbol files.
+- That `ksym trace` lists 250,000 lines of four numbers each, among 100,000 functions, in under 10 seconds. test/large_logs.sh times that.
 - The examples above, and running out of memory, both outside `symbols_TRY` and at each allocation of a call inside it.
 
 test/hosts.sh runs the tests from C twice, the second time under the address, leak and undefined-behavior sanitizers. It needs cc with those, nm and python3.

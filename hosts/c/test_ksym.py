@@ -291,8 +291,9 @@ class LiveInput(unittest.TestCase):
                 self.assertEqual(ksym.stderr.read(), b"ksym: standard output: No space left on device\n")
 
 
-def readme_block(language):
-    return (TOP / "README.md").read_text().split(f"```{language}\n")[1].split("```")[0]
+def readme_code(language):
+    """Returns all of README.md's blocks in that language, as one."""
+    return "".join(rest.split("```")[0] for rest in (TOP / "README.md").read_text().split(f"```{language}\n")[1:])
 
 
 class Readme(unittest.TestCase):
@@ -307,16 +308,25 @@ class Readme(unittest.TestCase):
         return lambda *args: subprocess.run([program, *args], cwd=folder.name, capture_output=True, text=True, timeout=60)
 
     def test_the_session_is_as_shown(self):
-        for example in readme_block("console").split("$ ")[1:]:
+        for example in readme_code("console").split("$ ")[1:]:
             command, shown = example.split("\n", 1)
             command = command.replace("out/ksym", '"$KSYM"')
             self.assertEqual(subprocess.check_output(command, shell=True, cwd=TOP, text=True), shown)
 
     def test_the_c_example_prints_what_its_comment_says(self):
-        source = readme_block("c")
+        source = readme_code("c")
         comment = source.split("// ")[1].splitlines(keepends=True)[0]
         done = self.build(source)()
         self.assertEqual((done.returncode, done.stdout, done.stderr), (0, comment, ""))
+
+    def test_assembly_gets_a_name_just_if_it_is_given_a_size_as_shown(self):
+        sized = readme_code("asm")
+        for source, shown in [(sized, "isr_common +0x1"), (sized.split(".size")[0], "??")]:
+            with tempfile.TemporaryDirectory() as folder:
+                code, table = pathlib.Path(folder) / "isr.o", pathlib.Path(folder) / "isr.sym"
+                subprocess.run(["cc", "-c", "-xassembler", "-", "-o", code], input=source + "\n", text=True, check=True)
+                table.write_text(subprocess.check_output(["nm", "-S", code], text=True) + "1000 10 T other\n")
+                self.assertEqual(output("trace", table, 20, text="0x1"), f"0000000000000001  {shown}\n")
 
     def test_running_out_of_memory_aborts_unless_it_is_inside_try(self):
         program = self.build((TOP / "hosts/c/out_of_memory.c").read_text())
