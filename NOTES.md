@@ -1,11 +1,7 @@
 # Notes
 
 ## Open questions
-- **How does the tool hand over a signature?** SPEC.md names no source language. The library takes text, in a small notation of its own, which README.md gives. Names are ASCII letters, digits and `_`, so a kernel with other names would need an escape in the scheme.
-- **Is spacing part of "the exact signature"?** We say no: `f(a,b)` and `f(a, b)` are one signature, with one symbol, and it decodes with the standard spacing.
-- **What happens at "the caller's limit"?** There are two calls. Decoding is exact, so it refuses a signature that is longer than its limit. Printing folds to its width, however long the signature is.
-- **Does the kernel have assembly with no `.size`?** Its addresses show `??`. They could go to the nearest symbol before them instead, but then a wild address would get a name too.
-- **Does a symbol need a checksum?** It has none, so a changed byte, above all in a name, often gives another valid symbol. Adding one, or refusing the symbols that `encode` never writes, would catch more damage. A checksum would change every symbol.
+None.
 
 ## Rules that must always hold
 1. Decoding a symbol gives back the signature that I encoded.
@@ -20,14 +16,17 @@
 10. Every line of my log that isn't looked up as a whole comes out with its text unchanged, once, and in order.
 
 ## Other rules that a user would notice
+- A signature is text in the library's own notation, and spacing isn't part of one: `f(a,b)` and `f(a, b)` have one symbol.
+- Decoding refuses a signature that is longer than its limit. Fitting folds to its width, however long the signature is.
 - Only functions have symbols. A variable's name, a tuple, a negative number and a variadic `...` are refused. Since no signature has a dot, `...` always means that something was folded.
 - `const`, `mut` and `volatile` can't be names. A type of two words, such as `unsigned long`, needs a name of one.
 - A width under 3 is refused, since the mark wouldn't fit.
 - Every symbol ends in `E`, and one that's cut short is refused.
+- A symbol has no checksum, so a changed byte, above all in a name, often gives another valid symbol.
 - A symbol is refused if it has a padded number, a needless reference or a part that's never used. One that spells a repeated part out again, or has its parts in another order, is accepted, though `encode` never writes one.
 - `ksym encode` and `ksym decode` stop at the first bad line, with status 1. Bad usage gives 2.
 - `ksym` writes each line as soon as it has read it, so it can follow a live log, and ends it with a plain LF. It stops at the first write that fails, with status 1.
 - A clone's suffix is one or more words of letters, digits and `_`, each after a dot. Anything else after a symbol is damage. The suffix doesn't count toward `ksym decode`'s limit.
 - `ksym trace`'s width is for each signature alone, without the address, the offset, `[end]` or a note on a clone or on damage.
-- Symbols that have no size or aren't code are ignored, and a file with no others is refused.
+- Symbols that have no size or aren't code are ignored, so assembly with no `.size` gets no name. A file with no others is refused.
 - `ksym trace` prints a name that isn't a packed symbol as it is, cut to the width, which counts bytes but never splits a UTF-8 character. If it's a damaged one, the reason follows.
