@@ -305,7 +305,7 @@ static void print_address(uint64_t address, Readings found, uint32_t width) {
 
 // Takes the text of a hexadecimal number. One that isn't full may well be an error code or a word.
 static bool is_full(const char *number) {
-  return strspn(number, "0123456789abcdefABCDEF") >= 8 || (number[0] == '0' && tolower(number[1]) == 'x');
+  return strspn(number, "0123456789abcdefABCDEF") >= 8 || (number[0] == '0' && tolower((unsigned char)number[1]) == 'x');
 }
 
 // A word that has no name adds nothing, since most numbers in a register dump aren't code.
