@@ -13,7 +13,10 @@ None.
 7. The deepest details are folded first, and nothing is folded if it all fits.
 8. Every signature in README.md's grammar gets a symbol, and no other text does.
 9. An address that is looked up names a function only if the function holds it or ends at it. If some function holds it, one that does is named, and likewise if some function ends at it.
-10. Every line of my log that isn't looked up as a whole comes out with its text unchanged, once, and in order.
+10. Every line of my log that `ksym trace` doesn't look up as a whole comes out with its text unchanged, once, and in order.
+11. Filtering changes nothing but symbols and their suffixes. Every other byte of my text comes out unchanged, once, and in order.
+12. Every symbol that stands as a word of its own is replaced by the filter, unless it's within a suffix, and its signature is shown just as fitting shows it.
+13. The filter never gives me more bytes than my limit, and no text can crash or hang it.
 
 ## Other rules that a user would notice
 - A signature is text in the library's own notation, and spacing isn't part of one: `f(a,b)` and `f(a, b)` have one symbol.
@@ -25,8 +28,11 @@ None.
 - A symbol has no checksum, so a changed byte, above all in a name, often gives another valid symbol.
 - A symbol is refused if it has a padded number, a needless reference or a part that's never used. One that spells a repeated part out again, or has its parts in another order, is accepted, though `encode` never writes one.
 - `ksym encode` and `ksym decode` stop at the first bad line, with status 1. Bad usage gives 2.
-- `ksym` writes each line as soon as it has read it, so it can follow a live log, and ends it with a plain LF. It stops at the first write that fails, with status 1.
-- A clone's suffix is one or more words of letters, digits and `_`, each after a dot. Anything else after a symbol is damage. The suffix doesn't count toward `ksym decode`'s limit.
+- `ksym` writes each line as soon as it has read it, so it can follow a live log. `ksym filter` leaves line endings alone, and the other commands end each line with a plain LF. It stops at the first write that fails, with status 1.
+- A closed pipe is a failed write to `ksym filter`, so it says so and gives status 1. The other commands are ended by SIGPIPE.
+- `ksym filter` stops with status 1 at a line whose answer would have more than 4,294,967,295 bytes, and writes none of that line.
+- A clone's suffix is one or more words of letters, digits and `_`, each after a dot. To `ksym decode` and in a symbol file, anything else after a symbol is damage. The suffix doesn't count toward `ksym decode`'s limit, but does toward the filter's.
+- A colour code is no part of a word, to the filter or to `ksym trace`. Its letter may be any, so `ESC[0x1004` is the code `ESC[0x` and then the short number `1004`.
 - `ksym trace`'s width is for each signature alone, without the address, the offset, `[end]` or a note on a clone or on damage.
 - Symbols that have no size or aren't code are ignored, so assembly with no `.size` gets no name. A file with no others is refused.
 - `ksym trace` prints a name that isn't a packed symbol as it is, cut to the width, which counts bytes but never splits a UTF-8 character. If it's a damaged one, the reason follows.
