@@ -27,7 +27,7 @@ An optimizer adds a suffix such as `.cold` or `.isra.0` to the symbol when it sp
 A hexadecimal number is *full* if it begins with `0x` or `0X`, or has eight digits or more. Only a number that fits in 64 bits can be an address.
 - A line that is just a full number is looked up, and replaced by the answer. Spaces and tabs around the number don't matter.
 - A line that is just a shorter number, such as `14` or `dead`, is looked up only if a function holds it or ends at it, and otherwise passes through unchanged.
-- Any other line passes through unchanged. After it comes a line for each of its words that is a full number and that a function holds or ends at, from left to right, repeats included. A word is a longest run of ASCII letters, digits and `_`. An added line is two spaces and then what the address would give alone. Other words add nothing, so a register dump gains no `??`.
+- Any other line passes through unchanged. After it comes a line for each of its words that is a full number and that a function holds or ends at, from left to right, repeats included. A word is a longest run of ASCII letters, digits and `_`, none of which belongs to a colour code such as `ESC[1m`. An added line is two spaces and then what the address would give alone. Other words add nothing, so a register dump gains no `??`.
 
 A function *holds* the addresses of its bytes, and *ends at* its start plus its size, with no wrapping around. If its last instruction is a call, as of `panic()`, the return address is the one that it ends at. A log doesn't say which addresses are return addresses, so `ksym trace` shows both readings:
 

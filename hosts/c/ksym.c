@@ -308,9 +308,22 @@ static bool is_full(const char *number) {
   return strspn(number, "0123456789abcdefABCDEF") >= 8 || (number[0] == '0' && tolower((unsigned char)number[1]) == 'x');
 }
 
+// Returns the size of the colour code that the text begins with, or 0 if there's none.
+static size_t colour_code_size(const char *text) {
+  if (text[0] != '\033' || text[1] != '[') return 0;
+  size_t letter = 2 + strspn(text + 2, "0123456789;");
+  return isalpha((unsigned char)text[letter]) ? letter + 1 : 0;
+}
+
 // A word that has no name adds nothing, since most numbers in a register dump aren't code.
 static void trace_words(const Lines *line, Table table, uint32_t width) {
-  for (const char *at = line->text; at < line->text + line->size; at++) {
+  for (const char *at = line->text; at < line->text + line->size;) {
+    if (!is_word_byte(*at)) {
+      size_t code = colour_code_size(at);
+      at += code > 0 ? code : 1;
+      continue;
+    }
+
     const char *word = at;
     while (is_word_byte(*at)) at++;
     uint64_t address;

@@ -71,7 +71,8 @@ def model(functions, line):
     address = number(word)
     if address is not None and (is_full(word) or named(functions, address)):
         return [looked_up(functions, address)]
-    addresses = [number(word) for word in re.findall("[0-9A-Za-z_]+", line) if is_full(word)]
+    words = re.findall("[0-9A-Za-z_]+", re.sub(r"\x1b\[[0-9;]*[A-Za-z]", " ", line))
+    addresses = [number(word) for word in words if is_full(word)]
     return [line] + [f"  {looked_up(functions, at)}" for at in addresses if at is not None and named(functions, at)]
 
 
@@ -203,6 +204,7 @@ class LabelledAddresses(unittest.TestCase):
     def test_any_log_is_listed_as_the_model_lists_it(self):
         draw = random.Random(3)
         gaps = [" ", " ", "\t", "", "RIP: ", "=", "-", "+", ".", "[<", ">]", "\0", "\xe9", "\r ", "\x1b[1m"]
+        gaps += ["\x1b[01;31m", "\x1b[K", "\x1b[", "\x1b", ";"]
         for functions in drawn_tables():
             log = [
                 "".join(draw.choice([drawn_word(draw), draw.choice(gaps)]) for _ in range(draw.randrange(12)))
@@ -213,3 +215,23 @@ class LabelledAddresses(unittest.TestCase):
                 [shown for line in log for shown in model(functions, line)],
                 functions,
             )
+
+
+class ColourCodes(unittest.TestCase):
+    NAMED = "  0000000000001004  mm::oom(usize) +0x4"
+
+    def test_an_address_after_a_colour_code_is_named_and_the_line_is_not_filtered(self):
+        line = "RIP: \x1b[1m0x1004\x1b[0m _K5kmainFE"
+        self.assertEqual(listing([line], "1000 20 T _K2mm3oomN5usizeCE\n"), [line, self.NAMED])
+
+    def test_a_word_begins_where_a_colour_code_ends(self):
+        for line in ["\x1b[m0x1004", "\x1b[01;31m\x1b[K00001004", "at\x1b[1m0x1004", "\x1b\x1b[1m0x1004"]:
+            self.assertEqual(listing([line]), [line, self.NAMED])
+
+    def test_no_part_of_a_colour_code_is_an_address(self):
+        log = ["\x1b[0x1004", "\x1b[0000100a", "\x1b[00001004;1m", "\x1b[1mm0x1004"]
+        self.assertEqual(listing(log), log)
+
+    def test_a_colour_code_with_no_letter_is_ordinary_text(self):
+        for line in ["\x1b[00001004", "\x1b[1;00001004;", "\x1b[00001004\0m", "\x1b[00001004\xe9"]:
+            self.assertEqual(listing([line]), [line, self.NAMED])
