@@ -7,6 +7,7 @@ must not panic
 must terminate
 
 import ./src/expand { expand }
+import ./src/filter { replace_symbols }
 import ./src/fold { fills, fold }
 import ./src/grammar { is_signature, tokens_of }
 import ./src/grammatical { is_grammatical }
@@ -91,6 +92,14 @@ export fn fit(symbol: [u8], width: u32) -> Text fails Problem {
   line = fold(signature, width)
   proof whole_or_marked(line, signature.text())
   line
+}
+
+// Returns any text with its symbols replaced by their signatures, each fitted to `width`. With
+// `keep_symbols`, each symbol follows in braces. Fails with `too_long` if the whole answer has more
+// than `limit` bytes.
+export fn filter(text: [u8], width: u32, limit: u32, keep_symbols: Bool) -> List<u8> fails Problem {
+  if width < mark.size { fail :too_narrow }
+  replace_symbols(text, width, limit, keep_symbols)
 }
 
 // Returns a line that explains a problem to a person.

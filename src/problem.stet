@@ -8,7 +8,7 @@ pub type Problem =
   | bad_symbol(Size)
   // The symbol refers to a part that isn't complete at that point.
   | bad_reference(Size)
-  // The signature is longer than the caller's limit.
+  // The signature, or the filtered text, is longer than the caller's limit.
   | too_long
   // The width is less than 3, which leaves no room to mark what's folded.
   | too_narrow

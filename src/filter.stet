@@ -1,0 +1,73 @@
+// Finds the symbols in any text, and puts their signatures in their place.
+
+import ./fold { fold }
+import ./marks { mark }
+import ./parts { name_bytes }
+import ./problem { Problem }
+import ./scheme { read_symbol }
+
+const colour_start = "\u{1b}["
+const colour_settings = ascii_set("0123456789;")
+
+// Returns the size of the colour code, the word or else the single byte that `rest` begins with.
+fn token_size(rest: [u8]) -> Size {
+  require not rest.is_empty()
+
+  if rest.starts_with(colour_start) {
+    end = rest.skip(colour_start.size, colour_settings)
+    if rest.get(end) is some(letter) and letter.is_letter() { return end + 1 }
+  }
+
+  max(rest.skip(0, name_bytes), 1)
+}
+
+// Returns the size of the clone suffix that `rest` begins with, which is words that each follow a
+// dot.
+fn suffix_size(rest: [u8]) -> Size {
+  var size: Size = 0
+  while size + 1 < rest.size and rest[size] == '.' and name_bytes.has(rest[size + 1]) {
+    size = rest.skip(size + 1, name_bytes)
+  }
+
+  size
+}
+
+type Answer { bytes: List<u8> = [], limit: u32 } where bytes.size <= limit
+
+fn Answer.room(self) -> u32 { @limit - u32(@bytes.size) }
+
+fn Answer.add(edit self, more: [u8]) fails Problem {
+  if more.size > @room() { fail :too_long }
+  @bytes.extend(more)
+}
+
+fn Answer.add_between(edit self, before: Str, inside: [u8], after: Str) fails Problem {
+  @add(before)
+  @add(inside)
+  @add(after)
+}
+
+pub fn replace_symbols(text: [u8], width: u32, limit: u32, keep_symbols: Bool) -> List<u8>
+    fails Problem {
+  require width >= mark.size
+
+  var answer = Answer { limit }, rest = text
+  while not rest.is_empty() {
+    size = token_size(rest)
+
+    // A damaged symbol can't be told from a word such as `_KERNEL_END`, so it stays with no note.
+    signature = read_symbol(rest[..size]) catch _ {
+      answer.add(rest[..size])
+      rest = rest[size..]
+      continue
+    }
+
+    end = size + suffix_size(rest[size..])
+    answer.add(fold(signature, width))
+    if end > size { answer.add_between(" [clone ", rest[size..end], "]") }
+    if keep_symbols { answer.add_between(" \{", rest[..end], "}") }
+    rest = rest[end..]
+  }
+
+  answer.bytes
+}
