@@ -1,9 +1,10 @@
-// ksym makes a kernel's symbols, and puts names to the addresses in its crash logs.
+// ksym makes a kernel's symbols, makes them readable in any text, and names the addresses in its crash logs.
 // Each command handles its input line by line.
 #define _POSIX_C_SOURCE 200809L
 #include <ctype.h>
 #include <errno.h>
 #include <inttypes.h>
+#include <signal.h>
 #include <stdio.h>
 #include <stdlib.h>
 #include <string.h>
@@ -17,7 +18,7 @@ static const char MARK[] = "...";
 typedef struct {
   FILE *file;
   const char *name;
-  char *text;  // The current line, without its ending.
+  char *text;  // The current line.
   size_t size, capacity, number;
 } Lines;
 
@@ -26,25 +27,34 @@ static _Noreturn void die(const char *what) {
   exit(BAD_INPUT);
 }
 
-static bool next_line(Lines *lines) {
+static bool next_line_with_ending(Lines *lines) {
   ssize_t size = getline(&lines->text, &lines->capacity, lines->file);
   if (size < 0) {
     if (!feof(lines->file)) die(lines->name);
     free(lines->text);
     return false;
   }
-  if (size > 0 && lines->text[size - 1] == '\n') size--;
-  if (size > 0 && lines->text[size - 1] == '\r') size--;
-  lines->text[size] = '\0';
   lines->size = (size_t)size;
   lines->number++;
   return true;
 }
 
+static bool next_line(Lines *lines) {
+  if (!next_line_with_ending(lines)) return false;
+  if (lines->size > 0 && lines->text[lines->size - 1] == '\n') lines->size--;
+  if (lines->size > 0 && lines->text[lines->size - 1] == '\r') lines->size--;
+  lines->text[lines->size] = '\0';
+  return true;
+}
+
 // A crashed kernel's log may never end, so a line can't wait for more, and nor can a failed write.
+static void flush_line(void) {
+  if (fflush(stdout) != 0 || ferror(stdout)) die("standard output");
+}
+
 static void end_line(void) {
   putchar('\n');
-  if (fflush(stdout) != 0 || ferror(stdout)) die("standard output");
+  flush_line();
 }
 
 static symbols_Bytes bytes(const char *text, size_t size) {
@@ -105,6 +115,22 @@ static int decode(Lines *input, uint32_t limit) {
   while (next_line(input)) {
     size_t end = symbol_size(input->text, input->size);
     if (!print_result(symbols_decode(bytes(input->text, end), limit), input->text + end, input)) return BAD_INPUT;
+  }
+  return OK;
+}
+
+// No word, colour code or suffix has a line's ending in it, so each line can be filtered by itself.
+static int filter(Lines *input, uint32_t width, bool keep_symbols) {
+  signal(SIGPIPE, SIG_IGN);  // A closed pipe is then a failed write like any other.
+  while (next_line_with_ending(input)) {
+    symbols_U8ListOrProblem line = symbols_filter(bytes(input->text, input->size), width, UINT32_MAX, keep_symbols);
+    if (line.kind != symbols_U8ListOrProblem_ok) {
+      fprintf(stderr, "ksym: line %zu: the filtered line is longer than the limit\n", input->number);
+      return BAD_INPUT;
+    }
+    fwrite(line.ok.data, 1, line.ok.size, stdout);
+    symbols_drop_U8List(&line.ok);
+    flush_line();
   }
   return OK;
 }
@@ -376,6 +402,8 @@ static bool parse_count(const char *text, uint32_t *count) {
   return value <= UINT32_MAX;
 }
 
+static bool parse_width(const char *text, uint32_t *width) { return parse_count(text, width) && *width >= strlen(MARK); }
+
 int main(int argc, char **argv) {
   static Lines input = {.name = "standard input"};
   input.file = stdin;
@@ -383,13 +411,17 @@ int main(int argc, char **argv) {
   uint32_t count;
   if (argc == 2 && strcmp(argv[1], "encode") == 0) return encode(&input);
   if (argc == 3 && strcmp(argv[1], "decode") == 0 && parse_count(argv[2], &count)) return decode(&input, count);
-  if (argc == 4 && strcmp(argv[1], "trace") == 0 && parse_count(argv[3], &count) && count >= strlen(MARK)) {
-    return trace(&input, argv[2], count);
+  if (argc == 4 && strcmp(argv[1], "trace") == 0 && parse_width(argv[3], &count)) return trace(&input, argv[2], count);
+
+  bool keep_symbols = argc == 4 && strcmp(argv[2], "--keep") == 0;
+  if ((argc == 3 || keep_symbols) && strcmp(argv[1], "filter") == 0 && parse_width(argv[argc - 1], &count)) {
+    return filter(&input, count, keep_symbols);
   }
 
   fputs("usage: ksym encode < SIGNATURES\n"
         "       ksym decode LIMIT < SYMBOLS\n"
-        "       ksym trace SYMBOL_FILE WIDTH < CRASH_LOG    (WIDTH is at least 3)\n",
+        "       ksym trace SYMBOL_FILE WIDTH < CRASH_LOG    (WIDTH is at least 3)\n"
+        "       ksym filter [--keep] WIDTH < TEXT           (WIDTH is at least 3)\n",
         stderr);
   return BAD_USAGE;
 }

@@ -266,6 +266,7 @@ class LiveInput(unittest.TestCase):
     LINES = [
         (["encode"], b"f()\n", b"_K1fFE\n"),
         (["decode", "9"], b"_K1fFE\n", b"f()\n"),
+        (["filter", "9"], b"in _K1fFE\r\n", b"in f()\r\n"),
         (TRACE, b"PANIC\n", b"PANIC\n"),
         (TRACE, b"ffffffff80100040\n", b"ffffffff80100040  kmain(&BootInfo) +0x0, or isr_common +0x40 [end]\n"),
         (TRACE, b"RIP: ffffffff80100012\n", b"RIP: ffffffff80100012\n  ffffffff80100012  isr_common +0x12\n"),
