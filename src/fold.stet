@@ -94,27 +94,55 @@ pub fn fold(signature: Signature, width: u32) -> Text {
   if expand(signature.parts, signature.root, width) is some(whole) { return whole }
 
   proof deeper_is_longer(signature.parts, signature.root)
-
-  // Each level makes the line longer, so a binary search finds the deepest that fits.
   layout = Layout(signature.parts)
-  root: Piece = :part(signature.root, 0)
-  var line = layout.draw(root, width) else return layout.name_only(signature.root, width)
-  var depth: Size = 0, too_deep = signature.parts.list.size
-  while depth + 1 < too_deep {
-    // `line` is at least as long as this depth needs, so what's left of the width is really spare.
-    invariant line.size <= width and piece_size(signature.parts.list, root, depth) <= line.size
-    invariant folded_size(signature.parts.list, signature.root, too_deep) > width
+  if layout.outline_sizes[signature.root] > width { return layout.name_only(signature.root, width) }
 
-    middle = (depth + too_deep) / 2
-    if layout.draw(root, width, middle) is some(deeper) {
-      (line, depth) = (deeper, middle)
-    } else {
-      too_deep = middle
+  (depth, size) = layout.deepest_level(signature.root, width)
+  layout.draw(:part(signature.root, 0), width, depth, spare: width - size)
+    else panic("a detail is only unfolded if there's room for it")
+}
+
+// Returns the deepest level that can be shown in `width`, and the size of that line. Each level is
+// measured before it's entered, so the work follows the line's size, however much wider `width` is.
+fn Layout.deepest_level(self, root: Id, width: u32) -> (Size, Size) {
+  proved require root < @parts.list.size and @outline_sizes[root] <= width < @full_sizes[root]
+
+  var depth: Size = 0, size: Size = @outline_sizes[root], shown: List<Id> = [root]
+  loop {
+    decreases width - size
+
+    folded = @folded_details(shown)
+    var deeper_size = size
+    for detail in folded {
+      deeper_size += @outline_sizes[detail] - mark.size
+      if deeper_size > width { return (depth, size) }
+    }
+
+    (depth, size, shown) = (depth + 1, deeper_size, folded)
+  }
+}
+
+// Returns the detail behind each mark in these parts' outlines, in no particular order.
+fn Layout.folded_details(self, take shown: List<Id>) -> List<Id> {
+  var folded = List<Id>(), pending = shown
+  while pending.pop() is some(id) {
+    decreases pending.sum(waiting => expanded_count(@parts.list, waiting))
+
+    match @parts.list[id] {
+      :name(_) => {}
+      :unary(_, operand) => pending.push(operand)
+      :binary(form, first, second) => {
+        pending.push(first)
+        if not has_detail(form) {
+          pending.push(second)
+        } else if @full_sizes[second] > mark.size {
+          folded.push(second)
+        }
+      }
     }
   }
 
-  layout.draw(root, width, depth, spare: width - line.size)
-    else panic("a detail is only unfolded if there's room for it")
+  folded
 }
 
 // The number beside a part is its level.

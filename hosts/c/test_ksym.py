@@ -36,6 +36,11 @@ def bomb(levels):
     return f"_K1f1P1T{doubled}CE"
 
 
+def array_bomb(levels, name="T"):
+    """Returns the symbol of f([[T; T]; [T; T]]) for 2 levels. Its parameter can only be shown whole or not at all."""
+    return f"_K1f{len(name)}{name}" + "".join(f"_{numeral(1 + i)}A" for i in range(levels)) + "CE"
+
+
 # These nest deeper than any stack could recurse, or are long in some other way.
 COUNT = 200_000
 HUGE = [
