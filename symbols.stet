@@ -89,14 +89,14 @@ export fn fit(symbol: [u8], width: u32) -> Text fails Problem {
 
   if width < mark.size { fail :too_narrow }
   signature = read_symbol(symbol)
-  line = fold(signature, width)
+  line = fold(signature, width, limit: width) else panic("no line is longer than its width")
   proof whole_or_marked(line, signature.text())
   line
 }
 
 // Returns any text with its symbols replaced by their signatures, each fitted to `width`. With
-// `keep_symbols`, each symbol follows in braces. Fails with `too_long` if the whole answer has more
-// than `limit` bytes.
+// `keep_symbols`, each symbol follows in braces. Fails with `too_long`, without building the rest,
+// as soon as the answer has more than `limit` bytes.
 export fn filter(text: [u8], width: u32, limit: u32, keep_symbols: Bool) -> List<u8> fails Problem {
   if width < mark.size { fail :too_narrow }
   replace_symbols(text, width, limit, keep_symbols)

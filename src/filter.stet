@@ -63,7 +63,7 @@ pub fn replace_symbols(text: [u8], width: u32, limit: u32, keep_symbols: Bool) -
     }
 
     end = size + suffix_size(rest[size..])
-    answer.add(fold(signature, width))
+    answer.add(fold(signature, width, answer.room()) else fail :too_long)
     if end > size { answer.add_between(" [clone ", rest[size..end], "]") }
     if keep_symbols { answer.add_between(" \{", rest[..end], "}") }
     rest = rest[end..]

@@ -1,4 +1,5 @@
 import ../symbols { encode, filter, fit }
+import ./numerals { put_numeral }
 import ./samples { Function }
 
 const no_limit = u32.max_value()
@@ -68,6 +69,21 @@ test "a width under 3 is refused, whatever the text and the limit" {
     each(2, no_limit),
     false,
   ) fails :too_narrow
+}
+
+test "ten thousand bombs are all replaced, or refused if the width lets them grow" {
+  // Each level doubles the signature, as in f(P<P<a, a>, P<a, a>>).
+  var bomb = "_K1f1P1a_cLG"
+  for level in 1..40 {
+    bomb.push('_')
+    put_numeral(edit bomb, 2 + 2 * level, :letters)
+    bomb.add("L_bG")
+  }
+
+  bomb.add("CE")
+  text = List.filled(10_000, bomb).join(" ")
+  expect filter(text, 60, 1_000_000, false) == List.filled(10_000, fit(bomb, 60)).join(" ")
+  expect filter(text, 100_000, 1_000_000, false) fails :too_long
 }
 
 // A slow model, from README.md's rules. It marks the colour codes first, then cuts the text into

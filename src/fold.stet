@@ -84,31 +84,41 @@ fn Layout.new(parts: read Parts) -> Layout {
   Layout { parts, full_sizes: full, outline_sizes: outlines }
 }
 
-// Returns the most detailed line that fits.
-pub fn fold(signature: Signature, width: u32) -> Text {
+// Returns the most detailed line that fits in `width`. Returns none if that line is longer than
+// `limit`, without building the rest of it.
+pub fn fold(signature: Signature, width: u32, limit: u32) -> Text? {
   require width >= mark.size
-  claim result.size <= width and abridges(result, signature.text())
-  claim if signature.text().size <= width { result.bytes == signature.text() }
-  claim fills(result, signature, width)
+  claim if limit >= width { result is not none }
+  claim if result is some(line) {
+    line.size <= min(width, limit)
+      and abridges(line, signature.text())
+      and fills(line, signature, width)
+      and if signature.text().size <= width { line.bytes == signature.text() } else { true }
+  }
 
-  if expand(signature.parts, signature.root, width) is some(whole) { return whole }
+  root = signature.root
+  if expand(signature.parts, root, min(width, limit)) is some(whole) { return whole }
 
-  proof deeper_is_longer(signature.parts, signature.root)
+  proof deeper_is_longer(signature.parts, root)
   layout = Layout(signature.parts)
-  if layout.outline_sizes[signature.root] > width { return layout.name_only(signature.root, width) }
+  if layout.full_sizes[root] <= width { return none }
+  if layout.outline_sizes[root] > width {
+    line = try layout.name_only(root, width, limit)
+    return if line.size <= limit { line } else { none }
+  }
 
-  (depth, size) = layout.deepest_level(signature.root, width)
-  layout.draw(:part(signature.root, 0), width, depth, spare: width - size)
-    else panic("a detail is only unfolded if there's room for it")
+  (depth, size) = try layout.deepest_level(root, width, limit)
+  layout.draw(:part(root, 0), limit, depth, spare: width - size)
 }
 
-// Returns the deepest level that can be shown in `width`, and the size of that line. Each level is
-// measured before it's entered, so the work follows the line's size, however much wider `width` is.
-fn Layout.deepest_level(self, root: Id, width: u32) -> (Size, Size) {
+// Returns the deepest level that can be shown in `width`, and the size of that line, or none if
+// that's over `limit`. Each level is measured before it's entered, so the work follows the line's
+// size, however much wider `width` is.
+fn Layout.deepest_level(self, root: Id, width: u32, limit: u32) -> (Size, Size)? {
   proved require root < @parts.list.size and @outline_sizes[root] <= width < @full_sizes[root]
 
   var depth: Size = 0, size: Size = @outline_sizes[root], shown: List<Id> = [root]
-  loop {
+  while size <= limit {
     decreases width - size
 
     folded = @folded_details(shown)
@@ -120,6 +130,8 @@ fn Layout.deepest_level(self, root: Id, width: u32) -> (Size, Size) {
 
     (depth, size, shown) = (depth + 1, deeper_size, folded)
   }
+
+  none
 }
 
 // Returns the detail behind each mark in these parts' outlines, in no particular order.
@@ -288,13 +300,14 @@ fn Layout.unfold(self, edit pending: List<Piece>, detail: Id, level: Size, room:
 // ## When even the outline is too wide
 
 // Folds all that follows the function's name, then its scopes from the outside in, and then the end
-// of the name. Here too, what's no longer than the mark isn't folded by itself.
-fn Layout.name_only(self, function: Id, width: Size) -> Text {
+// of the name. Here too, what's no longer than the mark isn't folded by itself. Scopes can be far
+// longer than the symbol, so this gives up and returns none if those are over `limit`.
+fn Layout.name_only(self, function: Id, width: Size, limit: Size) -> Text? {
   require width >= mark.size and function < @parts.list.size
   proved require @parts.list[function].is_function()
     and spelling(@parts.list, function).size > width
   spec whole = spelling(@parts.list, function)
-  claim result.size <= width and abridges(result, whole)
+  claim if result is some(line) { line.size <= width and abridges(line, whole) }
 
   (scope, name) = @scope_and_name(function)
   room = width - mark.size
@@ -308,13 +321,14 @@ fn Layout.name_only(self, function: Id, width: Size) -> Text {
   rest = @rest_or_mark(function)
   ending = "::" + name + rest
   proof ends_are_kept("::".bytes + name.bytes, rest, after_name(@parts.list, function), [])
-  if ending.size <= width and @draw(:part(outer, 0), width - ending.size) is some(scopes) {
+  if @outline_sizes[outer] + ending.size <= width {
+    scopes = try @draw(:part(outer, 0), limit)
     proof abridged_in_turn(scopes, scope_text, ending, ending_text)
     return scopes + ending
   }
 
   if ending.size <= room {
-    inner = @inner_scopes(outer, room - ending.size)
+    inner = try @inner_scopes(outer, room - ending.size, limit)
     proof abridged_in_turn(mark.bytes + inner.bytes, scope_text, ending, ending_text)
     return mark + inner + ending
   }
@@ -381,12 +395,15 @@ fn Layout.scope_and_name(self, function: Id) -> (Id?, Str) {
   }
 }
 
-// Returns the outlines of the innermost scopes that fit in `width`, each with `::` before it.
-fn Layout.inner_scopes(self, scope: Id, width: Size) -> Text {
+// Returns the outlines of the innermost scopes that fit in `width`, each with `::` before it, or
+// none if they're longer than `limit`.
+fn Layout.inner_scopes(self, scope: Id, width: Size, limit: Size) -> Text? {
   proved require is_scope(@parts.list, scope)
   proved require folded_size(@parts.list, scope, 0) > mark.size + width
   spec whole = spelling(@parts.list, scope)
-  claim result.size <= width and abridges(mark.bytes + result.bytes, whole)
+  claim if result is some(text) {
+    text.size <= width and abridges(mark.bytes + text.bytes, whole)
+  }
 
   proof mark_hides([], [], whole)
   spec var passed: [u8] = []
@@ -405,7 +422,11 @@ fn Layout.inner_scopes(self, scope: Id, width: Size) -> Text {
 
     room -= ending.size
     endings.push(ending)
-    if @parts.list[id] is :binary(:member, _, _) { kept = endings.size }
+    if @parts.list[id] is :binary(:member, _, _) {
+      if width - room > limit { return none }
+      kept = endings.size
+    }
+
     id = first
   }
 

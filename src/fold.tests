@@ -1,7 +1,7 @@
 import ./parse { parse }
-import ./samples { Function, Path, Segment, Type, listed }
+import ./samples { Function, Path, Segment, Type, listed, samples }
 
-fn folded(signature: Str, width: u32) -> Text { fold(parse(signature), width) }
+fn folded(signature: Str, width: u32) -> Text? { fold(parse(signature), width, width) }
 
 test "the deepest details go first, and the rightmost of those" {
   signature = "get(Map<Text, List<Page>>, Option<Inode>) -> Result<Page>"
@@ -79,6 +79,18 @@ test "a long scope goes whole, and a long name is cut" {
   )
 
   expect folded(signature, u32(width)) == line
+}
+
+test "a limit refuses a line or leaves it alone, and never changes it" {
+  text = each(samples)
+  signature = parse(text)
+  for width in 3..=text.size + 1 {
+    line = fold(signature, u32(width), u32.max_value()) else panic("the limit is ample")
+    for limit in 0..=width {
+      limited = fold(signature, u32(width), u32(limit))
+      expect if limit < line.size { limited is none } else { limited == line }
+    }
+  }
 }
 
 // A slow model, which writes a line for each amount of detail. It shows all of the levels down to
@@ -175,7 +187,10 @@ fn expect_most_detailed(function: Function) {
   signature = parse(function.written())
   for line in lines {
     for width in [max(line.size - 1, 3), line.size] {
-      expect fold(signature, u32(width)) == lines.last_where(other => other.size <= width)
+      best = lines.last_where(other => other.size <= width) else panic("the mark always fits")
+      expect fold(signature, u32(width), u32(width)) == best
+      expect fold(signature, u32(width), u32(best.size)) == best
+      expect fold(signature, u32(width), u32(best.size - 1)) is none
     }
   }
 }

@@ -23,6 +23,15 @@ static symbols_TextOrProblem explain(void) {
   return (symbols_TextOrProblem){.kind = symbols_TextOrProblem_ok, .ok = symbols_explain(&problem)};
 }
 
+// A symbol alone is filtered to its signature, which encodes to the symbol again.
+static symbols_TextOrProblem filter_and_encode(void) {
+  symbols_U8ListOrProblem shown = symbols_filter(bytes(SYMBOL), 100, 100, false);
+  assert(shown.kind == symbols_U8ListOrProblem_ok);
+  symbols_TextOrProblem symbol = symbols_encode((symbols_Bytes){.data = shown.ok.data, .size = shown.ok.size});
+  symbols_drop_U8List(&shown.ok);
+  return symbol;
+}
+
 // An allocator that gives out only so many blocks.
 typedef struct {
   size_t allowed, held;
@@ -74,11 +83,19 @@ int main(int argc, char **argv) {
     starve(decode, SIGNATURE);
     starve(fit, "fs::Cache<Page>::swap(Vec<Inode>, Vec<...>) -> Option<...>");
     starve(fit_name, "...::swap...");
+    starve(filter_and_encode, SYMBOL);
     starve(explain, "damaged symbol, at byte 7");
   } else if (strcmp(argv[1], "capped") == 0) {
     // The symbol stands for more text than the heap may hold, though less than the limit.
     symbols_Heap heap = {.limit = 1 << 20};
     assert(symbols_TRY(&heap, symbols_decode(bytes(argv[2]), UINT32_MAX)) == symbols_OUT_OF_MEMORY);
+  } else if (strcmp(argv[1], "limited") == 0) {
+    // The answer would take more than the heap may hold, so the filter has to stop at its limit.
+    symbols_Heap heap = {.limit = 16 << 20};
+    symbols_U8ListOrProblem result;
+    uint32_t width = (uint32_t)strtoul(argv[3], NULL, 10);
+    assert(symbols_TRY(&heap, result = symbols_filter(bytes(argv[2]), width, 1000000, false)) == symbols_RETURNED);
+    assert(result.kind == symbols_U8ListOrProblem_failed && result.failed.kind == symbols_Problem_too_long);
   } else if (strcmp(argv[1], "unguarded") == 0) {
     static const symbols_Allocator nothing = {allocate_nothing, allocate_nothing, resize_nothing, free};
     symbols_use_allocator(&nothing);

@@ -6,7 +6,7 @@ import subprocess
 import tempfile
 import unittest
 
-from test_ksym import HUGE, bomb, output, run
+from test_ksym import HUGE, array_bomb, bomb, output, run
 
 SIGNATURES = {"_K1fFE": "f()", "_K4swap3Vec1TG_dLCE": "swap(Vec<T>, ...)", "_K6__K1fFEFE": "_K1fFE()"}
 
@@ -59,6 +59,13 @@ class Filtering(unittest.TestCase):
         self.assertEqual(output("filter", 30, text=f"<{bomb(100_000)}>"), "<f(P<P<P<...>, ...>, P<...>>)>")
         text = "\n".join(HUGE) + "\n"
         self.assertTrue(output("filter", 2**32 - 1, text=output("encode", text=text)) == text)
+
+    def test_a_line_that_is_too_long_stops_the_run(self):
+        # The signature has 2**32 - 1 bytes, so it's the space that takes the line past the limit.
+        self.assertEqual(
+            run("filter", 2**32 - 1, text=f"_K1fFE\n {array_bomb(29, 'Page')}\n_K1gFE\n"),
+            (1, "f()\n", "ksym: line 2: the filtered line is longer than the limit\n"),
+        )
 
     def test_a_real_linker_error_is_made_readable(self):
         source = "void _K2mm3oomN5usizeCE(void); void _K5kmainFE(void) { _K2mm3oomN5usizeCE(); } int main(void) {}"

@@ -343,3 +343,18 @@ class Readme(unittest.TestCase):
         ]:
             done = program(*args)
             self.assertEqual((done.returncode, done.stdout), (status, out), done.stderr)
+
+    def test_the_filter_stops_at_its_limit_without_building_the_rest(self):
+        program = self.build((TOP / "hosts/c/out_of_memory.c").read_text())
+        scopes = "_K20000" + "m" * 20_000 + "_aN" + "aN" * 9_999  # These come to a little over 200 MB.
+        for name, text, width in [
+            ("many symbols", " ".join([bomb(40)] * 400), 100_000),
+            ("a whole signature", bomb(28), 2**32 - 1),
+            ("many levels", bomb(40), 2**32 - 1),
+            ("a part of a level", array_bomb(29).removesuffix("CE") + f"_{numeral(30)}LCE", 2**32 - 1),
+            ("all the scopes", scopes + "1fNaCE", 10_001 * 20_002 + 4),
+            ("the inner scopes", scopes + "1fNaCE", 100_000_000),
+        ]:
+            with self.subTest(name):
+                done = program("limited", text, str(width))
+                self.assertEqual((done.returncode, done.stdout), (0, "carried on\n"), done.stderr)
