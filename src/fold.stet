@@ -116,16 +116,46 @@ pub fn fold(signature: Signature, width: u32, limit: u32) -> Text? {
 // size, however much wider `width` is.
 fn Layout.deepest_level(self, root: Id, width: u32, limit: u32) -> (Size, Size)? {
   proved require root < @parts.list.size and @outline_sizes[root] <= width < @full_sizes[root]
+  claim if result is some((depth, size)) {
+    mark.size <= size <= min(width, limit)
+      and size == folded_size(@parts.list, root, depth)
+      and folded_size(@parts.list, root, depth + 1) > width
+  } else {
+    any levels: Size { limit < folded_size(@parts.list, root, levels) <= width }
+  }
 
+  proof deeper_is_longer(@parts, root)
   var depth: Size = 0, size: Size = @outline_sizes[root], shown: List<Id> = [root]
   while size <= limit {
-    decreases width - size
+    invariant mark.size <= size <= width and size == folded_size(@parts.list, root, depth)
+    invariant every id in shown { id < @parts.list.size }
+    invariant every levels: Size {
+      if levels > depth {
+        folded_size(@parts.list, root, levels) == size + growth(@parts.list, shown, levels - depth)
+      }
+    }
 
+    decreases @parts.list.size - depth
+
+    prove depth < @parts.list.size
     folded = @folded_details(shown)
+    prove folded_size(@parts.list, root, depth + 1) == size + hidden_size(@parts.list, folded, 0)
     var deeper_size = size
-    for detail in folded {
+    for at, detail in folded {
+      invariant deeper_size == size + hidden_size(@parts.list, folded[..at], 0)
+      invariant size <= deeper_size <= width
+
       deeper_size += @outline_sizes[detail] - mark.size
       if deeper_size > width { return (depth, size) }
+    }
+
+    prove every levels: Size {
+      if levels > depth + 1 {
+        folded_size(@parts.list, root, levels)
+          == deeper_size + growth(@parts.list, folded, levels - depth - 1)
+      }
+    } by {
+      growth_of_details(@parts.list, folded, levels - depth - 1)
     }
 
     (depth, size, shown) = (depth + 1, deeper_size, folded)
@@ -136,8 +166,28 @@ fn Layout.deepest_level(self, root: Id, width: u32, limit: u32) -> (Size, Size)?
 
 // Returns the detail behind each mark in these parts' outlines, in no particular order.
 fn Layout.folded_details(self, take shown: List<Id>) -> List<Id> {
+  proved require every id in shown { id < @parts.list.size }
+  claim every id in result { id < @parts.list.size and @full_sizes[id] > mark.size }
+  claim every levels: Int {
+    if levels > 0 {
+      growth(@parts.list, old shown, levels) == hidden_size(@parts.list, result, levels - 1)
+    }
+  }
+
   var folded = List<Id>(), pending = shown
   while pending.pop() is some(id) {
+    invariant every waiting in pending { waiting < @parts.list.size }
+    invariant every detail in folded {
+      detail < @parts.list.size and @full_sizes[detail] > mark.size
+    }
+
+    invariant every levels: Int {
+      if levels > 0 {
+        growth(@parts.list, old shown, levels)
+          == growth(@parts.list, pending, levels) + hidden_size(@parts.list, folded, levels - 1)
+      }
+    }
+
     decreases pending.sum(waiting => expanded_count(@parts.list, waiting))
 
     match @parts.list[id] {
@@ -172,9 +222,7 @@ fn Layout.draw(self, start: Piece, width: Size, depth: Size = 0, spare: Size = 0
   proved require is_in(@parts.list, start) and spare < too_large - mark.size
   spec least = piece_size(@parts.list, start, depth)
   spec whole = piece_text(@parts.list, start)
-  claim if result is some(line) {
-    least <= line.size <= width and (spare > 0 or line.size == least)
-  }
+  claim if result is some(line) { least <= line.size <= min(width, least + spare) }
 
   claim if least + spare <= width { result is not none }
   claim if result is some(line) { abridges(line, whole) }
@@ -302,11 +350,12 @@ fn Layout.unfold(self, edit pending: List<Piece>, detail: Id, level: Size, room:
 // Folds all that follows the function's name, then its scopes from the outside in, and then the end
 // of the name. Here too, what's no longer than the mark isn't folded by itself. Scopes can be far
 // longer than the symbol, so this gives up and returns none if those are over `limit`.
-fn Layout.name_only(self, function: Id, width: Size, limit: Size) -> Text? {
+fn Layout.name_only(self, function: Id, width: u32, limit: u32) -> Text? {
   require width >= mark.size and function < @parts.list.size
   proved require @parts.list[function].is_function()
     and spelling(@parts.list, function).size > width
   spec whole = spelling(@parts.list, function)
+  claim if limit >= width { result is not none }
   claim if result is some(line) { line.size <= width and abridges(line, whole) }
 
   (scope, name) = @scope_and_name(function)
@@ -401,6 +450,7 @@ fn Layout.inner_scopes(self, scope: Id, width: Size, limit: Size) -> Text? {
   proved require is_scope(@parts.list, scope)
   proved require folded_size(@parts.list, scope, 0) > mark.size + width
   spec whole = spelling(@parts.list, scope)
+  claim if limit >= width { result is not none }
   claim if result is some(text) {
     text.size <= width and abridges(mark.bytes + text.bytes, whole)
   }

@@ -17,6 +17,21 @@ spec fn pending_size(parts: [Part], pending: [Piece], depth: Int) -> Int {
   pending.sum(piece => piece_size(parts, piece, depth))
 }
 
+// How much longer these parts are with some levels of their details shown than with none.
+spec fn growth(parts: [Part], ids: [Id], levels: Int) -> Int {
+  ids.sum(id => folded_size(parts, id, levels) - folded_size(parts, id, 0))
+}
+
+// How much longer these details are than their marks, with some levels of their own shown.
+spec fn hidden_size(parts: [Part], details: [Id], levels: Int) -> Int {
+  details.sum(id => folded_size(parts, id, levels) - mark.size)
+}
+
+proof fn growth_of_details(parts: [Part], details: [Id], levels: Int) {
+  claim growth(parts, details, levels)
+    == hidden_size(parts, details, levels) - hidden_size(parts, details, 0)
+}
+
 spec fn piece_text(parts: [Part], piece: Piece) -> [u8] {
   match piece {
     :text(text) => text.bytes
