@@ -8,7 +8,8 @@ must terminate
 
 import ./src/expand { expand }
 import ./src/filter { replace_symbols }
-import ./src/fold { fills, fold }
+import ./src/filtering { filtered_text }
+import ./src/fold { fills, fitted, fold }
 import ./src/grammar { is_signature, tokens_of }
 import ./src/grammatical { is_grammatical }
 import ./src/marks { abridges, mark, whole_or_marked }
@@ -77,6 +78,7 @@ export fn fit(symbol: [u8], width: u32) -> Text fails Problem {
   claim every stored: Signature {
     if is_symbol_of(symbol, stored) and width >= 3 {
       succeeds
+        and result.bytes == fitted(stored, width)
         and abridges(result, stored.text())
         and fills(result, stored, width)
         and if stored.text().size <= width {
@@ -98,6 +100,14 @@ export fn fit(symbol: [u8], width: u32) -> Text fails Problem {
 // `keep_symbols`, each symbol follows in braces. Fails with `too_long`, without building the rest,
 // as soon as the answer has more than `limit` bytes.
 export fn filter(text: [u8], width: u32, limit: u32, keep_symbols: Bool) -> List<u8> fails Problem {
+  claim if succeeds { result.size <= limit }
+  claim if width < 3 {
+    fails :too_narrow
+  } else {
+    whole = filtered_text(text, width, keep_symbols)
+    if whole.size <= limit { succeeds and result == whole } else { fails :too_long }
+  }
+
   if width < mark.size { fail :too_narrow }
   replace_symbols(text, width, limit, keep_symbols)
 }

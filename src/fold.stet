@@ -4,7 +4,7 @@
 // level 1, the details inside those are at level 2, and so on. This works on the parts, and never
 // expands more than the width, so it can show a signature of any size.
 
-part proofs/fold
+part fitted, proofs/fold
 
 import ./expand { CappedSize, expand, full_sizes, too_large }
 import ./marks { abridged_in_turn, abridges, folding_more, mark, mark_hides, whole_is_kept }
@@ -88,6 +88,12 @@ fn Layout.new(parts: read Parts) -> Layout {
 // `limit`, without building the rest of it.
 pub fn fold(signature: Signature, width: u32, limit: u32) -> Text? {
   require width >= mark.size
+  claim if result is some(line) {
+    line.bytes == fitted(signature, width)
+  } else {
+    fitted(signature, width).size > limit
+  }
+
   claim if limit >= width { result is not none }
   claim if result is some(line) {
     line.size <= min(width, limit)
@@ -226,6 +232,8 @@ fn Layout.draw(self, start: Piece, width: Size, depth: Size = 0, spare: Size = 0
 
   claim if least + spare <= width { result is not none }
   claim if result is some(line) { abridges(line, whole) }
+  spec drawn = piece_line(@parts.list, start, depth, spare)
+  claim if result is some(line) { line.bytes == drawn } else { drawn.size > width }
 
   proof whole_is_kept(whole)
   var out = "", pending: List<Piece> = [start], room = spare
@@ -237,6 +245,7 @@ fn Layout.draw(self, start: Piece, width: Size, depth: Size = 0, spare: Size = 0
     invariant out.size + pending_size(@parts.list, pending, depth) >= least
     invariant spare > 0 or out.size + pending_size(@parts.list, pending, depth) == least
     invariant abridges(out.bytes + pending_text(@parts.list, pending), whole)
+    invariant out.bytes + pending_line(@parts.list, pending, depth, room) == drawn
     decreases passes_left(@parts.list, pending)
 
     spec rest = pending_text(@parts.list, pending)
@@ -279,6 +288,15 @@ fn Layout.push_pieces(self, edit pending: List<Piece>, id: Id, level: Size) {
         + piece_size(@parts.list, :part(id, level), depth)
   }
 
+  claim every depth: Size {
+    every room: Size {
+      pending_line(@parts.list, pending, depth, room)
+        == pending_line(@parts.list, old pending + [:part(id, level)], depth, room)
+    }
+  } by {
+    binary_line(@parts.list, old pending, id, level, depth, room)
+  }
+
   match @parts.list[id] {
     :name(name) => pending.push(:text(name))
     :unary(form, operand) =>
@@ -313,6 +331,10 @@ fn Layout.unfold(self, edit pending: List<Piece>, detail: Id, level: Size, room:
     spelling(@parts.list, detail),
     pending_text(@parts.list, old pending),
   )
+  claim if room > 0 {
+    pending_line(@parts.list, pending, level - 1, result)
+      == pending_line(@parts.list, old pending + [:detail(detail, level)], level - 1, room)
+  }
 
   growth = @outline_sizes[detail] - mark.size
   if growth <= room {
@@ -328,6 +350,7 @@ fn Layout.unfold(self, edit pending: List<Piece>, detail: Id, level: Size, room:
     invariant expanded_count(@parts.list, items) <= expanded_count(@parts.list, detail)
     invariant spelling(@parts.list, detail).starts_with(spelling(@parts.list, items))
     invariant saved(@parts.list, items) <= saved(@parts.list, detail)
+    invariant leading_items(@parts.list, items, room) == leading_items(@parts.list, detail, room)
 
     proof spelling_has_no_dot(@parts, last)
     items = leading
@@ -357,6 +380,8 @@ fn Layout.name_only(self, function: Id, width: u32, limit: u32) -> Text? {
   spec whole = spelling(@parts.list, function)
   claim if limit >= width { result is not none }
   claim if result is some(line) { line.size <= width and abridges(line, whole) }
+  spec drawn = name_line(@parts.list, function, width)
+  claim if result is some(line) { line.bytes == drawn } else { drawn.size > limit }
 
   (scope, name) = @scope_and_name(function)
   room = width - mark.size
@@ -402,7 +427,7 @@ fn Layout.name_only(self, function: Id, width: u32, limit: u32) -> Text? {
 fn Layout.rest_or_mark(self, function: Id) -> Text {
   proved require function < @parts.list.size and @parts.list[function].is_function()
   spec rest = after_name(@parts.list, function)
-  claim result.size == min(rest.size, mark.size) and abridges(result, rest)
+  claim result.bytes == short_or_mark(rest) and abridges(result, rest)
 
   if @parts.list[function].rank() is :call
       and @ending(function, mark.size) is some((path, parameters))
@@ -418,6 +443,7 @@ fn Layout.scope_and_name(self, function: Id) -> (Id?, Str) {
   require function < @parts.list.size
   proved require @parts.list[function].is_function()
   spec whole = spelling(@parts.list, function)
+  claim result.0 == scope_of(@parts.list, function)
   claim is_name(result.1)
     and if result.0 is some(scope) { is_scope(@parts.list, scope) } else { true }
   claim whole
@@ -425,6 +451,8 @@ fn Layout.scope_and_name(self, function: Id) -> (Id?, Str) {
 
   var scope: Id? = none, id = function
   loop {
+    invariant scope_of(@parts.list, function)
+      == if scope is none { scope_of(@parts.list, id) } else { scope }
     invariant if scope is some(outer) {
       is_scope(@parts.list, outer) and @parts.list[id] is :name(_)
     } else {
@@ -455,6 +483,9 @@ fn Layout.inner_scopes(self, scope: Id, width: Size, limit: Size) -> Text? {
     text.size <= width and abridges(mark.bytes + text.bytes, whole)
   }
 
+  spec drawn = inner_text(@parts.list, scope, width)
+  claim if result is some(text) { text.bytes == drawn } else { drawn.size > limit }
+
   proof mark_hides([], [], whole)
   spec var passed: [u8] = []
   var endings = List<Text>(), kept: Size = 0, room = width, id = scope
@@ -464,6 +495,16 @@ fn Layout.inner_scopes(self, scope: Id, width: Size, limit: Size) -> Text? {
     invariant folded_size(@parts.list, id, 0) > mark.size + room
     invariant abridges(last_first(endings), passed)
     invariant kept <= endings.size and abridges(mark.bytes + last_first(endings[..kept]), whole)
+    invariant last_first(endings).size + room == width
+
+    spec further = inner_text(@parts.list, id, room)
+
+    invariant drawn
+      == if further.is_empty() {
+        last_first(endings[..kept])
+      } else {
+        further + last_first(endings)
+      }
 
     spec hidden = spelling(@parts.list, first)
     spec ending_text = spelling(@parts.list, id)[hidden.size..]
@@ -498,6 +539,7 @@ fn Layout.ending(self, id: Id, width: Size) -> (Id, Text)? {
     first < id
       and text.size <= width
       and folded_size(@parts.list, first, 0) + text.size == folded_size(@parts.list, id, 0)
+      and text.bytes == folded_text(@parts.list, id, 0, 0).last_items(text.size)
       and is_scope(@parts.list, first)
       and spelling(@parts.list, id).starts_with(spelling(@parts.list, first))
       and abridges(text, spelling(@parts.list, id)[spelling(@parts.list, first).size..])

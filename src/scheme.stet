@@ -224,6 +224,18 @@ pub fn read_symbol(symbol: [u8]) -> Signature fails Problem {
   Signature.of(parts) else fail :bad_symbol(input.at())
 }
 
+// Returns none for a word that isn't a symbol, whatever the reason.
+pub fn signature_of(word: [u8]) -> Signature? {
+  claim if result is some(found) { is_symbol_of(word, found) }
+  claim every signature: Signature {
+    if is_symbol_of(word, signature) {
+      result is some(found) and found.parts.list == signature.parts.list
+    }
+  }
+
+  read_symbol(word) catch _ { return none }
+}
+
 spec fn is_readable(part: Part, complete: Int) -> Bool {
   refers_only_below(part, complete) and if part is :name(name) { name.size > 0 } else { true }
 }

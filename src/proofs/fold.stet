@@ -44,6 +44,65 @@ spec fn pending_text(parts: [Part], pending: [Piece]) -> [u8] {
   piece_text(parts, next) + pending_text(parts, pending[..pending.size - 1])
 }
 
+// What `draw` makes of a piece, if it has this much room to spare when it gets there.
+spec fn piece_line(parts: [Part], piece: Piece, depth: Int, room: Int) -> [u8] {
+  match piece {
+    :text(text) => text.bytes
+    :part(id, level) | :detail(id, level) if level <= depth =>
+      folded_text(parts, id, depth - level, room)
+    :part(id, _) => folded_text(parts, id, 0, 0)
+    :detail(id, level) => unfolded(parts, id, if level == depth + 1 { room } else { 0 })
+  }
+}
+
+spec fn room_after(parts: [Part], piece: Piece, depth: Int, room: Int) -> Int {
+  used = match piece {
+    :part(id, level) | :detail(id, level) if level <= depth =>
+      next_level_size(parts, id, depth - level)
+    :detail(id, level) if level == depth + 1 =>
+      folded_size(parts, id, 0) - min(spelling(parts, id).size, mark.size)
+    else => 0
+  }
+
+  max(room - used, 0)
+}
+
+// A part with two operands comes to what its pieces do.
+proof fn binary_line(parts: [Part], rest: [Piece], id: Id, level: Size, depth: Size, room: Size) {
+  require is_in(parts, :part(id, level)), refers_only_below(parts[id], id), parts.size <= 1 << 48
+  claim if parts[id] is :binary(form, first, second) {
+    pending_line(parts, rest + [:part(id, level)], depth, room) == pending_line(
+      parts,
+      rest + [
+        :text(form.after),
+        second_piece(form, second, level),
+        :text(form.between),
+        :part(first, level),
+        :text(form.before),
+      ],
+      depth,
+      room,
+    )
+  }
+
+  :binary(form, first, second) = parts[id] else return
+  spec last = second_piece(form, second, level)
+  spec left = room_after(parts, :part(first, level), depth, room)
+  prove room_after(parts, last, depth, left) == room_after(parts, :part(id, level), depth, room)
+  prove piece_line(parts, :part(id, level), depth, room)
+    == form.before.bytes
+      + piece_line(parts, :part(first, level), depth, room)
+      + form.between.bytes
+      + piece_line(parts, last, depth, left)
+      + form.after.bytes
+}
+
+spec fn pending_line(parts: [Part], pending: [Piece], depth: Int, room: Int) -> [u8] {
+  next = pending.last() else return []
+  piece_line(parts, next, depth, room)
+    + pending_line(parts, pending[..pending.size - 1], depth, room_after(parts, next, depth, room))
+}
+
 // Each level down is at an earlier part, so a level can't overflow.
 spec fn is_in(parts: [Part], piece: Piece) -> Bool {
   match piece {
@@ -170,6 +229,22 @@ proof fn all_levels_are_whole(parts: [Part], id: Int, levels: Int) {
       all_levels_are_whole(parts, first, levels)
       all_levels_are_whole(parts, second, levels)
       all_levels_are_whole(parts, second, levels - 1)
+    }
+  }
+}
+
+proof fn next_level_is_longer(parts: [Part], id: Int, levels: Int) {
+  claim folded_size(parts, id, levels) <= folded_size(parts, id, levels + 1)
+  decreases max(id, 0)
+
+  if not 0 <= id < parts.size or not refers_only_below(parts[id], id) { return }
+  match parts[id] {
+    :name(_) => {}
+    :unary(_, operand) => next_level_is_longer(parts, operand, levels)
+    :binary(_, first, second) => {
+      next_level_is_longer(parts, first, levels)
+      next_level_is_longer(parts, second, levels)
+      next_level_is_longer(parts, second, levels - 1)
     }
   }
 }
