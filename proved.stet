@@ -1,10 +1,11 @@
 // The rules that take more than one call to state. Each function makes the real calls, and returns
 // whether its rule held. None of this is in the built library.
 
+import ./src/filtering { break_stays, is_break, other_text_stays }
 import ./src/grammar { tokens_of }
-import ./src/scheme { read_symbol }
+import ./src/scheme { read_symbol, signature_of, write_symbol }
 import ./src/tokens { in_standard_spacing }
-import ./symbols { decode, encode }
+import ./symbols { decode, encode, filter, fit }
 
 // Decoding restores the exact signature, token for token, unless it's longer than the limit.
 pub fn decoding_restores(signature: [u8], limit: u32) -> ProofOnly<Bool> {
@@ -30,4 +31,47 @@ pub fn symbols_are_distinct(one: [u8], other: [u8]) -> ProofOnly<Bool> {
   // Reading a symbol gives back the parts of any signature that has it, so there's only one.
   _ = read_symbol(symbol) catch _ { return proof_only(false) }
   proof_only(symbol != other_symbol or tokens_of(one) == tokens_of(other))
+}
+
+// A text with no `_K` in it comes out as it went in, or is refused just if it's over the limit.
+pub fn other_text_is_untouched(text: [u8], width: u32, limit: u32, keep: Bool) -> ProofOnly<Bool> {
+  claim result
+
+  if width < 3 or text.contains("_K") { return proof_only(true) }
+  proof other_text_stays(text, width, keep)
+  shown = filter(text, width, limit, keep) catch _ { return proof_only(text.size > limit) }
+  proof_only(shown == text)
+}
+
+// A symbol by itself is filtered to the line that fitting gives.
+pub fn filtering_shows_what_fitting_does(symbol: [u8], width: u32, limit: u32) -> ProofOnly<Bool> {
+  claim result
+
+  line = fit(symbol, width) catch _ { return proof_only(true) }
+
+  // Writing the symbol again shows that all of it is one word.
+  signature = signature_of(symbol) else return proof_only(false)
+  _ = write_symbol(signature)
+  shown = filter(symbol, width, limit, false) catch _ { return proof_only(line.size > limit) }
+  proof_only(shown == line.bytes)
+}
+
+// A space, a line's ending or any other break stays in its place, and what's on one side of it has
+// no effect on the other. So a text can be filtered a line at a time.
+pub fn breaks_are_kept(
+  text: [u8],
+  at: Size,
+  width: u32,
+  limit: u32,
+  keep: Bool,
+) -> ProofOnly<Bool> {
+  require at < text.size
+  proved require is_break(text[at])
+  claim result
+
+  shown = filter(text, width, limit, keep) catch _ { return proof_only(true) }
+  proof break_stays(text[..at], text[at], text[at + 1..], width, keep)
+  before = filter(text[..at], width, limit, keep) catch _ { return proof_only(false) }
+  after = filter(text[at + 1..], width, limit, keep) catch _ { return proof_only(false) }
+  proof_only(shown == before + [text[at]] + after)
 }

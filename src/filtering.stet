@@ -1,6 +1,8 @@
 // What a filtered text is, by README.md's rules. This is only for claims. It shares just the
 // reading of a symbol with the code that it judges, and that has claims of its own.
 
+part proofs/filtering
+
 import ./fold { fitted }
 import ./grammar { is_word_byte, word_size }
 import ./scheme { signature_of }
@@ -42,4 +44,9 @@ pub spec fn clone_suffix_size(text: [u8]) -> Int {
   if text.size < 2 or text[0] != '.' or not is_word_byte(text[1]) { return 0 }
   size = 1 + word_size(text[1..])
   size + clone_suffix_size(text[size..])
+}
+
+// Whether a byte can be no part of a word, a suffix or a colour code, as a space or an LF can't.
+pub spec fn is_break(byte: u8) -> Bool {
+  not is_word_byte(byte) and byte is not '.' | ';' | '[' | 0x1b
 }
