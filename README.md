@@ -1,5 +1,5 @@
 # Compact symbol names
-A library for C that packs function signatures into linker symbols, and unpacks them for crash listings. Repeated parts are written once and then referred back to. `ksym` is a small C tool that uses it, and does the symbol files and address lookup.
+A library for C that packs function signatures into linker symbols, and unpacks them for crash listings or inside any other text. Repeated parts are written once and then referred back to. `ksym` is a small C tool that uses it, and does the symbol files and address lookup.
 
 ## Try it
 ```sh
@@ -21,13 +21,43 @@ ffffffff801000f1  kmain(&BootInfo) +0xb1
 ```
 100 is the most bytes to expand, and 60 is the width for each signature. For your own kernel, make the symbol file with `nm -S kernel.elf > kernel.sym`.
 
-An optimizer adds a suffix such as `.cold` or `.isra.0` to the symbol when it splits or copies a function. `ksym` shows that after the signature, as in `kmain() [clone .cold]`. The library takes just the symbol, so a caller of your own has to cut the suffix off too.
+An optimizer adds a suffix such as `.cold` or `.isra.0` to the symbol when it splits or copies a function. `ksym` shows that after the signature, as in `kmain() [clone .cold]`. Decoding and fitting take just the symbol, so a caller of your own has to cut the suffix off too, or use the filter.
+
+## Filtering any text
+`ksym filter WIDTH` copies its input, such as linker errors, disassembly or a backtrace, with signatures in place of the symbols. With `--keep`, each symbol follows its signature, to paste into a debugger.
+```console
+$ cat demo/link.log
+kernel.o: in function `_K5kmainFE.cold':
+kernel.c:(.text._K5kmainFE+0x10): undefined reference to `_K4swap3Vec1TG_dLCE'
+kernel.c:(.text._K5kmainFE+0x24): undefined reference to `_KERNEL_END'
+$ out/ksym filter 60 < demo/link.log
+kernel.o: in function `kmain() [clone .cold]':
+kernel.c:(.text.kmain()+0x10): undefined reference to `swap(Vec<T>, Vec<T>)'
+kernel.c:(.text.kmain()+0x24): undefined reference to `_KERNEL_END'
+$ echo 'at _K5kmainFE.cold, _K4swap3Vec1TG_dLCE' | out/ksym filter --keep 18
+at kmain() [clone .cold] {_K5kmainFE.cold}, swap(Vec<T>, ...) {_K4swap3Vec1TG_dLCE}
+```
+Symbols are found from left to right, and what was put in isn't searched again.
+- A *colour code* is the escape byte, `[`, any number of digits and `;`, and one ASCII letter. Compilers put these directly before names.
+- A *word* is a longest run of ASCII letters, digits and `_`, none of which belongs to a colour code.
+- A word is replaced if all of it is a symbol that decodes, however long its signature is. Any other word stays, with no note, even a damaged symbol.
+- If a dot and a word directly follow such a symbol, once or more, all of those are its clone suffix, even if one is itself a symbol. Any other dot is ordinary text.
+
+In place of a symbol and its suffix comes the signature, just as fitting gives it. Each gets the whole width, which is for the signature alone. Then comes ` [clone SUFFIX]` if there's a suffix, and then ` {SYMBOL}`, with the suffix, if symbols are kept. Every other byte stays as it is, so the text needn't be UTF-8, CRLF stays, and a last line with no ending gets none.
+
+These rules can still take other text for a symbol, if it happens to decode, or a file's `.o` for a clone suffix:
+```console
+$ echo 'mode _K2HzFE in _K5kmainFE.o' | out/ksym filter 60
+mode Hz() in kmain() [clone .o]
+```
+
+The library's call refuses a width under 3 as `too_narrow`, whatever the text. Otherwise it gives `too_long` just when its whole answer would have more bytes than the limit, and stops there without building the rest. The command gives each line the largest limit, 4,294,967,295 bytes, and writes it as soon as it has read it. Bad usage gives status 2, and a failed write or a line that's too long stops it with status 1.
 
 ## Reading a crash log
 A hexadecimal number is *full* if it begins with `0x` or `0X`, or has eight digits or more. Only a number that fits in 64 bits can be an address.
 - A line that is just a full number is looked up, and replaced by the answer. Spaces and tabs around the number don't matter.
 - A line that is just a shorter number, such as `14` or `dead`, is looked up only if a function holds it or ends at it, and otherwise passes through unchanged.
-- Any other line passes through unchanged. After it comes a line for each of its words that is a full number and that a function holds or ends at, from left to right, repeats included. A word is a longest run of ASCII letters, digits and `_`, none of which belongs to a colour code such as `ESC[1m`. An added line is two spaces and then what the address would give alone. Other words add nothing, so a register dump gains no `??`.
+- Any other line passes through unchanged. After it comes a line for each of its words that is a full number and that a function holds or ends at, from left to right, repeats included. A word is the same as for the filter, so it may directly follow a colour code. An added line is two spaces and then what the address would give alone. Other words add nothing, so a register dump gains no `??`.
 
 A function *holds* the addresses of its bytes, and *ends at* its start plus its size, with no wrapping around. If its last instruction is a call, as of `panic()`, the return address is the one that it ends at. A log doesn't say which addresses are return addresses, so `ksym trace` shows both readings:
 
@@ -85,6 +115,7 @@ isr_common:
 | `symbols_encode(signature)` | The symbol |
 | `symbols_decode(symbol, limit)` | The whole signature, or `too_long` if that has more than `limit` bytes |
 | `symbols_fit(symbol, width)` | The signature in at most `width` columns, with `...` for what's folded |
+| `symbols_filter(text, width, limit, keep_symbols)` | The text with signatures in place of its symbols, or `too_long` if that has more than `limit` bytes |
 | `symbols_explain(&problem)` | A message for a refusal |
 
 ```c
@@ -102,7 +133,7 @@ int main(void) {
   symbols_drop_Text(&line.ok);
 }
 ```
-Text has no zero byte after it, and is yours to free with `symbols_drop_Text`. The library keeps no state. It aborts if memory runs out, unless the call is inside `symbols_TRY`, so choose a limit that you can afford. Text that was made inside `symbols_TRY` has to be freed inside one too, with the same heap, and is lost if a later call on that heap runs out.
+Text has no zero byte after it, and is yours to free with `symbols_drop_Text`. The filter gives bytes instead, in a `symbols_U8ListOrProblem`, and those are freed with `symbols_drop_U8List`. The library keeps no state. It aborts if memory runs out, unless the call is inside `symbols_TRY`, so choose a limit that you can afford. Text that was made inside `symbols_TRY` has to be freed inside one too, with the same heap, and is lost if a later call on that heap runs out.
 
 ## Signatures
 ```text
@@ -137,7 +168,7 @@ An operand takes no bytes if it's the newest part that hasn't been taken that wa
 So `swap(Vec<T>, Vec<T>)` is `_K4swap3Vec1TG_dLCE`. Its parts are `swap`, `Vec`, `T`, `Vec<T>`, the list and the call, and `_d` refers back to `Vec<T>`.
 
 ## What's proved
-These hold for every input, as long as there's enough memory. They're claimed in symbols.stet, proved.stet and src/parts.stet. For those claims, src/grammar.stet restates the grammar and src/marks.stet says what a folded line is, and neither calls the code that it judges. The proofs stop at the library's exports, so they don't cover the C that's generated around those, or `ksym`.
+These hold for every input, as long as there's enough memory. They're claimed in symbols.stet, proved.stet and src/parts.stet. For those claims, src/grammar.stet restates the grammar, src/marks.stet and src/fitted.stet say what a folded line is, and src/filtering.stet restates the filter's rules. None of them calls the code that it judges. The proofs stop at the library's exports, so they don't cover the C that's generated around those, or `ksym`.
 - `encode` accepts every signature in the grammar above and nothing else, and no symbol decodes to anything outside it.
 - Once a signature is encoded, decoding gives back the same names and signs in standard spacing, or says `too_long` exactly when it's longer than the limit.
 - Two signatures get the same symbol only if they differ in nothing but the spaces between their names and signs. A space that splits one, as in `unsigned long` or `: :`, is a difference.
@@ -146,7 +177,10 @@ These hold for every input, as long as there's enough memory. They're claimed in
 - A decoded signature is never longer than the limit, and a fitted one is never wider than the width.
 - Any symbol that decodes can be fitted to any width from 3 up, and a narrower one is refused. The line is the whole signature if that fits. Otherwise it's the signature with one or more stretches each replaced by `...`, so nothing is dropped without a mark, nothing is added or moved, and each mark stands for more than three bytes. No signature has a dot of its own.
 - If the signature would fit with its details shown down to some level, or with all of them folded, the line is at least that long. That's only about its length: the choice of what to fold is only tested.
-- Encoding, decoding and fitting always end, and never panic.
+- The filter's answer is exactly what the rules in "Filtering any text" give, so it changes nothing but symbols and their suffixes, and misses no symbol outside a suffix. Each signature is the very line that fitting gives, whatever the limit is.
+- The filter never gives more bytes than its limit. It refuses a width under 3, an answer that's longer than the limit, and nothing else.
+- A text with no `_K` in it is filtered to itself. Filtering the two sides of a space or a line's ending separately gives the same as filtering the whole.
+- Encoding, decoding, fitting and filtering always end, and never panic.
 
 ## What's only tested
 - That a symbol is spelled as "The scheme" says. The proofs would hold for other letters too, so known symbols pin these.
@@ -155,8 +189,10 @@ These hold for every input, as long as there's enough memory. They're claimed in
 - That a symbol that's cut short is refused.
 - Which problem a refusal reports, and at which byte, apart from `too_long` and `too_narrow` as above.
 - That it's quick on hostile input: nesting 200,000 deep, and a symbol that doubles its text 100,000 times.
-- All of `ksym`, including symbols and return addresses from a real compiler and linker, with and without optimization. Its listing is compared with a slow model, on generated logs and symbol files.
+- All of `ksym`, including symbols and return addresses from a real compiler and linker, with and without optimization. Its listing and its filtering are compared with slow models, on generated logs, symbol files and texts.
 - That `ksym trace` lists 250,000 lines of four numbers each, among 100,000 functions, in under 10 seconds. test/large_logs.sh times that.
+- That the filter stops at its limit without building the rest, however large the width is. Signatures of 200 MB and more are refused within 16 MB of memory.
+- That `ksym filter` takes under 10 seconds for a million lines of disassembly, for a line of a million symbols, and for 10,000 symbols that each double their text 40 times. test/large_logs.sh times those too.
 - The examples above, and running out of memory, both outside `symbols_TRY` and at each allocation of a call inside it.
 
 test/hosts.sh runs the tests from C twice, the second time under the address, leak and undefined-behavior sanitizers. It needs cc with those, nm and python3.

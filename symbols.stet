@@ -1,6 +1,8 @@
-// Packs function signatures into linker symbols, and unpacks them for crash listings.
+// Packs function signatures into linker symbols, and unpacks them for crash listings and other
+// texts.
 //
-// Input is taken as bytes, so text that isn't UTF-8 is refused like any other mistake.
+// Input is taken as bytes, so a signature or a symbol that isn't UTF-8 is refused like any other
+// mistake, and the filter takes any text.
 
 // The caller may be reading a damaged file, and a panic would end it.
 must not panic
