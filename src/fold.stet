@@ -134,7 +134,6 @@ fn Layout.deepest_level(self, root: Id, width: u32, limit: u32) -> (Size, Size)?
   var depth: Size = 0, size: Size = @outline_sizes[root], shown: List<Id> = [root]
   while size <= limit {
     invariant mark.size <= size <= width and size == folded_size(@parts.list, root, depth)
-    invariant every id in shown { id < @parts.list.size }
     invariant every levels: Size {
       if levels > depth {
         folded_size(@parts.list, root, levels) == size + growth(@parts.list, shown, levels - depth)
@@ -143,7 +142,6 @@ fn Layout.deepest_level(self, root: Id, width: u32, limit: u32) -> (Size, Size)?
 
     decreases @parts.list.size - depth
 
-    prove depth < @parts.list.size
     folded = @folded_details(shown)
     prove folded_size(@parts.list, root, depth + 1) == size + hidden_size(@parts.list, folded, 0)
     var deeper_size = size
@@ -153,15 +151,6 @@ fn Layout.deepest_level(self, root: Id, width: u32, limit: u32) -> (Size, Size)?
 
       deeper_size += @outline_sizes[detail] - mark.size
       if deeper_size > width { return (depth, size) }
-    }
-
-    prove every levels: Size {
-      if levels > depth + 1 {
-        folded_size(@parts.list, root, levels)
-          == deeper_size + growth(@parts.list, folded, levels - depth - 1)
-      }
-    } by {
-      growth_of_details(@parts.list, folded, levels - depth - 1)
     }
 
     (depth, size, shown) = (depth + 1, deeper_size, folded)
@@ -229,7 +218,6 @@ fn Layout.draw(self, start: Piece, width: Size, depth: Size = 0, spare: Size = 0
   spec least = piece_size(@parts.list, start, depth)
   spec whole = piece_text(@parts.list, start)
   claim if result is some(line) { least <= line.size <= min(width, least + spare) }
-
   claim if least + spare <= width { result is not none }
   claim if result is some(line) { abridges(line, whole) }
   spec drawn = piece_line(@parts.list, start, depth, spare)
@@ -243,7 +231,6 @@ fn Layout.draw(self, start: Piece, width: Size, depth: Size = 0, spare: Size = 0
       and every waiting in pending { is_in(@parts.list, waiting) }
     invariant out.size + pending_size(@parts.list, pending, depth) + room <= least + spare
     invariant out.size + pending_size(@parts.list, pending, depth) >= least
-    invariant spare > 0 or out.size + pending_size(@parts.list, pending, depth) == least
     invariant abridges(out.bytes + pending_text(@parts.list, pending), whole)
     invariant out.bytes + pending_line(@parts.list, pending, depth, room) == drawn
     decreases passes_left(@parts.list, pending)
@@ -280,6 +267,8 @@ fn Layout.push_pieces(self, edit pending: List<Piece>, id: Id, level: Size) {
   proved require is_in(@parts.list, :part(id, level))
 
   // Without these, the proof of `draw` takes several times as long.
+  claim passes_left(@parts.list, pending)
+    < passes_left(@parts.list, old pending) + 6 * expanded_count(@parts.list, id)
   claim pending_text(@parts.list, pending)
     == spelling(@parts.list, id) + pending_text(@parts.list, old pending)
   claim every depth: Size {

@@ -13,7 +13,6 @@ pub proof fn break_stays(before: [u8], byte: u8, after: [u8], width: Int, keep: 
   decreases before.size
 
   if before.is_empty() {
-    prove first_token_size(text) == 1
     symbol_has_prefix(text[..1])
     return
   }
@@ -21,7 +20,6 @@ pub proof fn break_stays(before: [u8], byte: u8, after: [u8], width: Int, keep: 
   token_ends_by_break(before, byte, after)
   spec size = first_token_size(before)
   prove text[..size] == before[..size]
-  prove text[size..] == before[size..] + [byte] + after
   if signature_of(before[..size]) is none {
     break_stays(before[size..], byte, after, width, keep)
     return
@@ -30,16 +28,12 @@ pub proof fn break_stays(before: [u8], byte: u8, after: [u8], width: Int, keep: 
   suffix_ends_by_break(before[size..], byte, after)
   spec end = size + clone_suffix_size(before[size..])
   prove text[..end] == before[..end] and text[size..end] == before[size..end]
-  prove text[end..] == before[end..] + [byte] + after
   break_stays(before[end..], byte, after, width, keep)
 }
 
 proof fn token_ends_by_break(before: [u8], byte: u8, after: [u8]) {
   require is_break(byte), not before.is_empty()
   claim first_token_size(before + [byte] + after) == first_token_size(before)
-
-  prove word_size(before + [byte] + after) == word_size(before)
-  prove colour_code_size(before + [byte] + after) == colour_code_size(before)
 }
 
 proof fn suffix_ends_by_break(before: [u8], byte: u8, after: [u8]) {
@@ -48,7 +42,6 @@ proof fn suffix_ends_by_break(before: [u8], byte: u8, after: [u8]) {
   decreases before.size
 
   if before.size < 2 { return }
-  prove word_size(before[1..] + [byte] + after) == word_size(before[1..])
   suffix_ends_by_break(before[1 + word_size(before[1..])..], byte, after)
 }
 
@@ -60,7 +53,6 @@ pub proof fn other_text_stays(text: [u8], width: Int, keep: Bool) {
 
   if text.is_empty() { return }
   spec size = first_token_size(text)
-  symbol_has_prefix(text[..size])
   other_text_stays(text[size..], width, keep)
 }
 

@@ -27,11 +27,6 @@ spec fn hidden_size(parts: [Part], details: [Id], levels: Int) -> Int {
   details.sum(id => folded_size(parts, id, levels) - mark.size)
 }
 
-proof fn growth_of_details(parts: [Part], details: [Id], levels: Int) {
-  claim growth(parts, details, levels)
-    == hidden_size(parts, details, levels) - hidden_size(parts, details, 0)
-}
-
 spec fn piece_text(parts: [Part], piece: Piece) -> [u8] {
   match piece {
     :text(text) => text.bytes
