@@ -28,7 +28,7 @@ None.
 - A symbol has no checksum, so a changed byte, above all in a name, often gives another valid symbol.
 - A symbol is refused if it has a padded number, a needless reference or a part that's never used. One that spells a repeated part out again, or has its parts in another order, is accepted, though `encode` never writes one.
 - `ksym encode` and `ksym decode` stop at the first bad line, with status 1. Bad usage gives 2.
-- `ksym` writes each line as soon as it has read it, so it can follow a live log. `ksym filter` leaves line endings alone, and the other commands end each line with a plain LF. It stops at the first write that fails, with status 1.
+- `ksym` writes each line as soon as it has read it, so it can follow a live log. `ksym filter` leaves line endings alone, and the other commands end each line with a plain LF. Every command stops at the first write that fails, with status 1.
 - A closed pipe is a failed write to `ksym filter`, so it says so and gives status 1. The other commands are ended by SIGPIPE.
 - `ksym filter` stops with status 1 at a line whose answer would have more than 4,294,967,295 bytes, and writes none of that line.
 - A clone's suffix is one or more words of letters, digits and `_`, each after a dot. To `ksym decode` and in a symbol file, anything else after a symbol is damage. The suffix doesn't count toward `ksym decode`'s limit, but does toward the filter's.

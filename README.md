@@ -168,7 +168,7 @@ An operand takes no bytes if it's the newest part that hasn't been taken that wa
 So `swap(Vec<T>, Vec<T>)` is `_K4swap3Vec1TG_dLCE`. Its parts are `swap`, `Vec`, `T`, `Vec<T>`, the list and the call, and `_d` refers back to `Vec<T>`.
 
 ## What's proved
-These hold for every input, as long as there's enough memory. They're claimed in symbols.stet, proved.stet and src/parts.stet. For those claims, src/grammar.stet restates the grammar, src/marks.stet and src/fitted.stet say what a folded line is, and src/filtering.stet restates the filter's rules. None of them calls the code that it judges. The proofs stop at the library's exports, so they don't cover the C that's generated around those, or `ksym`.
+These hold for every input, as long as there's enough memory. They're claimed in symbols.stet, proved.stet and src/parts.stet. For those claims, src/grammar.stet restates the grammar, src/marks.stet and src/fitted.stet say what a folded line is, and src/filtering.stet restates the filter's rules. None of them calls the code that it judges, except that the last reads a symbol as the filter does, which has claims of its own. The proofs stop at the library's exports, so they don't cover the C that's generated around those, or `ksym`.
 - `encode` accepts every signature in the grammar above and nothing else, and no symbol decodes to anything outside it.
 - Once a signature is encoded, decoding gives back the same names and signs in standard spacing, or says `too_long` exactly when it's longer than the limit.
 - Two signatures get the same symbol only if they differ in nothing but the spaces between their names and signs. A space that splits one, as in `unsigned long` or `: :`, is a difference.
