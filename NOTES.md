@@ -1,31 +1,36 @@
 # Notes
 
 ## Open questions
-None.
+The ticket on plain names lets every name through, but these are still refused. Is that what you want?
+- A name that begins with a digit, such as `16` or `2nd_stage`. It's no identifier, so it would break rule 3.
+- A name that is itself a packed symbol. `_K5kmainFE` would share its symbol with `kmain()`, and break rules 1 and 2. One with a bad back reference, such as `_K1fbCE` or `_KaFE`, would break rule 4.
+- Any other name that begins with `_K` and a digit, as every packed symbol does. I took those for damaged symbols, which the ticket doesn't mention, so that `_K5kmainF` is still refused as cut short. The price is that a function called `_K8_init` is refused too.
 
 ## Rules that must always hold
-1. Decoding a symbol gives back the signature that I encoded.
-2. Two different signatures never get the same symbol.
+1. Decoding a symbol gives back the signature or plain name that I encoded.
+2. Two different signatures or plain names never get the same symbol.
 3. My linker accepts every symbol, since it's a plain identifier.
 4. A back reference points only to a part that is already complete. A symbol with any other is refused.
 5. I never get more text than my limit or width, and a damaged or hostile symbol can't crash or hang my tool.
 6. If anything is left out of a printed signature, I can see where. All the rest is the signature's own text, in order, and no mark replaces text as short as itself.
 7. The deepest details are folded first, and nothing is folded if it all fits.
-8. Every signature in README.md's grammar gets a symbol, and no other text does.
+8. Every signature in README.md's grammar gets a packed symbol, every plain name that isn't refused above is its own symbol, and no other text gets one.
 9. An address that is looked up names a function only if the function holds it or ends at it. If some function holds it, one that does is named, and likewise if some function ends at it.
 10. Every line of my log that `ksym trace` doesn't look up as a whole comes out with its text unchanged, once, and in order.
-11. Filtering changes nothing but symbols and their suffixes. Every other byte of my text comes out unchanged, once, and in order.
-12. Every symbol that stands as a word of its own is replaced by the filter, unless it's within a suffix, and its signature is shown just as fitting shows it.
+11. Filtering changes nothing but packed symbols and their suffixes. Every other byte of my text comes out unchanged, once, and in order.
+12. Every packed symbol that stands as a word of its own is replaced by the filter, unless it's within a suffix, and its signature is shown just as fitting shows it.
 13. The filter never gives me more bytes than my limit, and no text can crash or hang it.
+14. Every signature keeps the symbol that it had before there were plain names.
+15. The filter and the crash listing give just what they gave before there were plain names.
 
 ## Other rules that a user would notice
 - A signature is text in the library's own notation, and spacing isn't part of one: `f(a,b)` and `f(a, b)` have one symbol.
 - Decoding refuses a signature that is longer than its limit. Fitting folds to its width, however long the signature is.
-- Only functions have symbols. A variable's name, a tuple, a negative number and a variadic `...` are refused. Since no signature has a dot, `...` always means that something was folded.
+- Only functions and plain names have symbols. A name with a scope or generic arguments but no parameters, a tuple, a negative number and a variadic `...` are refused. Since no signature has a dot, `...` always means that something was folded.
 - `const`, `mut` and `volatile` can't be names. A type of two words, such as `unsigned long`, needs a name of one.
 - A width under 3 is refused, since the mark wouldn't fit.
-- Every symbol ends in `E`, and one that's cut short is refused.
-- A symbol has no checksum, so a changed byte, above all in a name, often gives another valid symbol.
+- Every packed symbol ends in `E`, and one that's cut short is refused, unless only `_` or `_K` is left, which are plain names.
+- A symbol has no checksum, so a changed byte, above all in a name, often gives another valid symbol. One among the first three may give a plain name.
 - A symbol is refused if it has a padded number, a needless reference or a part that's never used. One that spells a repeated part out again, or has its parts in another order, is accepted, though `encode` never writes one.
 - `ksym encode` and `ksym decode` stop at the first bad line, with status 1. Bad usage gives 2.
 - `ksym` writes each line as soon as it has read it, so it can follow a live log. `ksym filter` leaves line endings alone, and the other commands end each line with a plain LF. Every command stops at the first write that fails, with status 1.
@@ -35,4 +40,4 @@ None.
 - A colour code is no part of a word, to the filter or to `ksym trace`. Its letter may be any, so `ESC[0x1004` is the code `ESC[0x` and then the short number `1004`.
 - `ksym trace`'s width is for each signature alone, without the address, the offset, `[end]` or a note on a clone or on damage.
 - Symbols that have no size or aren't code are ignored, so assembly with no `.size` gets no name. A file with no others is refused.
-- `ksym trace` prints a name that isn't a packed symbol as it is, cut to the width, which counts bytes but never splits a UTF-8 character. If it's a damaged one, the reason follows.
+- `ksym trace` prints a name that isn't a packed symbol as it is, cut to the width, which counts bytes but never splits a UTF-8 character. If it begins with `_K`, it's taken for a damaged one and the reason follows, even for a plain name such as `_KERNEL_END`.
