@@ -115,6 +115,7 @@ isr_common:
 | `symbols_encode(signature)` | The symbol |
 | `symbols_decode(symbol, limit)` | The whole signature, or `too_long` if that has more than `limit` bytes |
 | `symbols_fit(symbol, width)` | The signature in at most `width` columns, with `...` for what's folded |
+| `symbols_fit_packed(symbol, width)` | The same for a packed symbol, and for any other name the reason that it isn't one |
 | `symbols_filter(text, width, limit, keep_symbols)` | The text with signatures in place of its symbols, or `too_long` if that has more than `limit` bytes |
 | `symbols_explain(&problem)` | A message for a refusal |
 

@@ -91,6 +91,23 @@ export fn fit(symbol: [u8], width: u32) -> Text fails Problem {
     }
   }
 
+  fit_packed(symbol, width)
+}
+
+// Fits only a packed symbol, and says why any other name isn't one. A crash listing needs that,
+// since it has its own way to show other names.
+export fn fit_packed(symbol: [u8], width: u32) -> Text fails Problem {
+  claim if succeeds {
+    any stored: Signature { is_symbol_of(symbol, stored) }
+  }
+
+  claim if width < 3 { fails :too_narrow }
+  claim every stored: Signature {
+    if is_symbol_of(symbol, stored) and width >= 3 {
+      succeeds and result.bytes == fitted(stored, width)
+    }
+  }
+
   if width < mark.size { fail :too_narrow }
   signature = read_symbol(symbol)
   line = fold(signature, width, limit: width) else panic("no line is longer than its width")

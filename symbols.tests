@@ -154,3 +154,14 @@ test "a width with no room for the mark is refused, and so is a bad symbol" {
   expect fit("_K1fFE", u32(each(0..3))) fails :too_narrow
   expect fit("_K1fbCE", 80) fails :bad_reference(4)
 }
+
+test "fit_packed fits a packed symbol as fit does, and says why any other name isn't one" {
+  symbol = encode(each(samples))
+  for width in 3..100 {
+    expect fit_packed(symbol, u32(width)) == fit(symbol, u32(width))
+  }
+
+  expect fit_packed(symbol, 2) fails :too_narrow
+  expect fit_packed("memcpy", 80) fails :not_a_symbol
+  expect fit_packed("_KERNEL_END", 80) fails :bad_symbol(2)
+}

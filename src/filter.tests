@@ -1,4 +1,4 @@
-import ../symbols { encode, filter, fit }
+import ../symbols { encode, filter, fit, fit_packed }
 import ./numerals { put_numeral }
 import ./samples { Function }
 
@@ -38,6 +38,11 @@ test "a symbol that's kept follows in braces, with its suffix" {
 test "a word stays unless all of it is a symbol" {
   text = "_KERNEL_END _K5kmainF x_K5kmainFE _K5kmainFEE _K1fzCE.cold"
   expect filtered(text, keep_symbols: each(false, true)) == text
+}
+
+test "a plain name stays, even if symbols are kept" {
+  expect filtered("isr_common in boot.o calls _K1fFE", 5, keep_symbols: true)
+    == "isr_common in boot.o calls f() \{_K1fFE}"
 }
 
 test "what was put in isn't searched again" { expect filtered("_K6__K1fFEFE") == "_K1fFE()" }
@@ -120,7 +125,7 @@ fn model(text: [u8], width: u32, keep_symbols: Bool) -> List<u8> {
   var out = List<u8>(), at = 0
   while cuts.get(at) is some(cut) {
     at += 1
-    signature = fit(cut.bytes, width) catch _ {
+    signature = fit_packed(cut.bytes, width) catch _ {
       out.extend(cut.bytes)
       continue
     }

@@ -36,6 +36,12 @@ class Filtering(unittest.TestCase):
             "at kmain() [clone .cold] {_K5kmainFE.cold}, swap(Vec<T>, ...) {_K4swap3Vec1TG_dLCE}\n",
         )
 
+    def test_plain_names_are_left_alone(self):
+        self.assertEqual(
+            output("filter", "--keep", 5, text="isr_common in boot.o calls _K1fFE"),
+            "isr_common in boot.o calls f() {_K1fFE}",
+        )
+
     def test_the_output_is_as_if_the_whole_input_were_filtered_at_once(self):
         draw = random.Random(5)
         pieces = [*SIGNATURES, "\x1b[", "\x1b[01;31m", "cold", *"...  \n\n\r\0\xff\x1b[;1m_"]

@@ -137,6 +137,15 @@ class Tracing(unittest.TestCase):
         self.assertEqual(self.shown("_K1fF", 20), "_K1fF (damaged symbol, at byte 5)")
         self.assertEqual(self.shown("_K1fF", 3), "... (damaged symbol, at byte 5)")
 
+    def test_a_plain_name_is_shown_and_cut_together_with_its_suffix(self):
+        self.table.write_text("1000 20 t memcpy.part.0\n")
+        self.assertEqual(output("trace", self.table, 60, text="0x1004"), "0000000000001004  memcpy.part.0 +0x4\n")
+        self.assertEqual(self.shown("memcpy.part.0", 12), "memcpy.pa...")
+
+    def test_any_other_name_that_begins_with_the_prefix_is_shown_as_damaged(self):
+        self.assertEqual(self.shown("_KERNEL_END", 20), "_KERNEL_END (damaged symbol, at byte 2)")
+        self.assertEqual(self.shown("_Kernel", 20), "_Kernel (reference to a part that isn't complete, at byte 2)")
+
     def test_a_foreign_name_is_cut_between_characters(self):
         self.assertEqual(self.shown("größe_ändern", 6), "gr...")
 
