@@ -17,11 +17,13 @@ import ./src/grammatical { is_grammatical }
 import ./src/marks { abridges, mark, whole_or_marked }
 import ./src/parse { parse }
 import ./src/parts { Signature, has_no_repeats, spelling_has_no_dot }
+import ./src/plain { plain_name, shorten }
 import ./src/problem { Problem }
 import ./src/scheme { is_plain, is_symbol_of, read_symbol, write_symbol }
 import ./src/tokens { in_standard_spacing }
 
-// Returns the linker symbol for a signature such as `mm::alloc(usize) -> *mut u8`.
+// Returns the linker symbol for a signature such as `mm::alloc(usize) -> *mut u8`. A plain name
+// such as `memcpy` is its own symbol.
 export fn encode(signature: [u8]) -> Text fails Problem {
   claim succeeds == is_signature(signature)
   claim if succeeds { is_plain(result) and result.starts_with("_K") }
@@ -34,6 +36,8 @@ export fn encode(signature: [u8]) -> Text fails Problem {
     }
   }
 
+  if plain_name(signature.trim()) is some(name) { return name }
+
   parsed = parse(signature)
   proof is_grammatical(parsed)
   write_symbol(parsed)
@@ -41,7 +45,7 @@ export fn encode(signature: [u8]) -> Text fails Problem {
 
 // Returns the whole signature that a symbol stands for, in standard spacing. A short symbol can
 // stand for a huge one, so this fails with `too_long`, before it expands anything, if that has more
-// than `limit` bytes.
+// than `limit` bytes. A plain name stands for itself.
 export fn decode(symbol: [u8], limit: u32) -> Text fails Problem {
   claim if succeeds {
     result.size <= limit and any stored: Signature { is_symbol_of(symbol, stored) }
@@ -62,6 +66,11 @@ export fn decode(symbol: [u8], limit: u32) -> Text fails Problem {
     }
   }
 
+  if plain_name(symbol) is some(name) {
+    if name.size > limit { fail :too_long }
+    return name
+  }
+
   signature = read_symbol(symbol)
   proof is_grammatical(signature)
   proof spelling_has_no_dot(signature.parts, signature.root)
@@ -69,7 +78,8 @@ export fn decode(symbol: [u8], limit: u32) -> Text fails Problem {
 }
 
 // Returns a symbol's signature in at most `width` bytes, which are also its columns. The deepest
-// details are folded first, and `...` stands wherever something is left out.
+// details are folded first, and `...` stands wherever something is left out. A plain name is cut at
+// its end.
 export fn fit(symbol: [u8], width: u32) -> Text fails Problem {
   claim if succeeds {
     result.size <= width and any stored: Signature { is_symbol_of(symbol, stored) }
@@ -91,7 +101,8 @@ export fn fit(symbol: [u8], width: u32) -> Text fails Problem {
     }
   }
 
-  fit_packed(symbol, width)
+  if width < mark.size { fail :too_narrow }
+  if plain_name(symbol) is some(name) { shorten(name, width) } else { fit_packed(symbol, width) }
 }
 
 // Fits only a packed symbol, and says why any other name isn't one. A crash listing needs that,

@@ -82,12 +82,11 @@ test "a reference to its own part, or to a later one, is refused" {
 }
 
 test "other people's names are told apart from damage" {
-  expect decode(each("", "_", "memcpy", "_ZN2mm5allocEm"), no_limit) fails :not_a_symbol
+  expect decode(each("", "mem-cpy", "größe", "16"), no_limit) fails :not_a_symbol
 }
 
 test "damage is refused where it's found" {
   (symbol, at) = each(
-    ("_KE", 2),       // It's empty.
     ("_K1fE", 4),     // It isn't a function.
     ("_K1g1fFE", 7),  // `g` is left over.
     ("_K1fFEE", 5),
@@ -108,7 +107,7 @@ test "damage is refused where it's found" {
 
 fn expect_cuts_are_refused(signature: Str) {
   symbol = encode(signature)
-  for size in 2..symbol.size { expect decode(symbol[..size], no_limit) fails :bad_symbol(_) }
+  for size in 3..symbol.size { expect decode(symbol[..size], no_limit) fails :bad_symbol(_) }
 }
 
 test "a symbol that's cut short is never taken for another" {
@@ -162,6 +161,6 @@ test "fit_packed fits a packed symbol as fit does, and says why any other name i
   }
 
   expect fit_packed(symbol, 2) fails :too_narrow
-  expect fit_packed("memcpy", 80) fails :not_a_symbol
-  expect fit_packed("_KERNEL_END", 80) fails :bad_symbol(2)
+  expect fit_packed(each("", "_", "memcpy", "_ZN2mm5allocEm"), 80) fails :not_a_symbol
+  expect fit_packed(each("_K", "_KE", "_KERNEL_END"), 80) fails :bad_symbol(2)
 }

@@ -2,7 +2,7 @@
 pub type Problem =
   // The text breaks the grammar of signatures.
   | bad_signature(Size)
-  // The name doesn't begin with `_K`, so it's someone else's, such as a plain C function's.
+  // The text doesn't begin with `_K`, and isn't a plain name that the call accepts either.
   | not_a_symbol
   // The symbol is damaged or cut short.
   | bad_symbol(Size)

@@ -159,6 +159,17 @@ fn put_operand(edit out: Text, edit unused: List<Id>, id: Id, tag: Str) {
 // A list of parts can be written in only one way. Any other spelling is damage, and is refused,
 // since it would put a wrong name in a crash listing. The list needn't be one that `parse` makes.
 
+// Whether a word is to be read as a packed symbol, and so refused if it's a damaged one. The first
+// part of every symbol is a name, which begins with its size. A small letter in that place is a
+// reference to a part that isn't complete, unless the word doesn't end as a symbol does either.
+pub fn looks_packed(word: [u8]) -> Bool {
+  match word.strip_prefix(prefix)?.first() {
+    some('0'..='9') => true
+    some('a'..='z') => word.last() == end_mark
+    else => false
+  }
+}
+
 type Reader { size: Size, rest: [u8] } where rest.size <= size
 
 fn Reader.at(self) -> Size { @size - @rest.size }

@@ -59,6 +59,20 @@ class Coding(unittest.TestCase):
         self.assertEqual(output("encode", text="kmain()\r\nswap(Vec<T>,Vec<T>)"), symbols)
         self.assertEqual(output("decode", 20, text=symbols), "kmain()\nswap(Vec<T>, Vec<T>)\n")
 
+    def test_plain_names_go_through_among_signatures(self):
+        names, symbols = "_start\nswap(Vec<T>, Vec<T>)\nmemcpy\n", "_start\n_K4swap3Vec1TG_dLCE\nmemcpy\n"
+        self.assertEqual(output("encode", text=names), symbols)
+        self.assertEqual(output("decode", 100, text=symbols), names)
+
+    def test_a_plain_name_may_have_a_suffix_that_is_outside_the_limit(self):
+        self.assertEqual(output("decode", 6, text="memcpy.part.0"), "memcpy [clone .part.0]\n")
+        self.assertEqual(run("decode", 5, text="memcpy.part.0")[:2], (1, ""))
+
+    def test_a_refused_name_stops_the_run(self):
+        for name in ["mut", "mm::init", "16", "_K1fF", "memcpy.", "memcpy..cold", ".cold", ""]:
+            for command in [("encode",), ("decode", 100)]:
+                self.assertEqual(run(*command, text=f"_start\n{name}\nmemcpy\n")[:2], (1, "_start\n"))
+
     def test_a_bad_line_stops_the_run(self):
         self.assertEqual(
             run("encode", text="f()\ng(\xff)\nh()\n"),
@@ -67,7 +81,7 @@ class Coding(unittest.TestCase):
 
     def test_each_refusal_is_explained(self):
         for symbol, why in [
-            ("memcpy", "not a packed symbol"),
+            ("mem-cpy", "not a packed symbol"),
             ("_K1f\xff", "damaged symbol, at byte 4"),
             ("_K1fbCE", "reference to a part that isn't complete, at byte 4"),
             ("_K5kmainFE", "the signature is longer than the limit"),
