@@ -2,12 +2,13 @@
 // whether its rule held. None of this is in the built library.
 
 import ./src/filtering { break_stays, is_break, other_text_stays }
-import ./src/grammar { tokens_of }
-import ./src/scheme { read_symbol, signature_of, write_symbol }
+import ./src/grammar { is_plain_name, tokens_of }
+import ./src/scheme { signature_of, symbols_are_reserved, write_symbol }
 import ./src/tokens { in_standard_spacing }
 import ./symbols { decode, encode, filter, fit }
 
-// Decoding restores the exact signature, token for token, unless it's longer than the limit.
+// Decoding restores the exact signature or plain name, token for token, unless it's longer than the
+// limit.
 pub fn decoding_restores(signature: [u8], limit: u32) -> ProofOnly<Bool> {
   claim result
 
@@ -20,8 +21,8 @@ pub fn decoding_restores(signature: [u8], limit: u32) -> ProofOnly<Bool> {
   proof_only(decoded.bytes == standard and tokens_of(decoded) == tokens_of(signature))
 }
 
-// Two signatures share a symbol only if they have the same tokens. So `f(unsigned long)` can't
-// share one with `f(unsignedlong)`, nor `a: :f()` with `a::f()`.
+// Two signatures or plain names share a symbol only if they have the same tokens. So
+// `f(unsigned long)` can't share one with `f(unsignedlong)`, nor `a: :f()` with `a::f()`.
 pub fn symbols_are_distinct(one: [u8], other: [u8]) -> ProofOnly<Bool> {
   claim result
 
@@ -29,7 +30,8 @@ pub fn symbols_are_distinct(one: [u8], other: [u8]) -> ProofOnly<Bool> {
   other_symbol = encode(other) catch _ { return proof_only(true) }
 
   // Reading a symbol gives back the parts of any signature that has it, so there's only one.
-  _ = read_symbol(symbol) catch _ { return proof_only(false) }
+  _ = signature_of(symbol)
+  proof symbols_are_reserved(symbol)
   proof_only(symbol != other_symbol or tokens_of(one) == tokens_of(other))
 }
 
@@ -43,8 +45,25 @@ pub fn other_text_is_untouched(text: [u8], width: u32, limit: u32, keep: Bool) -
   proof_only(shown == text)
 }
 
-// A symbol by itself is filtered to the line that fitting gives.
+// So does a plain name, even one that has `_K` in it.
+pub fn plain_names_are_untouched(
+  name: [u8],
+  width: u32,
+  limit: u32,
+  keep: Bool,
+) -> ProofOnly<Bool> {
+  proved require is_plain_name(name)
+  claim result
+
+  if width < 3 { return proof_only(true) }
+  proof symbols_are_reserved(name)
+  shown = filter(name, width, limit, keep) catch _ { return proof_only(name.size > limit) }
+  proof_only(shown == name)
+}
+
+// A packed symbol by itself is filtered to the line that fitting gives.
 pub fn filtering_shows_what_fitting_does(symbol: [u8], width: u32, limit: u32) -> ProofOnly<Bool> {
+  proved require not is_plain_name(symbol)
   claim result
 
   line = fit(symbol, width) catch _ { return proof_only(true) }

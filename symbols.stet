@@ -12,23 +12,33 @@ import ./src/expand { expand }
 import ./src/filter { replace_symbols }
 import ./src/filtering { filtered_text }
 import ./src/fold { fills, fitted, fold }
-import ./src/grammar { is_signature, tokens_of }
+import ./src/grammar { is_plain_name, is_signature, tokens_of }
 import ./src/grammatical { is_grammatical }
 import ./src/marks { abridges, mark, whole_or_marked }
 import ./src/parse { parse }
 import ./src/parts { Signature, has_no_repeats, spelling_has_no_dot }
 import ./src/plain { plain_name, shorten }
 import ./src/problem { Problem }
-import ./src/scheme { is_plain, is_symbol_of, read_symbol, write_symbol }
-import ./src/tokens { in_standard_spacing }
+import ./src/scheme { is_plain, is_symbol_of, read_symbol, symbols_are_reserved, write_symbol }
+import ./src/tokens { in_standard_spacing, name_stands_alone }
 
 // Returns the linker symbol for a signature such as `mm::alloc(usize) -> *mut u8`. A plain name
 // such as `memcpy` is its own symbol.
 export fn encode(signature: [u8]) -> Text fails Problem {
-  claim succeeds == is_signature(signature)
-  claim if succeeds { is_plain(result) and result.starts_with("_K") }
+  spec trimmed = signature.trim()
+  claim succeeds == (is_signature(signature) or is_plain_name(trimmed))
+
+  // A linker takes any identifier.
   claim if succeeds {
-    any parsed: Signature {
+    is_plain(result) and result.size > 0 and not result[0].is_digit()
+  }
+
+  claim if is_plain_name(trimmed) {
+    succeeds and result.bytes == trimmed and tokens_of(signature) == [trimmed]
+  }
+
+  claim if is_signature(signature) {
+    succeeds and result.starts_with("_K") and any parsed: Signature {
       is_symbol_of(result, parsed)
         and parsed.text() == in_standard_spacing(signature)
         and tokens_of(parsed.text()) == tokens_of(signature)
@@ -36,7 +46,10 @@ export fn encode(signature: [u8]) -> Text fails Problem {
     }
   }
 
-  if plain_name(signature.trim()) is some(name) { return name }
+  if plain_name(signature.trim()) is some(name) {
+    proof name_stands_alone(signature)
+    return name
+  }
 
   parsed = parse(signature)
   proof is_grammatical(parsed)
@@ -48,11 +61,12 @@ export fn encode(signature: [u8]) -> Text fails Problem {
 // than `limit` bytes. A plain name stands for itself.
 export fn decode(symbol: [u8], limit: u32) -> Text fails Problem {
   claim if succeeds {
-    result.size <= limit and any stored: Signature { is_symbol_of(symbol, stored) }
+    result.size <= limit
+      and (is_plain_name(symbol) or any stored: Signature { is_symbol_of(symbol, stored) })
   }
 
   // Even a damaged symbol can't put anything but a signature in a listing.
-  claim if succeeds { is_signature(result) }
+  claim if succeeds and not is_plain_name(symbol) { is_signature(result) }
 
   // So a dot in a fitted line always belongs to a mark.
   claim if succeeds { not result.has('.') }
@@ -66,6 +80,11 @@ export fn decode(symbol: [u8], limit: u32) -> Text fails Problem {
     }
   }
 
+  claim if is_plain_name(symbol) {
+    if symbol.size <= limit { succeeds and result.bytes == symbol } else { fails :too_long }
+  }
+
+  proof symbols_are_reserved(symbol)
   if plain_name(symbol) is some(name) {
     if name.size > limit { fail :too_long }
     return name
@@ -82,7 +101,8 @@ export fn decode(symbol: [u8], limit: u32) -> Text fails Problem {
 // its end.
 export fn fit(symbol: [u8], width: u32) -> Text fails Problem {
   claim if succeeds {
-    result.size <= width and any stored: Signature { is_symbol_of(symbol, stored) }
+    result.size <= width
+      and (is_plain_name(symbol) or any stored: Signature { is_symbol_of(symbol, stored) })
   }
 
   // A narrower line would leave something out with no room to mark it.
@@ -101,6 +121,14 @@ export fn fit(symbol: [u8], width: u32) -> Text fails Problem {
     }
   }
 
+  claim if is_plain_name(symbol) and width >= 3 {
+    succeeds
+      and abridges(result, symbol)
+      and result.bytes
+        == if symbol.size <= width { symbol } else { symbol[..width - 3] + "...".bytes }
+  }
+
+  proof symbols_are_reserved(symbol)
   if width < mark.size { fail :too_narrow }
   if plain_name(symbol) is some(name) { shorten(name, width) } else { fit_packed(symbol, width) }
 }

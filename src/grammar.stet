@@ -28,11 +28,23 @@ pub spec fn is_name_token(token: [u8]) -> Bool {
   token.size > 0 and not is_keyword(token) and every byte in token { is_word_byte(byte) }
 }
 
+// Whether a name has to be its own symbol. README.md gives the exceptions under "Plain names".
+pub spec fn is_plain_name(text: [u8]) -> Bool {
+  is_name_token(text) and text[0] is not '0'..='9' and not is_reserved(text)
+}
+
+pub spec fn is_reserved(name: [u8]) -> Bool {
+  name.size > 2
+    and name[0] == '_'
+    and name[1] == 'K'
+    and (name[2] is '0'..='9' or (name[2] is 'a'..='z' and name[name.size - 1] == 'E'))
+}
+
 // The rules of README.md's grammar. A `scoped_name` is a path without its last arguments, and a
 // `call` is a function without its result.
 pub type Rule = scoped_name | path | call | function | any_type | types
 
-// Whether `encode` has to accept this text.
+// Whether `encode` has to pack this text.
 pub spec fn is_signature(text: [u8]) -> Bool { matches(:function, tokens_of(text)) }
 
 pub spec fn matches(rule: Rule, tokens: [[u8]]) -> Bool {

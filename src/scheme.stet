@@ -6,6 +6,7 @@
 
 part proofs/scheme
 
+import ./grammar { is_reserved }
 import ./numerals { Base, first_numeral, numeral, put_numeral, starts_with_numeral }
 import ./parts { Binary, Id, Part, Parts, Signature, Unary, can_follow, refers_only_below }
 import ./problem { Problem }
@@ -163,6 +164,8 @@ fn put_operand(edit out: Text, edit unused: List<Id>, id: Id, tag: Str) {
 // part of every symbol is a name, which begins with its size. A small letter in that place is a
 // reference to a part that isn't complete, unless the word doesn't end as a symbol does either.
 pub fn looks_packed(word: [u8]) -> Bool {
+  claim result == is_reserved(word)
+
   match word.strip_prefix(prefix)?.first() {
     some('0'..='9') => true
     some('a'..='z') => word.last() == end_mark

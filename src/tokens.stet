@@ -2,7 +2,7 @@
 
 part proofs/tokens
 
-import ./grammar { is_keyword, is_name_token, is_word_byte, tokens_of, word_size }
+import ./grammar { is_keyword, is_name_token, is_signature, is_word_byte, tokens_of, word_size }
 import ./parts { is_name, name_bytes }
 import ./problem { Problem }
 

@@ -16,3 +16,12 @@ proof fn body_only_grows(parts: [Part], count: Int) {
 
   if count < parts.size { body_only_grows(parts[..parts.size - 1], count) }
 }
+
+// So no signature's symbol can be taken for a plain name.
+pub proof fn symbols_are_reserved(symbol: [u8]) {
+  claim every signature: Signature {
+    if is_symbol_of(symbol, signature) { is_reserved(symbol) }
+  } by {
+    body_only_grows(signature.parts.list, 1)
+  }
+}

@@ -43,3 +43,27 @@ pub proof fn tokens_read_back(tokens: [Token]) {
     :sign(sign) => sign_reads_back(sign, tokens_text(rest))
   }
 }
+
+// Spaces around a name add no tokens, and nothing to its standard spacing.
+pub proof fn name_stands_alone(text: [u8]) {
+  require is_name_token(text.trim())
+  claim tokens_of(text) == [text.trim()] and in_standard_spacing(text) == text.trim()
+  claim not is_signature(text)
+
+  spec name = text.trim()
+  spec start = text.find_where(byte => not byte.is_space()) else text.size
+  spec after = text[start + name.size..]
+  prove text[start..] == name + after and every byte in after { byte.is_space() }
+  spaces_add_nothing(text, start)
+  spaces_add_nothing(after, after.size)
+  name_reads_back(name, after)
+}
+
+proof fn spaces_add_nothing(text: [u8], count: Int) {
+  require 0 <= count <= text.size, every byte in text[..count] { byte.is_space() }
+  claim tokens_of(text) == tokens_of(text[count..])
+  claim in_standard_spacing(text) == in_standard_spacing(text[count..])
+  decreases count
+
+  if count > 0 { spaces_add_nothing(text[1..], count - 1) }
+}
