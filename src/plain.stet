@@ -1,7 +1,7 @@
 // A plain name, such as `memcpy`, is its own symbol.
 
 import ./grammar { is_plain_name }
-import ./marks { abridges, mark, mark_hides, whole_is_kept }
+import ./marks { abridges, mark }
 import ./parts { is_name }
 import ./scheme { looks_packed }
 
@@ -22,13 +22,5 @@ pub fn shorten(name: Str, width: u32) -> Text {
     == if name.size <= width { name.bytes } else { name.bytes[..width - 3] + "...".bytes }
   claim abridges(result, name)
 
-  if name.size <= width {
-    proof whole_is_kept(name)
-    return name
-  }
-
-  kept = width - mark.size
-  proof whole_is_kept(name.bytes[..kept])
-  proof mark_hides(name.bytes[..kept], name.bytes[..kept], name.bytes[kept..])
-  name[..kept] + mark
+  if name.size <= width { name } else { name[..width - mark.size] + mark }
 }

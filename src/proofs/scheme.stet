@@ -22,6 +22,7 @@ pub proof fn symbols_are_reserved(symbol: [u8]) {
   claim every signature: Signature {
     if is_symbol_of(symbol, signature) { is_reserved(symbol) }
   } by {
+    // The first part has nothing to be built from, so it's a name, and begins with its size.
     body_only_grows(signature.parts.list, 1)
   }
 }
