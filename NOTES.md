@@ -14,7 +14,7 @@ The ticket on plain names lets every name through, but these are still refused. 
 5. I never get more text than my limit or width, and a damaged or hostile symbol can't crash or hang my tool.
 6. If anything is left out of a printed signature, I can see where. All the rest is the signature's own text, in order, and no mark replaces text as short as itself.
 7. The deepest details are folded first, and nothing is folded if it all fits.
-8. Every signature in README.md's grammar gets a packed symbol, every plain name that isn't refused above is its own symbol, and no other text gets one.
+8. Every signature in README.md's grammar gets a packed symbol, every plain name that README.md doesn't rule out is its own symbol, and no other text gets one.
 9. An address that is looked up names a function only if the function holds it or ends at it. If some function holds it, one that does is named, and likewise if some function ends at it.
 10. Every line of my log that `ksym trace` doesn't look up as a whole comes out with its text unchanged, once, and in order.
 11. Filtering changes nothing but packed symbols and their suffixes. Every other byte of my text comes out unchanged, once, and in order.

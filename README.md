@@ -23,6 +23,29 @@ ffffffff801000f1  kmain(&BootInfo) +0xb1
 
 An optimizer adds a suffix such as `.cold` or `.isra.0` to the symbol when it splits or copies a function. `ksym` shows that after the signature, as in `kmain() [clone .cold]`. Decoding and fitting take just the symbol, so a caller of your own has to cut the suffix off too, or use the filter.
 
+## Plain names
+A *plain name* is one name by itself, with no scope, generic arguments or parameters. It's its own symbol, so a C or assembly function can stay in the same list as your signatures, whose symbols are *packed*.
+```console
+$ cat demo/functions.txt
+_start
+swap(Vec<T>, Vec<T>)
+memcpy
+$ out/ksym encode < demo/functions.txt
+_start
+_K4swap3Vec1TG_dLCE
+memcpy
+$ printf '_start\n_K4swap3Vec1TG_dLCE\nmemcpy.part.0\n' | out/ksym decode 100
+_start
+swap(Vec<T>, Vec<T>)
+memcpy [clone .part.0]
+```
+Encoding drops any spaces around it. Decoding gives it back if it's within the limit, and fitting cuts its end if it's too wide, as in `isr_co...`. The filter leaves it alone, and a crash listing shows it as it shows any name that isn't packed.
+
+These aren't plain names, and encoding refuses them:
+- `const`, `mut` and `volatile`.
+- A name that begins with a digit, since it's no identifier.
+- A name that would be read as a packed symbol, whole or damaged. That's one that begins with `_K` and a digit, or that begins with `_K` and a small letter and ends in `E`. Otherwise `_K5kmainFE` would share its symbol with `kmain()`. Others, such as `_KERNEL_END` and `_Kernel_start`, are plain names.
+
 ## Filtering any text
 `ksym filter WIDTH` copies its input, such as linker errors, disassembly or a backtrace, with signatures in place of the symbols. With `--keep`, each symbol follows its signature, to paste into a debugger.
 ```console
@@ -37,7 +60,7 @@ kernel.c:(.text.kmain()+0x24): undefined reference to `_KERNEL_END'
 $ echo 'at _K5kmainFE.cold, _K4swap3Vec1TG_dLCE' | out/ksym filter --keep 18
 at kmain() [clone .cold] {_K5kmainFE.cold}, swap(Vec<T>, ...) {_K4swap3Vec1TG_dLCE}
 ```
-Symbols are found from left to right, and what was put in isn't searched again.
+To the filter, a symbol means a packed one. Symbols are found from left to right, and what was put in isn't searched again.
 - A *colour code* is the escape byte, `[`, any number of digits and `;`, and one ASCII letter. Compilers put these directly before names.
 - A *word* is a longest run of ASCII letters, digits and `_`, none of which belongs to a colour code.
 - A word is replaced if all of it is a symbol that decodes, however long its signature is. Any other word stays, with no note, even a damaged symbol.
@@ -112,9 +135,9 @@ isr_common:
 ## Calling it from C
 | Call | Gives |
 |-|-|
-| `symbols_encode(signature)` | The symbol |
-| `symbols_decode(symbol, limit)` | The whole signature, or `too_long` if that has more than `limit` bytes |
-| `symbols_fit(symbol, width)` | The signature in at most `width` columns, with `...` for what's folded |
+| `symbols_encode(signature)` | The symbol of a signature or a plain name |
+| `symbols_decode(symbol, limit)` | The whole signature or plain name, or `too_long` if that has more than `limit` bytes |
+| `symbols_fit(symbol, width)` | The signature or plain name in at most `width` columns, with `...` for what's folded |
 | `symbols_fit_packed(symbol, width)` | The same for a packed symbol, and for any other name the reason that it isn't one |
 | `symbols_filter(text, width, limit, keep_symbols)` | The text with signatures in place of its symbols, or `too_long` if that has more than `limit` bytes |
 | `symbols_explain(&problem)` | A message for a refusal |
@@ -150,7 +173,7 @@ A name is ASCII letters, digits and `_`, so `16` is one too. A function can be a
 A list of generic arguments, a list of parameters and a result are each one level deeper than what they belong to. The deepest level is folded first, an item at a time from the right. If that isn't enough, all that follows the function's name goes, then its scopes from the outside in, and last the end of the name. Whatever is no longer than `...` is never folded by itself, be it a detail, a scope such as `mm`, or the `()` after the name.
 
 ## The scheme
-A symbol is `_K`, then the signature's distinct parts, and then `E`. A part comes after the parts that it's built from, and parts are numbered in that order, in base 26: `a`, `b`, … `z`, `ba`, `bb`.
+A packed symbol is `_K`, then the signature's distinct parts, and then `E`. A part comes after the parts that it's built from, and parts are numbered in that order, in base 26: `a`, `b`, … `z`, `ba`, `bb`.
 
 A name is its size and then its bytes, as in `5alloc`, with `_` between them if the name begins with a digit or `_`. Any other part is a capital letter:
 
@@ -169,25 +192,27 @@ An operand takes no bytes if it's the newest part that hasn't been taken that wa
 So `swap(Vec<T>, Vec<T>)` is `_K4swap3Vec1TG_dLCE`. Its parts are `swap`, `Vec`, `T`, `Vec<T>`, the list and the call, and `_d` refers back to `Vec<T>`.
 
 ## What's proved
-These hold for every input, as long as there's enough memory. They're claimed in symbols.stet, proved.stet and src/parts.stet. For those claims, src/grammar.stet restates the grammar, src/marks.stet and src/fitted.stet say what a folded line is, and src/filtering.stet restates the filter's rules. None of them calls the code that it judges, except that the last reads a symbol as the filter does, which has claims of its own. The proofs stop at the library's exports, so they don't cover the C that's generated around those, or `ksym`.
-- `encode` accepts every signature in the grammar above and nothing else, and no symbol decodes to anything outside it.
+These hold for every input, as long as there's enough memory. They're claimed in symbols.stet, proved.stet and src/parts.stet. For those claims, src/grammar.stet restates the grammar and what a plain name is, src/marks.stet and src/fitted.stet say what a folded line is, and src/filtering.stet restates the filter's rules. None of them calls the code that it judges, except that the last reads a symbol as the filter does, which has claims of its own. The proofs stop at the library's exports, so they don't cover the C that's generated around those, or `ksym`.
+- `encode` accepts every signature in the grammar above, every plain name and nothing else, and no symbol decodes to anything else.
+- A plain name is encoded as itself, without the spaces around it. It decodes to itself, or is `too_long` exactly when it's longer than the limit. It's fitted whole if there's room, and otherwise as the first bytes that leave room for `...`, and then that mark.
 - Once a signature is encoded, decoding gives back the same names and signs in standard spacing, or says `too_long` exactly when it's longer than the limit.
-- Two signatures get the same symbol only if they differ in nothing but the spaces between their names and signs. A space that splits one, as in `unsigned long` or `: :`, is a difference.
-- A symbol is `_K` followed by letters, digits and `_`, and `encode` never writes the same part twice in one.
-- A symbol is only accepted if each of its references points to a part that's already complete.
+- Two signatures or plain names get the same symbol only if they differ in nothing but the spaces around their names and signs. A space that splits one, as in `unsigned long` or `: :`, is a difference.
+- Every symbol is letters, digits and `_`, and doesn't begin with a digit. A signature's begins with `_K`, and `encode` never writes the same part twice in one.
+- A packed symbol is only accepted if each of its references points to a part that's already complete.
 - A decoded signature is never longer than the limit, and a fitted one is never wider than the width.
 - Any symbol that decodes can be fitted to any width from 3 up, and a narrower one is refused. The line is the whole signature if that fits. Otherwise it's the signature with one or more stretches each replaced by `...`, so nothing is dropped without a mark, nothing is added or moved, and each mark stands for more than three bytes. No signature has a dot of its own.
 - If the signature would fit with its details shown down to some level, or with all of them folded, the line is at least that long. That's only about its length: the choice of what to fold is only tested.
+- `fit_packed` accepts only packed symbols, and gives the same line for them as `fit`.
 - The filter's answer is exactly what the rules in "Filtering any text" give, so it changes nothing but symbols and their suffixes, and misses no symbol outside a suffix. Each signature is the very line that fitting gives, whatever the limit is.
 - The filter never gives more bytes than its limit. It refuses a width under 3, an answer that's longer than the limit, and nothing else.
-- A text with no `_K` in it is filtered to itself. Filtering the two sides of a space or a line's ending separately gives the same as filtering the whole.
+- A text with no `_K` in it is filtered to itself, and so is any plain name. Filtering the two sides of a space or a line's ending separately gives the same as filtering the whole.
 - Encoding, decoding, fitting and filtering always end, and never panic.
 
 ## What's only tested
 - That a symbol is spelled as "The scheme" says. The proofs would hold for other letters too, so known symbols pin these.
 - That spaces between tokens never change the symbol.
 - Which stretches are folded: the deepest details, from the right, and no more than the width calls for. This is compared with a slow model, on generated signatures with names of up to 120 bytes, and down to 40 levels.
-- That a symbol that's cut short is refused.
+- That a packed symbol that's cut short is refused, if more than `_K` is left.
 - Which problem a refusal reports, and at which byte, apart from `too_long` and `too_narrow` as above.
 - That it's quick on hostile input: nesting 200,000 deep, and a symbol that doubles its text 100,000 times.
 - All of `ksym`, including symbols and return addresses from a real compiler and linker, with and without optimization. Its listing and its filtering are compared with slow models, on generated logs, symbol files and texts.

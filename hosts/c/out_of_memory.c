@@ -17,6 +17,7 @@ static symbols_TextOrProblem encode(void) { return symbols_encode(bytes(SIGNATUR
 static symbols_TextOrProblem decode(void) { return symbols_decode(bytes(SYMBOL), 100); }
 static symbols_TextOrProblem fit(void) { return symbols_fit(bytes(SYMBOL), 58); }
 static symbols_TextOrProblem fit_name(void) { return symbols_fit(bytes(SYMBOL), 22); }
+static symbols_TextOrProblem fit_plain(void) { return symbols_fit(bytes("handle_page_fault_in_kernel_mode"), 28); }
 
 static symbols_TextOrProblem explain(void) {
   symbols_Problem problem = {.kind = symbols_Problem_bad_symbol, .bad_symbol = 7};
@@ -83,6 +84,7 @@ int main(int argc, char **argv) {
     starve(decode, SIGNATURE);
     starve(fit, "fs::Cache<Page>::swap(Vec<Inode>, Vec<...>) -> Option<...>");
     starve(fit_name, "...::swap...");
+    starve(fit_plain, "handle_page_fault_in_kern...");
     starve(filter_and_encode, SYMBOL);
     starve(explain, "damaged symbol, at byte 7");
   } else if (strcmp(argv[1], "capped") == 0) {

@@ -99,6 +99,11 @@ class Coding(unittest.TestCase):
             (1, "", "ksym: line 1: the signature is longer than the limit\n"),
         )
 
+    def test_a_huge_plain_name_is_restored(self):
+        name = "f" * COUNT
+        self.assertTrue(output("encode", text=" " * COUNT + name + "\t" * COUNT) == name + "\n")
+        self.assertTrue(output("decode", COUNT, text=name) == name + "\n")
+
     def test_huge_signatures_are_restored(self):
         for signature in HUGE:
             symbol = output("encode", text=signature)

@@ -1,0 +1,3 @@
+_start
+swap(Vec<T>, Vec<T>)
+memcpy
