@@ -167,7 +167,7 @@ type     = path | function | prefix type | "[" type "]" | "[" type ";" type "]"
 prefix   = "*" | "&" | "const" | "mut" | "volatile"
 types    = type {"," type}
 ```
-A name is ASCII letters, digits and `_`, so `16` is one too. A function can be a scope, as in `run(CpuId)::helper()`, and a type, as in `*fn(&Frame) -> bool`. Spaces between tokens don't matter, and a signature always decodes with the spacing shown here.
+A name is ASCII letters, digits and `_`, so `16` is one too, but `const`, `mut` and `volatile` aren't. A function can be a scope, as in `run(CpuId)::helper()`, and a type, as in `*fn(&Frame) -> bool`. Spaces between tokens don't matter, and a signature always decodes with the spacing shown here.
 
 ## Folding
 A list of generic arguments, a list of parameters and a result are each one level deeper than what they belong to. The deepest level is folded first, an item at a time from the right. If that isn't enough, all that follows the function's name goes, then its scopes from the outside in, and last the end of the name. Whatever is no longer than `...` is never folded by itself, be it a detail, a scope such as `mm`, or the `()` after the name.
@@ -192,21 +192,35 @@ An operand takes no bytes if it's the newest part that hasn't been taken that wa
 So `swap(Vec<T>, Vec<T>)` is `_K4swap3Vec1TG_dLCE`. Its parts are `swap`, `Vec`, `T`, `Vec<T>`, the list and the call, and `_d` refers back to `Vec<T>`.
 
 ## What's proved
-These hold for every input, as long as there's enough memory. They're claimed in symbols.stet, proved.stet and src/parts.stet. For those claims, src/grammar.stet restates the grammar and what a plain name is, src/marks.stet and src/fitted.stet say what a folded line is, and src/filtering.stet restates the filter's rules. None of them calls the code that it judges, except that the last reads a symbol as the filter does, which has claims of its own. The proofs stop at the library's exports, so they don't cover the C that's generated around those, or `ksym`.
-- `encode` accepts every signature in the grammar above, every plain name and nothing else, and no symbol decodes to anything else.
-- A plain name is encoded as itself, without the spaces around it. It decodes to itself, or is `too_long` exactly when it's longer than the limit. It's fitted whole if there's room, and otherwise as the first bytes that leave room for `...`, and then that mark.
-- Once a signature is encoded, decoding gives back the same names and signs in standard spacing, or says `too_long` exactly when it's longer than the limit.
-- Two signatures or plain names get the same symbol only if they differ in nothing but the spaces around their names and signs. A space that splits one, as in `unsigned long` or `: :`, is a difference.
-- Every symbol is letters, digits and `_`, and doesn't begin with a digit. A signature's begins with `_K`, and `encode` never writes the same part twice in one.
+These hold for every input, as long as there's enough memory. They're about the library's calls, so they don't cover `ksym`, or the C that's generated around those calls.
+
+Encoding and decoding:
+- `encode` accepts every signature in the grammar above, and every plain name. It refuses all else, including the names that "Plain names" rules out, such as `_K8_init`.
+- Decoding gives only signatures and plain names, even from a damaged symbol.
+- A signature's symbol decodes to the same names and signs in standard spacing. It gives `too_long` instead exactly when that text is longer than the limit.
+- A plain name is its own symbol, without the spaces around it. It decodes to itself, or gives `too_long` exactly when it's longer than the limit.
+- Two signatures or plain names get the same symbol only if they differ in nothing but spacing. A space inside a name or a sign, as in `unsigned long` or `: :`, is more than spacing.
+- Every symbol is letters, digits and `_`, and doesn't begin with a digit. A signature's symbol begins with `_K`, and `encode` never writes the same part twice in it.
 - A packed symbol is only accepted if each of its references points to a part that's already complete.
-- A decoded signature is never longer than the limit, and a fitted one is never wider than the width.
-- Any symbol that decodes can be fitted to any width from 3 up, and a narrower one is refused. The line is the whole signature if that fits. Otherwise it's the signature with one or more stretches each replaced by `...`, so nothing is dropped without a mark, nothing is added or moved, and each mark stands for more than three bytes. No signature has a dot of its own.
-- If the signature would fit with its details shown down to some level, or with all of them folded, the line is at least that long. That's only about its length: the choice of what to fold is only tested.
+- Decoding never gives more bytes than the limit.
+
+Fitting:
+- Any symbol that decodes can be fitted to any width from 3 up, and the line is never wider than that. A width under 3 is refused.
+- The line is the whole signature if that fits. Otherwise it's the signature with one or more stretches each replaced by `...`, and nothing else is dropped, added or moved. Each mark stands for more than three bytes, and no signature has a dot of its own.
+- If there's room for the signature with its details folded from some level down, the line is at least as long as that. This is only about the line's length. The choice of what to fold is only tested.
+- A plain name is shown whole if it fits. Otherwise the line is as many of its first bytes as leave room for `...`, and then that mark.
 - `fit_packed` accepts only packed symbols, and gives the same line for them as `fit`.
-- The filter's answer is exactly what the rules in "Filtering any text" give, so it changes nothing but symbols and their suffixes, and misses no symbol outside a suffix. Each signature is the very line that fitting gives, whatever the limit is.
+
+Filtering:
+- The answer is exactly what the rules in "Filtering any text" give. So the filter changes nothing but packed symbols and their suffixes, and replaces every one that's a whole word outside a suffix.
+- Each signature is shown just as fitting shows it, whatever the limit is.
 - The filter never gives more bytes than its limit. It refuses a width under 3, an answer that's longer than the limit, and nothing else.
-- A text with no `_K` in it is filtered to itself, and so is any plain name. Filtering the two sides of a space or a line's ending separately gives the same as filtering the whole.
-- Encoding, decoding, fitting and filtering always end, and never panic.
+- A text with no `_K` in it comes out unchanged, and so does a plain name by itself.
+- A text can be split at a space or a line's ending and filtered in pieces, with the same result.
+
+Encoding, decoding, fitting and filtering always end, and never panic.
+
+The claims are in symbols.stet, proved.stet and src/parts.stet. They compare the code with separate statements of the rules: src/grammar.stet for signatures and plain names, src/marks.stet and src/fitted.stet for folded lines, and src/filtering.stet for the filter. The last shares the filter's code for reading a symbol, which has claims of its own.
 
 ## What's only tested
 - That a symbol is spelled as "The scheme" says. The proofs would hold for other letters too, so known symbols pin these.
