@@ -21,3 +21,26 @@ Those that could hurt most come first.
 5. **The crash listing calls some good plain names damaged.** It shows `_KERNEL_END (damaged symbol, at byte 2)` and `_Kernel_start (reference to a part that isn't complete, at byte 2)`, though both now encode and decode. The ticket asked that the listing stay as it is.
 6. **Any word after a dot is taken for a clone suffix.** `ksym decode` shows `boot.o` as `boot [clone .o]`, and the filter shows `_K5kmainFE._K1gFE` as `kmain() [clone ._K1gFE]`. README.md gives the rule.
 7. **A number that's no address can get a function's name.** With a function at `0x1000`, the line `1004` becomes `0000000000001004  start +0x4`. README.md says so.
+
+## 2027-01-08, second review, at 58bfce4
+No bug found. The seven gaps above still stand, and those below are new.
+
+### What I tried
+All of it was on a release build, in places where the first review didn't look.
+- The ticket's "Must hold", against a build from before the ticket (0331675). 50,000 random signatures keep their symbols, however they're spaced. The listing and the filter give the same bytes at eleven widths, for 50,000 packed, plain and damaged names.
+- 39,072 of those symbols through `as`, both `ld` and `ld.gold`, `nm -S` and `ksym trace`. Each came back as its signature.
+- A small kernel from gcc, in 64 and 32 bits, with a linker script, aliases, merged functions and cold pieces. Its symbol file came from `llvm-nm`, and from `nm -S` with nine other options. Output from gdb and from a build with `-flto` went through the filter.
+- The calls from C99, C11, C++, a static program and a shared object, and under valgrind. Input was NULL and empty, or read-only and next to an unmapped page, and was made unreadable before the answer was read. Nesting 200,000 deep ran on a 16 KB stack.
+- Each byte but LF around a plain name and around a signature, where the same four count as spaces. Live logs that stop within a line, and logs whose lines end in CR or in LF CR.
+- Time and memory for 500,000 names that differ only in the middle, ten million `*`, five million unfinished colour codes, and a million functions each inside the one before. None took four seconds. The most memory was 1.3 GB, to encode the `*`.
+
+### For the owner to decide
+Those that could hurt most come first.
+1. **A kernel's last words can be lost in a live log.** If it prints `PANIC at 0xffffffff8010082c` with no LF and then hangs, `ksym trace` and `ksym filter` show none of that line while the pipe stays open, and Ctrl-C discards it. Both work a line at a time, as NOTES.md says, but `cat` would have shown it.
+2. **Of several functions at one address, only one is named, with no sign of the others.** `gcc -O2` merged `get_disk_flags` and `get_nic_flags`, whose bodies were the same, so a crash in the network code gives `get_disk_flags +0x4`. With weak aliases of `default_handler`, every unhandled interrupt gives `adc_irq`. README.md says that the first in the file is shown, and `nm` sorts by name.
+3. **A line of the symbol file that can't be read is dropped with no warning.** With `1000 20 T start` and `1020 2? T kmain`, `0x1024` gives `??` and status 0. So does the first function of a file that begins with a byte order mark, and one with tabs around its type.
+4. **Boot code can get no name even though it has a size.** In `.section .boot,"a"`, with no `x`, `nm` marks `_start` as `R`, so its addresses give `??`. README.md's advice on assembly mentions only `.size`.
+5. **A listing can cut off a plain name's clone suffix.** At width 20, `handle_page_fault.cold` is shown as `handle_page_fault... +0x4`, which looks like an offset into the main function. A signature's suffix is always shown. The ticket asked that the listing stay as it is.
+6. **Two more kinds of C name stop `ksym encode` and `ksym decode`.** gcc accepts `sys$open` and `größe`, and the listing shows them, but both commands give status 1. README.md's names are ASCII letters, digits and `_`. NOTES.md's open question doesn't list these.
+7. **Two wrong kinds of symbol file are accepted.** In an object file built with `-ffunction-sections`, every function starts at 0, so `0x4` is given to the smallest that's long enough. With `nm -S -l`, every packed symbol is called damaged, because of the source line after it. README.md asks for `nm -S kernel.elf`.
+8. **A listing slows down with the length of its symbols.** A million addresses in one function took 2 s with a symbol of 17 bytes, 6 s with 107 and 31 s with 1,097. README.md's timing is for short symbols and 250,000 named addresses.
