@@ -22,6 +22,7 @@ The ticket on plain names lets every name through, but these are still refused. 
 13. The filter never gives me more bytes than my limit, and no text can crash or hang it.
 14. Every signature keeps the symbol that it had before there were plain names.
 15. The filter and the crash listing give just what they gave before there were plain names.
+16. Interrupting a command that waits for my log loses nothing that it has read.
 
 ## Other rules that a user would notice
 - A signature is text in the library's own notation, and spacing isn't part of one: `f(a,b)` and `f(a, b)` have one symbol.
@@ -35,6 +36,8 @@ The ticket on plain names lets every name through, but these are still refused. 
 - `ksym encode` and `ksym decode` stop at the first bad line, with status 1. Bad usage gives 2.
 - `ksym` writes each line as soon as it has read it, so it can follow a live log. `ksym filter` leaves line endings alone, and the other commands end each line with a plain LF. Every command stops at the first write that fails, with status 1.
 - A closed pipe is a failed write to `ksym filter`, so it says so and gives status 1. The other commands are ended by SIGPIPE.
+- If `ksym trace` or `ksym filter` can't write an unfinished line after SIGINT or SIGTERM, even to a closed pipe, it says so and is still ended by that signal. A signal that was ignored when it started stays ignored.
+- After a signal, an unfinished line gets all the time that it takes if the input had paused for a tenth of a second, or then does. If input keeps coming, or there's a second signal, the command counts as busy and has a quarter of a second at most.
 - `ksym filter` stops with status 1 at a line whose answer would have more than 4,294,967,295 bytes, and writes none of that line.
 - A clone's suffix is one or more words of letters, digits and `_`, each after a dot. To `ksym decode` and in a symbol file, anything else after a symbol is damage. The suffix doesn't count toward `ksym decode`'s limit, but does toward the filter's.
 - A colour code is no part of a word, to the filter or to `ksym trace`. Its letter may be any, so `ESC[0x1004` is the code `ESC[0x` and then the short number `1004`.

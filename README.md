@@ -132,6 +132,11 @@ isr_common:
     .size isr_common, . - isr_common
 ```
 
+## Following a live log
+`ksym trace` and `ksym filter` handle each line as it comes. An unfinished line waits for its ending, the end of input, SIGINT or SIGTERM. So if your kernel hangs in the middle of a line, press Ctrl-C. A command that's waiting for input handles that line as it would at the end of its input, and then the signal ends it. A busy command stops promptly, and a second signal stops one that's stuck on that last line.
+
+Ctrl-C also ends the commands after `ksym` in a pipeline, so use `tee -i` to save its output.
+
 ## Calling it from C
 | Call | Gives |
 |-|-|
@@ -230,6 +235,7 @@ The claims are in symbols.stet, proved.stet and src/parts.stet. They compare the
 - Which problem a refusal reports, and at which byte, apart from `too_long` and `too_narrow` as above.
 - That it's quick on hostile input: nesting 200,000 deep, and a symbol that doubles its text 100,000 times.
 - All of `ksym`, including symbols and return addresses from a real compiler and linker, with and without optimization. Its listing and its filtering are compared with slow models, on generated logs, symbol files and texts.
+- That a signal gives what the end of input would, on generated logs, and stops a busy command within a second. test/interrupts.sh checks those, and needs Linux.
 - That `ksym trace` lists 250,000 lines of four numbers each, among 100,000 functions, in under 10 seconds. test/large_logs.sh times that.
 - That the filter stops at its limit without building the rest, however large the width is. Signatures of 200 MB and more are refused within 16 MB of memory.
 - That `ksym filter` takes under 10 seconds for a million lines of disassembly, for a line of a million symbols, and for 10,000 symbols that each double their text 40 times. test/large_logs.sh times those too.

@@ -131,6 +131,8 @@ class Interrupts(unittest.TestCase):
             self.assertEqual((ksym.wait(10), ksym.stderr.read()), (-signal.SIGINT, b"ksym: standard output: Broken pipe\n"))
 
     def test_a_command_is_stopped_promptly_though_nobody_reads_its_output(self):
+        usual = signal.pthread_sigmask(signal.SIG_BLOCK, [signal.SIGALRM])  # ksym inherits this.
+        self.addCleanup(signal.pthread_sigmask, signal.SIG_SETMASK, usual)
         for args, (ending, signals) in itertools.product([self.trace, self.filter], [(b"\n", 1), (b"", 2)]):
             with self.subTest(args=args, ending=ending):
                 ksym = self.start(args)

@@ -4,10 +4,14 @@
 #include <ctype.h>
 #include <errno.h>
 #include <inttypes.h>
+#include <poll.h>
 #include <signal.h>
 #include <stdio.h>
 #include <stdlib.h>
 #include <string.h>
+#include <sys/select.h>
+#include <sys/time.h>
+#include <unistd.h>
 
 #include "symbols.h"
 
@@ -20,6 +24,7 @@ typedef struct {
   const char *name;
   char *text;  // The current line.
   size_t size, capacity, number;
+  bool is_log;  // It's standard input, and a signal can end it.
 } Lines;
 
 static _Noreturn void die(const char *what) {
@@ -27,10 +32,121 @@ static _Noreturn void die(const char *what) {
   exit(BAD_INPUT);
 }
 
+// A kernel that hangs may leave its last line unfinished, and its log open until someone stops us.
+// So SIGINT or SIGTERM first ends a log that we're waiting for, and ends us once that line is handled.
+//
+// Even a flood of input has short waits, and its line may be huge. So only a wait of PAUSE_MS earns
+// all the time that the line takes. Otherwise, or after a second signal, we have GRACE_MS at most.
+// A second signal can't end us at once, since `timeout` sends each of its signals twice.
+enum { PAUSE_MS = 100, GRACE_MS = 250 };
+enum { BUSY, WAITING, PAUSED };
+
+static sigset_t stop_signals;
+static volatile sig_atomic_t activity = BUSY, stop_signal, has_deadline;
+
+static bool input_comes_within(int ms) {
+  struct pollfd input = {.fd = STDIN_FILENO, .events = POLLIN};
+  return poll(&input, 1, ms) > 0 && (input.revents & POLLIN);
+}
+
+static void end_if_stopped(void) {
+  if (!stop_signal) return;
+  signal(stop_signal, SIG_DFL);
+  raise(stop_signal);
+}
+
+static void on_deadline(int number) {
+  (void)number;
+  end_if_stopped();
+}
+
+static void on_stop_signal(int number) {
+  int saved_errno = errno;
+  bool is_first = !stop_signal;
+  stop_signal = number;
+  signal(SIGPIPE, SIG_IGN);  // Ctrl-C may have ended our reader too, and then the loss is reported.
+  if (is_first && activity == BUSY && input_comes_within(0)) {
+    end_if_stopped();
+  } else if (!(is_first && activity == PAUSED) && !has_deadline) {
+    has_deadline = true;
+    signal(SIGALRM, on_deadline);
+    setitimer(ITIMER_REAL, &(struct itimerval){.it_value.tv_usec = GRACE_MS * 1000}, NULL);
+  }
+  errno = saved_errno;
+}
+
+static void catch_unless_ignored(int number) {
+  struct sigaction action;
+  sigaction(number, NULL, &action);
+  if (action.sa_handler == SIG_IGN) return;
+  action = (struct sigaction){.sa_handler = on_stop_signal, .sa_mask = stop_signals, .sa_flags = SA_RESTART};
+  sigaction(number, &action, NULL);
+}
+
+static void follow_log(Lines *input) {
+  input->is_log = true;
+  sigemptyset(&stop_signals);
+  sigaddset(&stop_signals, SIGINT);
+  sigaddset(&stop_signals, SIGTERM);
+  catch_unless_ignored(SIGINT);
+  catch_unless_ignored(SIGTERM);
+  atexit(end_if_stopped);
+
+  sigset_t deadline;  // Whoever started us may have blocked it.
+  sigemptyset(&deadline);
+  sigaddset(&deadline, SIGALRM);
+  sigprocmask(SIG_UNBLOCK, &deadline, NULL);
+}
+
+// Returns false if a signal has come. Signals are held back until pselect, so none slips in before it.
+static bool wait_for_log(void) {
+  sigset_t usual;
+  sigprocmask(SIG_BLOCK, &stop_signals, &usual);
+  if (!stop_signal && !input_comes_within(0)) {
+    activity = input_comes_within(PAUSE_MS) ? WAITING : PAUSED;
+    fd_set input;
+    FD_ZERO(&input);
+    FD_SET(STDIN_FILENO, &input);
+    pselect(STDIN_FILENO + 1, &input, NULL, NULL, NULL, &usual);
+  }
+  sigprocmask(SIG_SETMASK, &usual, NULL);
+  activity = BUSY;
+  return !stop_signal;
+}
+
+// Does what getline does, which would hide its waits from us.
+static ssize_t get_log_line(Lines *log) {
+  static char chunk[1 << 16];
+  static ssize_t at, end;
+  static bool is_over;
+
+  size_t size = 0;
+  for (char *ending = NULL; !ending && !is_over;) {
+    if (at == end) {
+      at = 0;
+      end = wait_for_log() ? read(STDIN_FILENO, chunk, sizeof chunk) : 0;
+      if (end < 0) die(log->name);
+      is_over = end == 0;
+    }
+
+    ending = memchr(chunk + at, '\n', end - at);
+    size_t more = (ending ? ending + 1 - chunk : end) - at;
+    if (size + more >= log->capacity) {
+      log->capacity = 2 * (size + more) + 1;
+      log->text = realloc(log->text, log->capacity);
+      if (!log->text) die(log->name);
+    }
+    memcpy(log->text + size, chunk + at, more);
+    size += more;
+    at += more;
+  }
+  return size > 0 ? (ssize_t)size : -1;
+}
+
 static bool next_line_with_ending(Lines *lines) {
-  ssize_t size = getline(&lines->text, &lines->capacity, lines->file);
+  ssize_t size = lines->is_log ? get_log_line(lines) : getline(&lines->text, &lines->capacity, lines->file);
   if (size < 0) {
-    if (!feof(lines->file)) die(lines->name);
+    if (!lines->is_log && !feof(lines->file)) die(lines->name);
     free(lines->text);
     return false;
   }
@@ -122,6 +238,7 @@ static int decode(Lines *input, uint32_t limit) {
 // No word, colour code or suffix has a line's ending in it, so each line can be filtered by itself.
 static int filter(Lines *input, uint32_t width, bool keep_symbols) {
   signal(SIGPIPE, SIG_IGN);  // A closed pipe is then a failed write like any other.
+  follow_log(input);
   while (next_line_with_ending(input)) {
     symbols_U8ListOrProblem line = symbols_filter(bytes(input->text, input->size), width, UINT32_MAX, keep_symbols);
     if (line.kind != symbols_U8ListOrProblem_ok) {
@@ -390,6 +507,7 @@ static int trace(Lines *input, const char *path, uint32_t width) {
 
   list_edges(&table);
   enter_holders(&table);
+  follow_log(input);
   while (next_line(input)) trace_line(input, table, width);
   free_table(table);
   return OK;
