@@ -146,9 +146,9 @@ class Tracing(unittest.TestCase):
             "10000000000001000",
         ])
 
-    def test_the_first_of_two_aliases_is_shown(self):
+    def test_both_of_two_aliases_are_shown(self):
         self.table.write_text("1000 10 T _K1gFE\n1000 10 T _K1fFE\n")
-        self.assertEqual(output("trace", self.table, 20, text="1000"), "0000000000001000  g() +0x0\n")
+        self.assertEqual(output("trace", self.table, 20, text="1000"), "0000000000001000  g() = f() +0x0\n")
 
     def test_foreign_and_damaged_names_are_still_shown(self):
         self.assertEqual(self.shown("interrupt_entry", 15), "interrupt_entry")

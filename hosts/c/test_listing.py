@@ -100,10 +100,10 @@ class LastCalls(unittest.TestCase):
             "0000000000000000  ??",
         ])
 
-    def test_the_smallest_and_then_the_first_that_ends_there_is_shown(self):
+    def test_the_smallest_that_ends_there_is_shown(self):
         self.assertEqual(
             listing(["0x1020"], KERNEL + "1018 8 t tail\n1018 8 t alias\n"),
-            ["0000000000001020  sched::idle() +0x0, or tail +0x8 [end]"],
+            ["0000000000001020  sched::idle() +0x0, or tail = alias +0x8 [end]"],
         )
 
     def test_each_name_has_its_own_note(self):
@@ -150,6 +150,34 @@ class LastCalls(unittest.TestCase):
                     shown.add(bool(end))
                 possible = {address - start == size for start, size, _ in functions if 0 <= address - start <= size}
                 self.assertEqual(shown, possible, (line, functions))
+
+
+class Twins(unittest.TestCase):
+    TABLE = (
+        "1000 20 T get_disk_flags\n1000 20 T _K3nic5flagsNFE\n"
+        "1020 10 W adc_irq\n1020 10 W adc_irq\n1020 10 T default_handler\n1020 10 W timer_irq\n1020 10 W uart_irq\n"
+    )
+
+    def test_three_names_are_shown_at_most_and_the_rest_are_counted(self):
+        handlers = "adc_irq = default_handler = timer_irq [and 1 more]"
+        self.assertEqual(listing(["0x1004", "0x1020", "0x1024"], self.TABLE), [
+            "0000000000001004  get_disk_flags = nic::flags() +0x4",
+            f"0000000000001020  {handlers} +0x0, or get_disk_flags = nic::flags() +0x20 [end]",
+            f"0000000000001024  {handlers} +0x4",
+        ])
+
+    def test_each_name_gets_the_whole_width_and_its_own_note(self):
+        self.assertEqual(listing(["0x1004"], self.TABLE, 12), ["0000000000001004  get_disk_... = nic::flags() +0x4"])
+        self.assertEqual(
+            listing(["0x1004"], "1000 10 T _K1fF\n1000 10 t _K1gFE.cold\n1000 10 T _K1gFE\n"),
+            ["0000000000001004  _K1fF (damaged symbol, at byte 5) = g() [clone .cold] = g() +0x4"],
+        )
+
+    def test_names_that_are_cut_to_the_same_text_are_still_two(self):
+        self.assertEqual(listing(["0x1004"], self.TABLE, 3), ["0000000000001004  ... = ... +0x4"])
+
+    def test_another_size_or_data_is_no_twin(self):
+        self.assertEqual(listing(["0x1004"], self.TABLE + "1000 8 t entry\n1000 8 D table\n"), ["0000000000001004  entry +0x4"])
 
 
 class StrayNumbers(unittest.TestCase):
