@@ -36,3 +36,18 @@ class LargeLogs(unittest.TestCase):
 
     def test_functions_each_inside_the_one_before(self):
         self.check(lambda i: 64 * (self.COUNT - i))
+
+
+class LargeTwins(unittest.TestCase):
+    def test_a_hundred_thousand_names_for_one_function(self):
+        draw = random.Random(7)
+        signatures = [f"drivers::irq{i}::handle(&mut Frame)" for i in draw.sample(range(100_000), 100_000)]
+        symbols = output("encode", text="\n".join(signatures)).split()
+        table = symbol_file(Function(0x1000, 0x1000, symbol) for symbol in symbols)
+        offsets = [draw.randrange(0x1000) for _ in range(250_000)]
+
+        began = time.monotonic()
+        shown = listing([hex(0x1000 + offset) for offset in offsets], table)
+        self.assertLess(time.monotonic() - began, 10)
+        names = " = ".join(signatures[:3]) + " [and 99997 more]"
+        self.assertTrue(shown == [f"{0x1000 + offset:016x}  {names} +{offset:#x}" for offset in offsets])

@@ -36,19 +36,28 @@ def symbol_file(functions):
 
 
 def drawn_tables():
-    """Yields functions in no order, which nest, overlap, touch, tie and run past the top of memory."""
+    """Yields functions in no order, which nest, overlap, touch, tie, share places and names, and run past the top of memory."""
     draw = random.Random(1)
     for _ in range(200):
         starts = [draw.choice(PLACES) for _ in range(draw.choice([1, 2, 3, 10, 40]))]
         sizes = [1, 2, 3, 4, 8, 13] * 8 + [2**63, 2**64 - 1]
-        yield [Function(start, draw.choice(sizes), f"f{i}") for i, start in enumerate(starts)]
+        functions = [Function(start, draw.choice(sizes), f"f{i}") for i, start in enumerate(starts)]
+        for start, size, name in draw.choices(functions, k=draw.randrange(4)):
+            functions += [Function(start, size, draw.choice([name, "f0", *"abcde"])) for _ in range(draw.randrange(8))]
+        yield draw.sample(functions, len(functions))
+
+
+def names_at(functions, start, size):
+    names = list(dict.fromkeys(f.name for f in functions if (f.start, f.size) == (start, size)))
+    return " = ".join(names[:3]) + (f" [and {len(names) - 3} more]" if names[3:] else "")
 
 
 def named(functions, address):
     """A slow model of the names for an address. Python's sums don't wrap, and min takes the first of a tie."""
-    holding = [(f.size, f"{f.name} +{address - f.start:#x}") for f in functions if f.start <= address < f.start + f.size]
-    ending = [(f.size, f"{f.name} +{f.size:#x} [end]") for f in functions if f.start + f.size == address]
-    return ", or ".join(min(found, key=lambda pair: pair[0])[1] for found in [holding, ending] if found)
+    holding = [f for f in functions if f.start <= address < f.start + f.size]
+    ending = [f for f in functions if f.start + f.size == address]
+    chosen = [(min(found, key=lambda f: f.size), end) for found, end in [(holding, ""), (ending, " [end]")] if found]
+    return ", or ".join(f"{names_at(functions, f.start, f.size)} +{address - f.start:#x}{end}" for f, end in chosen)
 
 
 def looked_up(functions, address):
@@ -138,15 +147,20 @@ class LastCalls(unittest.TestCase):
                 functions,
             )
 
-    def test_no_name_is_false_and_no_reading_is_missed(self):
+    def test_no_name_is_false_or_hidden_and_no_reading_is_missed(self):
         for functions in drawn_tables():
-            by_name = {function.name: function for function in functions}
+            by_place = collections.defaultdict(set)
+            for start, size, name in functions:
+                by_place[start, size].add(name)
             for address, line in zip(PLACES, listing(map(hex, PLACES), symbol_file(functions)), strict=True):
                 shown = set()
-                for name, offset, end in re.findall(r"(\w+) \+(\w+)( \[end])?", line):
-                    start, size, _ = by_name[name]
-                    self.assertEqual(start + int(offset, 16), address, (line, functions))
-                    self.assertTrue(address - start == size if end else address - start < size, (line, functions))
+                for names, more, offset, end in re.findall(r"(\w+(?: = \w+)*)(?: \[and (\d+) more])? \+(\w+)( \[end])?", line):
+                    names, offset = set(names.split(" = ")), int(offset, 16)
+                    self.assertTrue(any(
+                        start + offset == address and (offset == size if end else offset < size)
+                        and names <= there and len(names) + int(more or 0) == len(there)
+                        for (start, size), there in by_place.items()
+                    ), (line, functions))
                     shown.add(bool(end))
                 possible = {address - start == size for start, size, _ in functions if 0 <= address - start <= size}
                 self.assertEqual(shown, possible, (line, functions))
@@ -178,6 +192,18 @@ class Twins(unittest.TestCase):
 
     def test_another_size_or_data_is_no_twin(self):
         self.assertEqual(listing(["0x1004"], self.TABLE + "1000 8 t entry\n1000 8 D table\n"), ["0000000000001004  entry +0x4"])
+
+    def test_real_aliases_are_all_shown(self):
+        source = """
+            void default_handler(void) {}
+            void adc_irq(void) __attribute__((weak, alias("default_handler")));
+            int main(void) {}
+        """
+        with tempfile.TemporaryDirectory() as folder:
+            subprocess.run(["cc", "-xc", "-", "-o", f"{folder}/kernel"], input=source, text=True, check=True)
+            table = subprocess.check_output(["nm", "-S", f"{folder}/kernel"], text=True)
+        [line] = listing(re.findall(r"(\w+) \w+ T default_handler", table), table)
+        self.assertIn("  adc_irq = default_handler +0x0", line)
 
 
 class StrayNumbers(unittest.TestCase):
