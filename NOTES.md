@@ -21,8 +21,9 @@ The ticket on plain names lets every name through, but these are still refused. 
 12. Every packed symbol that stands as a word of its own is replaced by the filter, unless it's within a suffix, and its signature is shown just as fitting shows it.
 13. The filter never gives me more bytes than my limit, and no text can crash or hang it.
 14. Every signature keeps the symbol that it had before there were plain names.
-15. The filter and the crash listing give just what they gave before there were plain names.
+15. The filter gives just what it gave before there were plain names.
 16. Interrupting a command that waits for my log loses nothing that it has read.
+17. A listing never shows one of several names for the same start and size as if it were the only one.
 
 ## Other rules that a user would notice
 - A signature is text in the library's own notation, and spacing isn't part of one: `f(a,b)` and `f(a, b)` have one symbol.
@@ -42,5 +43,6 @@ The ticket on plain names lets every name through, but these are still refused. 
 - A clone's suffix is one or more words of letters, digits and `_`, each after a dot. To `ksym decode` and in a symbol file, anything else after a symbol is damage. The suffix doesn't count toward `ksym decode`'s limit, but does toward the filter's.
 - A colour code is no part of a word, to the filter or to `ksym trace`. Its letter may be any, so `ESC[0x1004` is the code `ESC[0x` and then the short number `1004`.
 - `ksym trace`'s width is for each signature alone, without the address, the offset, `[end]` or a note on a clone or on damage.
+- A listing counts names as the same only if the symbol file spells them the same, so two that are cut to the same text are both shown.
 - Symbols that have no size or aren't code are ignored, so assembly with no `.size` gets no name. A file with no others is refused.
 - `ksym trace` prints a name that isn't a packed symbol as it is, cut to the width, which counts bytes but never splits a UTF-8 character. If it begins with `_K`, it's taken for a damaged one and the reason follows, even for a plain name such as `_KERNEL_END`.

@@ -91,7 +91,9 @@ A function *holds* the addresses of its bytes, and *ends at* its start plus its 
 | Both | `NAME +0xOFFSET, or NAME +0xSIZE [end]` |
 | Neither | `??` |
 
-Where several functions hold it, or several end at it, the smallest is shown, and then the first in the file. Each name gets the whole width.
+Where several functions hold it, or several end at it, the smallest is chosen, and then the first in the file.
+
+Aliases, and functions that an optimizer has merged, have the same start and size. So `NAME` is the names of all functions with the chosen one's start and size, in the file's order, as in `get_disk_flags = nic::flags()`. A repeated name counts once. Three are shown at most, and then ` [and N more]` if any are left. Each name gets the whole width, and its own note on a clone or on damage.
 
 ```console
 $ cat demo/fault.log
@@ -236,7 +238,7 @@ The claims are in symbols.stet, proved.stet and src/parts.stet. They compare the
 - That it's quick on hostile input: nesting 200,000 deep, and a symbol that doubles its text 100,000 times.
 - All of `ksym`, including symbols and return addresses from a real compiler and linker, with and without optimization. Its listing and its filtering are compared with slow models, on generated logs, symbol files and texts.
 - That a signal gives what the end of input would, on generated logs, and stops a busy command within a second. test/interrupts.sh checks those, and needs Linux.
-- That `ksym trace` lists 250,000 lines of four numbers each, among 100,000 functions, in under 10 seconds. test/large_logs.sh times that.
+- That `ksym trace` lists 250,000 lines of four numbers each, among 100,000 functions, in under 10 seconds, and 250,000 addresses in a function with 100,000 names. test/large_logs.sh times those, with symbols of under 50 bytes. Longer ones take longer.
 - That the filter stops at its limit without building the rest, however large the width is. Signatures of 200 MB and more are refused within 16 MB of memory.
 - That `ksym filter` takes under 10 seconds for a million lines of disassembly, for a line of a million symbols, and for 10,000 symbols that each double their text 40 times. test/large_logs.sh times those too.
 - The examples above, and running out of memory, both outside `symbols_TRY` and at each allocation of a call inside it.

@@ -252,9 +252,19 @@ static int filter(Lines *input, uint32_t width, bool keep_symbols) {
   return OK;
 }
 
+enum { MAX_SHOWN = 3 };
+
+// The different names of all functions with one start and size, which an address can't tell apart.
+typedef struct {
+  const char *shown[MAX_SHOWN];  // The first ones in the file.
+  size_t count;
+} Names;
+
 typedef struct {
   uint64_t start, size;
   char *name;
+  Names *names;
+  bool is_repeat;  // An earlier function has the same start, size and name.
 } Function;
 
 // A log doesn't say which of its addresses are return addresses, and that of a function's last call
@@ -273,6 +283,7 @@ typedef struct {
 typedef struct {
   Function *functions;  // In the file's order.
   size_t count;
+  Names *names;  // One for each different start and size.
   Edge *edges;  // In rising order with no repeats, from an edge at 0.
   size_t edge_count;
 
@@ -329,8 +340,45 @@ static Table load_table(const char *path) {
 static void free_table(Table table) {
   for (size_t i = 0; i < table.count; i++) free(table.functions[i].name);
   free(table.functions);
+  free(table.names);
   free(table.edges);
   free(table.holders);
+}
+
+static int compare(uint64_t a, uint64_t b) { return (a > b) - (a < b); }
+
+static int compare_places(const Function *a, const Function *b) {
+  return a->start != b->start ? compare(a->start, b->start) : compare(a->size, b->size);
+}
+
+// Sorts pointers to functions by start and size, then by name, and then in the file's order.
+static int compare_functions(const void *left, const void *right) {
+  const Function *a = *(Function *const *)left, *b = *(Function *const *)right;
+  int order = compare_places(a, b);
+  if (order == 0) order = strcmp(a->name, b->name);
+  return order != 0 ? order : (a > b) - (a < b);
+}
+
+static void gather_names(Table *table) {
+  Function **sorted = calloc(table->count, sizeof(Function *));
+  Names *unused = table->names = calloc(table->count, sizeof(Names));
+  if (!sorted || !unused) die("reading the symbols");
+  for (size_t i = 0; i < table->count; i++) sorted[i] = &table->functions[i];
+  qsort(sorted, table->count, sizeof(Function *), compare_functions);
+  for (size_t i = 0; i < table->count; i++) {
+    bool is_twin = i > 0 && compare_places(sorted[i - 1], sorted[i]) == 0;
+    sorted[i]->names = is_twin ? sorted[i - 1]->names : unused++;
+    sorted[i]->is_repeat = is_twin && strcmp(sorted[i - 1]->name, sorted[i]->name) == 0;
+  }
+  free(sorted);
+
+  for (size_t i = 0; i < table->count; i++) {
+    const Function *function = &table->functions[i];
+    if (function->is_repeat) continue;
+    Names *names = function->names;
+    if (names->count < MAX_SHOWN) names->shown[names->count] = function->name;
+    names->count++;
+  }
 }
 
 // The smallest function wins, since one in assembly may lie inside another, and then the first in the file.
@@ -343,8 +391,7 @@ static void keep_better(const Function **best, const Function *other) {
 static bool has_end(const Function *function) { return function->size <= UINT64_MAX - function->start; }
 
 static int compare_edges(const void *left, const void *right) {
-  uint64_t a = ((const Edge *)left)->address, b = ((const Edge *)right)->address;
-  return (a > b) - (a < b);
+  return compare(((const Edge *)left)->address, ((const Edge *)right)->address);
 }
 
 static void list_edges(Table *table) {
@@ -432,15 +479,23 @@ static void print_name(const char *name, uint32_t width) {
   }
 }
 
+static void print_names(const Names *names, uint32_t width) {
+  for (size_t i = 0; i < names->count && i < MAX_SHOWN; i++) {
+    if (i > 0) fputs(" = ", stdout);
+    print_name(names->shown[i], width);
+  }
+  if (names->count > MAX_SHOWN) printf(" [and %zu more]", names->count - MAX_SHOWN);
+}
+
 static void print_address(uint64_t address, Readings found, uint32_t width) {
   printf("%016" PRIx64 "  ", address);
   if (found.holding) {
-    print_name(found.holding->name, width);
+    print_names(found.holding->names, width);
     printf(" +0x%" PRIx64, address - found.holding->start);
   }
   if (found.ending) {
     if (found.holding) fputs(", or ", stdout);
-    print_name(found.ending->name, width);
+    print_names(found.ending->names, width);
     printf(" +0x%" PRIx64 " [end]", found.ending->size);
   }
   if (!has_name(found)) fputs("??", stdout);
@@ -505,6 +560,7 @@ static int trace(Lines *input, const char *path, uint32_t width) {
     return BAD_INPUT;
   }
 
+  gather_names(&table);
   list_edges(&table);
   enter_holders(&table);
   follow_log(input);
