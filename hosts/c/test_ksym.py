@@ -156,10 +156,12 @@ class Tracing(unittest.TestCase):
         self.assertEqual(self.shown("_K1fF", 20), "_K1fF (damaged symbol, at byte 5)")
         self.assertEqual(self.shown("_K1fF", 3), "... (damaged symbol, at byte 5)")
 
-    def test_a_plain_name_is_shown_and_cut_together_with_its_suffix(self):
+    def test_a_plain_name_is_fitted_without_its_suffix_which_always_follows(self):
         self.table.write_text("1000 20 t memcpy.part.0\n")
-        self.assertEqual(output("trace", self.table, 60, text="0x1004"), "0000000000001004  memcpy.part.0 +0x4\n")
-        self.assertEqual(self.shown("memcpy.part.0", 12), "memcpy.pa...")
+        self.assertEqual(output("trace", self.table, 60, text="0x1004"), "0000000000001004  memcpy [clone .part.0] +0x4\n")
+        self.assertEqual(self.shown("memcpy.part.0", 12), "memcpy [clone .part.0]")
+        for width, name in [(60, "handle_page_fault"), (20, "handle_page_fault"), (16, "handle_page_f...")]:
+            self.assertEqual(self.shown("handle_page_fault.cold", width), f"{name} [clone .cold]")
 
     def test_any_other_name_that_begins_with_the_prefix_is_shown_as_damaged(self):
         self.assertEqual(self.shown("_KERNEL_END", 20), "_KERNEL_END (damaged symbol, at byte 2)")
@@ -288,7 +290,7 @@ class Tracing(unittest.TestCase):
             self.assertEqual(self.shown(f"_K1fFE{rest}", 20), f"_K1fFE{rest} (damaged symbol, at byte 5)")
             self.assertEqual(run("decode", 20, text=f"_K1fFE{rest}")[:2], (1, ""))
         self.assertEqual(self.shown("_K1fF.cold", 20), "_K1fF.cold (damaged symbol, at byte 5)")
-        self.assertEqual(self.shown("memcpy.cold", 20), "memcpy.cold")
+        self.assertEqual(self.shown("memcpy.cold", 20), "memcpy [clone .cold]")
 
 
 class LiveInput(unittest.TestCase):
