@@ -27,7 +27,7 @@ def has_read_everything(ksym):
 class Interrupts(unittest.TestCase):
     def setUp(self):
         table = self.enterContext(tempfile.NamedTemporaryFile("w"))
-        table.write("1080 20 T start\n")
+        table.write("1080 20 T _Kernel_start\n")
         table.flush()
         self.trace, self.filter = ["trace", table.name, "60"], ["filter", "60"]
 
@@ -58,7 +58,7 @@ class Interrupts(unittest.TestCase):
 
     def test_the_last_words_are_shown_and_then_the_signal_ends_it(self):
         for number, (args, log, shown) in itertools.product(SIGNALS, [
-            (self.trace, b"boot ok\nPANIC at 0x1084", b"boot ok\nPANIC at 0x1084\n  0000000000001084  start +0x4\n"),
+            (self.trace, b"boot ok\nPANIC at 0x1084", b"boot ok\nPANIC at 0x1084\n  0000000000001084  _Kernel_start +0x4\n"),
             (self.filter, b"PANIC in _K5kmainFE", b"PANIC in kmain()"),
             (self.trace, b"boot ok\n", b"boot ok\n"),
             (self.filter, b"boot ok\n", b"boot ok\n"),
@@ -73,7 +73,7 @@ class Interrupts(unittest.TestCase):
         ksym = self.start(self.trace)
         self.give(ksym, b"0x10")
         time.sleep(1)
-        self.assertEqual(ksym.communicate(b"84\n", 10), (b"0000000000001084  start +0x4\n", b""))
+        self.assertEqual(ksym.communicate(b"84\n", 10), (b"0000000000001084  _Kernel_start +0x4\n", b""))
 
     def test_a_command_is_stopped_promptly_though_its_input_never_pauses(self):
         for number, args in itertools.product(SIGNALS, [self.trace, self.filter]):
@@ -167,5 +167,5 @@ class Interrupts(unittest.TestCase):
         self.give(ksym, b"0x10")
         for number in SIGNALS:
             ksym.send_signal(number)
-        self.assertEqual(ksym.communicate(b"84\n", 10), (b"0000000000001084  start +0x4\n", b""))
+        self.assertEqual(ksym.communicate(b"84\n", 10), (b"0000000000001084  _Kernel_start +0x4\n", b""))
         self.assertEqual(ksym.returncode, 0)

@@ -163,9 +163,18 @@ class Tracing(unittest.TestCase):
         for width, name in [(60, "handle_page_fault"), (20, "handle_page_fault"), (16, "handle_page_f...")]:
             self.assertEqual(self.shown("handle_page_fault.cold", width), f"{name} [clone .cold]")
 
-    def test_any_other_name_that_begins_with_the_prefix_is_shown_as_damaged(self):
-        self.assertEqual(self.shown("_KERNEL_END", 20), "_KERNEL_END (damaged symbol, at byte 2)")
-        self.assertEqual(self.shown("_Kernel", 20), "_Kernel (reference to a part that isn't complete, at byte 2)")
+    def test_a_plain_name_is_never_called_damaged(self):
+        for name in ["_KERNEL_END", "_Kernel", "_Kernel_start", "_K"]:
+            self.assertEqual(self.shown(name, 60), name)
+            self.assertEqual(self.shown(f"{name}.cold", 60), f"{name} [clone .cold]")
+
+    def test_a_name_that_is_neither_plain_nor_packed_is_shown_whole_with_any_damage(self):
+        for name in ["sys$open.cold", "const.cold", "2nd_stage.cold", "memcpy..cold", ".cold"]:
+            self.assertEqual(self.shown(name, 60), name)
+        self.assertEqual(self.shown("sys$open.cold", 12), "sys$open....")
+        self.assertEqual(self.shown("_K5kmainF", 60), "_K5kmainF (damaged symbol, at byte 9)")
+        self.assertEqual(self.shown("_KERNEL$END", 60), "_KERNEL$END (damaged symbol, at byte 2)")
+        self.assertEqual(self.shown("_KernelE", 60), "_KernelE (reference to a part that isn't complete, at byte 2)")
 
     def test_a_foreign_name_is_cut_between_characters(self):
         self.assertEqual(self.shown("größe_ändern", 6), "gr...")
