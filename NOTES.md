@@ -45,4 +45,4 @@ The ticket on plain names lets every name through, but these are still refused. 
 - `ksym trace`'s width is for each signature alone, without the address, the offset, `[end]` or a note on a clone or on damage.
 - A listing counts names as the same only if the symbol file spells them the same, so two that are cut to the same text are both shown.
 - Symbols that have no size or aren't code are ignored, so assembly with no `.size` gets no name. A file with no others is refused.
-- `ksym trace` prints a name that isn't a packed symbol as it is, cut to the width, which counts bytes but never splits a UTF-8 character. If it begins with `_K`, it's taken for a damaged one and the reason follows, even for a plain name such as `_KERNEL_END`.
+- `ksym trace` prints a name that is neither plain nor packed as it is, cut to the width together with any suffix, which counts bytes but never splits a UTF-8 character. If it begins with `_K`, it's taken for a damaged one and the reason follows.

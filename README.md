@@ -39,7 +39,7 @@ _start
 swap(Vec<T>, Vec<T>)
 memcpy [clone .part.0]
 ```
-Encoding drops any spaces around it. Decoding gives it back if it's within the limit, and fitting cuts its end if it's too wide, as in `isr_co...`. The filter leaves it alone, and a crash listing shows it as it shows any name that isn't packed.
+Encoding drops any spaces around it. Decoding gives it back if it's within the limit, and fitting cuts its end if it's too wide, as in `isr_co...`. The filter leaves it alone, and a crash listing shows it as it shows a signature: fitted to the width, and then any clone suffix, as in `handle_page_f... [clone .cold]`. It never gets a note on damage.
 
 These aren't plain names, and encoding refuses them:
 - `const`, `mut` and `volatile`.

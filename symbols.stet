@@ -133,8 +133,7 @@ export fn fit(symbol: [u8], width: u32) -> Text fails Problem {
   if plain_name(symbol) is some(name) { shorten(name, width) } else { fit_packed(symbol, width) }
 }
 
-// Fits only a packed symbol, and says why any other name isn't one. A crash listing needs that,
-// since it has its own way to show other names.
+// Fits only a packed symbol, and says why any other name isn't one.
 export fn fit_packed(symbol: [u8], width: u32) -> Text fails Problem {
   claim if succeeds {
     any stored: Signature { is_symbol_of(symbol, stored) }

@@ -460,7 +460,7 @@ static bool continues_character(char byte) { return (byte & 0xc0) == 0x80; }
 // A name that the library refuses is printed as it is, since that's still the best clue.
 static void print_name(const char *name, uint32_t width) {
   size_t size = strlen(name), end = symbol_size(name, size);
-  symbols_TextOrProblem line = symbols_fit_packed(bytes(name, end), width);
+  symbols_TextOrProblem line = symbols_fit(bytes(name, end), width);
   if (line.kind == symbols_TextOrProblem_ok) {
     put_and_drop(&line.ok, stdout);
     put_suffix(name + end);
