@@ -26,6 +26,10 @@ def output(*args, text):
     return out
 
 
+def warning(path, line):
+    return f"ksym: {path}: line {line}: warning: not a whole line of `nm -S`, so names may be missing or wrong\n"
+
+
 def numeral(number):
     return (numeral(number // 26) if number >= 26 else "") + chr(ord("a") + number % 26)
 
@@ -217,8 +221,8 @@ class Tracing(unittest.TestCase):
         for size in range(len("0x2000 10 T ")):
             self.table.write_text(f"\n\0\n\xff\n1000 10 T _K1fFE\n{line[:size]}", encoding="latin-1")
             self.assertEqual(
-                output("trace", self.table, 20, text="1000\n0x2000\n\n0x\n1000\0\n"),
-                "0000000000001000  f() +0x0\n0000000000002000  ??\n\n0x\n1000\0\n",
+                run("trace", self.table, 20, text="1000\n0x2000\n\n0x\n1000\0\n"),
+                (0, "0000000000001000  f() +0x0\n0000000000002000  ??\n\n0x\n1000\0\n", warning(self.table, 2)),
             )
 
     def test_a_large_table_keeps_every_function(self):
