@@ -1,6 +1,8 @@
 """Checks which symbol files `ksym trace` warns of."""
 import os
 import pathlib
+import random
+import re
 import select
 import subprocess
 import tempfile
@@ -9,6 +11,25 @@ import unittest
 from test_ksym import run, warning
 
 START = "1000 20 T start\n"
+
+
+def is_sound(line):
+    """A slow model, from README.md's words. The line has its ending, if there's one."""
+    number = "(0[xX])?0*[0-9a-fA-F]{1,16}"
+    text = line.removesuffix("\n").removesuffix("\r")
+    has_form = re.fullmatch(f" *(({number} +){{0,2}}[A-Za-z?] +[^ ].*)?", text)
+    return line.endswith("\n") and "\t" not in line and bool(has_form)
+
+
+def drawn_line(draw):
+    """Returns a line of a symbol file, or something that is nearly one."""
+    numbers = ["1000", "20", "0", "b", "D", "0x1F", "f" * 16, "0" * 20 + "1"] * 4 + ["1" + "0" * 16, "0x", "2?", "-1", "g0"]
+    types = [*"TtWUbD?z"] * 3 + ["TT", "7", "_", "\xe9", "\0", ""]
+    names = ["f", "a", "20", "T", "max<a, b>", "\xff", "\0", "f\r"] * 2 + ["", "\r", "f\tg", "f\0\t"]
+    fields = [*draw.choices(numbers, k=draw.choice([0, 1, 2, 2, 2, 3])), draw.choice(types), draw.choice(names)]
+    gaps = [" "] * 30 + ["   "] * 5 + ["\t", ""]
+    text = draw.choice(["", draw.choice(gaps)]) + "".join(field + draw.choice(gaps) for field in fields[:-1]) + fields[-1]
+    return draw.choice([text] * 9 + [text[:draw.randrange(len(text) + 1)]]) + draw.choice(["\n", "\r\n"])
 
 
 class Warnings(unittest.TestCase):
@@ -48,3 +69,19 @@ class Warnings(unittest.TestCase):
         source = '#include <stdio.h>\nint ticks = 1, a; int main(void) { puts("up"); }'
         subprocess.run(["cc", "-xc", "-", "-o", self.folder / "kernel"], input=source, text=True, check=True)
         self.assertEqual(self.trace(subprocess.check_output(["nm", "-S", self.folder / "kernel"], text=True)), (0, "", ""))
+
+    def test_any_file_is_warned_of_at_the_first_line_that_the_model_refuses(self):
+        draw = random.Random(8)
+        for _ in range(300):
+            lines = [START]
+            while is_sound(lines[-1]):
+                lines.append(drawn_line(draw))
+            table = "".join(lines) + drawn_line(draw)
+            self.assertEqual(self.trace(table), (0, "", warning(self.table, len(lines))), table)
+
+    def test_a_file_that_is_cut_is_warned_of_unless_that_is_between_lines(self):
+        rest = "1020 20 T kmain\r\n  U puts\n\r\n"
+        for size in range(len(rest) + 1):
+            table = START + rest[:size]
+            expected = "" if table.endswith("\n") else warning(self.table, table.count("\n") + 1)
+            self.assertEqual(self.trace(table), (0, "", expected), table)
