@@ -44,5 +44,6 @@ The ticket on plain names lets every name through, but these are still refused. 
 - A colour code is no part of a word, to the filter or to `ksym trace`. Its letter may be any, so `ESC[0x1004` is the code `ESC[0x` and then the short number `1004`.
 - `ksym trace`'s width is for each signature alone, without the address, the offset, `[end]` or a note on a clone or on damage.
 - A listing counts names as the same only if the symbol file spells them the same, so two that are cut to the same text are both shown.
-- Symbols that have no size or aren't code are ignored, so assembly with no `.size` gets no name. A file with no others is refused.
+- Symbols that have no size or aren't code are ignored, so assembly with no `.size` gets no name. A file with no others is refused, after any warning about its lines.
+- In a sound line of a symbol file, the ending is LF or CRLF, a number may begin with `0x`, and a name is more than spaces. A line of nothing but spaces is blank.
 - `ksym trace` prints a name that is neither plain nor packed as it is, cut to the width together with any suffix, which counts bytes but never splits a UTF-8 character. If it begins with `_K`, it's taken for a damaged one and the reason follows.

@@ -123,6 +123,9 @@ flags 0x1010
   0000000000001010  start +0x10
 ```
 
+## The symbol file
+A line is *sound* if it has a line ending and no tab, and is either blank or has these, parted by spaces: at most two hexadecimal numbers that fit in 64 bits, a type that is one ASCII letter or `?`, and a name, which is the rest of the line. Spaces may come first. If any line isn't sound, `ksym trace` writes one warning to standard error before it reads the log, with the file's name and the number of the first such line. It still uses what it can read, and the status doesn't change. A file that's cut between two lines gives no warning.
+
 Assembly with no size gets no name, since a wild address would otherwise get one too. Give it a size with `.size`, after its last instruction:
 ```asm
     .text
@@ -236,7 +239,7 @@ The claims are in symbols.stet, proved.stet and src/parts.stet. They compare the
 - That a packed symbol that's cut short is refused, if more than `_K` is left.
 - Which problem a refusal reports, and at which byte, apart from `too_long` and `too_narrow` as above.
 - That it's quick on hostile input: nesting 200,000 deep, and a symbol that doubles its text 100,000 times.
-- All of `ksym`, including symbols and return addresses from a real compiler and linker, with and without optimization. Its listing and its filtering are compared with slow models, on generated logs, symbol files and texts.
+- All of `ksym`, including symbols and return addresses from a real compiler and linker, with and without optimization. Its listing, its warning and its filtering are compared with slow models, on generated logs, symbol files and texts.
 - That a signal gives what the end of input would, on generated logs, and stops a busy command within a second. test/interrupts.sh checks those, and needs Linux.
 - That `ksym trace` lists 250,000 lines of four numbers each, among 100,000 functions, in under 10 seconds, and 250,000 addresses in a function with 100,000 names. test/large_logs.sh times those, with symbols of under 50 bytes. Longer ones take longer.
 - That the filter stops at its limit without building the rest, however large the width is. Signatures of 200 MB and more are refused within 16 MB of memory.

@@ -24,6 +24,7 @@ typedef struct {
   const char *name;
   char *text;  // The current line.
   size_t size, capacity, number;
+  bool has_ending;
   bool is_log;  // It's standard input, and a signal can end it.
 } Lines;
 
@@ -151,13 +152,14 @@ static bool next_line_with_ending(Lines *lines) {
     return false;
   }
   lines->size = (size_t)size;
+  lines->has_ending = lines->text[size - 1] == '\n';
   lines->number++;
   return true;
 }
 
 static bool next_line(Lines *lines) {
   if (!next_line_with_ending(lines)) return false;
-  if (lines->size > 0 && lines->text[lines->size - 1] == '\n') lines->size--;
+  if (lines->has_ending) lines->size--;
   if (lines->size > 0 && lines->text[lines->size - 1] == '\r') lines->size--;
   lines->text[lines->size] = '\0';
   return true;
@@ -319,13 +321,38 @@ static bool parse_function(char *line, Function *function) {
   return true;
 }
 
+static bool is_type_and_name(const char *text, const char *end) {
+  bool is_type = isalpha((unsigned char)text[0]) || text[0] == '?';
+  return is_type && text[1] == ' ' && text + 1 + strspn(text + 1, " ") < end;
+}
+
+// Whether `nm -S` could have printed the line, for a symbol of any kind.
+static bool is_sound(const Lines *line) {
+  if (!line->has_ending || memchr(line->text, '\t', line->size)) return false;
+  char *at = line->text + strspn(line->text, " "), *end = line->text + line->size;
+  if (at == end) return true;
+
+  // A type such as B is a number too, so each field is first tried as the type.
+  for (int numbers = 0; !is_type_and_name(at, end); numbers++) {
+    uint64_t number;
+    if (numbers == 2 || !take_hex(&at, &number)) return false;
+  }
+  return true;
+}
+
 static Table load_table(const char *path) {
   Lines lines = {.file = fopen(path, "r"), .name = path};
   if (!lines.file) die(path);
 
   Table table = {0};
   size_t capacity = 0;
+  bool has_warned = false;
   while (next_line(&lines)) {
+    if (!has_warned && !is_sound(&lines)) {
+      fprintf(stderr, "ksym: %s: line %zu: warning: not a whole line of `nm -S`, so names may be missing or wrong\n",
+              path, lines.number);
+      has_warned = true;
+    }
     if (table.count == capacity) {
       capacity = capacity ? 2 * capacity : 256;
       table.functions = realloc(table.functions, capacity * sizeof(Function));
