@@ -1,10 +1,7 @@
 # Notes
 
 ## Open questions
-The ticket on plain names lets every name through, but these are still refused. Is that what you want?
-- A name that begins with a digit, such as `16` or `2nd_stage`. It's no identifier, so it would break rule 3.
-- A name that is itself a packed symbol. `_K5kmainFE` would share its symbol with `kmain()`, and break rules 1 and 2. One with a bad back reference, such as `_K1fbCE` or `_KaFE`, would break rule 4.
-- Any other name that begins with `_K` and a digit, as every packed symbol does. I took those for damaged symbols, which the ticket doesn't mention, so that `_K5kmainF` is still refused as cut short. The price is that a function called `_K8_init` is refused too.
+None.
 
 ## Rules that must always hold
 1. Decoding a symbol gives back the signature or plain name that I encoded.

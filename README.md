@@ -124,6 +124,8 @@ flags 0x1010
 ```
 
 ## The symbol file
+The symbol file must come from the linked kernel, and its types alone say what is code: `T`, `t`, `W` and `w`. So weak data can get a name, and code outside an executable section gets none.
+
 A line is *sound* if it has a line ending and no tab, and is either blank or has these, parted by spaces: at most two hexadecimal numbers that fit in 64 bits, a type that is one ASCII letter or `?`, and a name, which is the rest of the line. Spaces may come first. If any line isn't sound, `ksym trace` writes one warning to standard error before it reads the log, with the file's name and the number of the first such line. It still uses what it can read, and the status doesn't change. A file that's cut between two lines gives no warning.
 
 Assembly with no size gets no name, since a wild address would otherwise get one too. Give it a size with `.size`, after its last instruction:
@@ -246,4 +248,4 @@ The claims are in symbols.stet, proved.stet and src/parts.stet. They compare the
 - That `ksym filter` takes under 10 seconds for a million lines of disassembly, for a line of a million symbols, and for 10,000 symbols that each double their text 40 times. test/large_logs.sh times those too.
 - The examples above, and running out of memory, both outside `symbols_TRY` and at each allocation of a call inside it.
 
-test/hosts.sh runs the tests from C twice, the second time under the address, leak and undefined-behavior sanitizers. It needs cc with those, nm and python3.
+test/hosts.sh runs the tests from C twice, once under the address, leak and undefined-behavior sanitizers. It needs cc with those, nm and Python 3.11 or later.

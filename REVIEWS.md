@@ -1,4 +1,5 @@
 # Reviews
+The owner has since decided every gap below. The first review's 5, the symbol file in its 3, and the second's 1, 2, 3 and 5 are mended, and the rest are accepted.
 
 ## 2027-01-08, at fa61580
 No bug found. The gaps below are for the owner to decide.
