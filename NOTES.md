@@ -43,4 +43,4 @@ None.
 - A listing counts names as the same only if the symbol file spells them the same, so two that are cut to the same text are both shown.
 - Symbols that have no size or aren't code are ignored, so assembly with no `.size` gets no name. A file with no others is refused, after any warning about its lines.
 - In a sound line of a symbol file, the ending is LF or CRLF, a number may begin with `0x`, and a name is more than spaces. A line of nothing but spaces is blank.
-- `ksym trace` prints a name that is neither plain nor packed as it is, cut to the width together with any suffix, which counts bytes but never splits a UTF-8 character. If it begins with `_K`, it's taken for a damaged one and the reason follows.
+- `ksym trace` prints a name that is neither plain nor packed as it is, and cuts it to the width together with any suffix. The width counts bytes, but a cut never splits a UTF-8 character. If the name begins with `_K`, it's taken for a damaged one and the reason follows.
