@@ -8,7 +8,7 @@ import subprocess
 import tempfile
 import unittest
 
-TOP = pathlib.Path(__file__).parents[2]
+TOP = pathlib.Path(__file__).parents[3]
 
 
 def run(*args, text=""):
@@ -378,7 +378,7 @@ class Readme(unittest.TestCase):
                 self.assertEqual(output("trace", table, 20, text="0x1"), f"0000000000000001  {shown}\n")
 
     def test_running_out_of_memory_aborts_unless_it_is_inside_try(self):
-        program = self.build((TOP / "hosts/c/out_of_memory.c").read_text())
+        program = self.build((TOP / "hosts/c/tests/out_of_memory.c").read_text())
         for args, status, out in [
             (["starved"], 0, "carried on\n"),
             (["capped", bomb(24)], 0, "carried on\n"),
@@ -388,7 +388,7 @@ class Readme(unittest.TestCase):
             self.assertEqual((done.returncode, done.stdout), (status, out), done.stderr)
 
     def test_the_filter_stops_at_its_limit_without_building_the_rest(self):
-        program = self.build((TOP / "hosts/c/out_of_memory.c").read_text())
+        program = self.build((TOP / "hosts/c/tests/out_of_memory.c").read_text())
         scopes = "_K20000" + "m" * 20_000 + "_aN" + "aN" * 9_999  # These come to a little over 200 MB.
         for name, text, width in [
             ("many symbols", " ".join([bomb(40)] * 400), 100_000),
