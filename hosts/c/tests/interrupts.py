@@ -6,12 +6,12 @@ import pathlib
 import random
 import signal
 import subprocess
-import tempfile
 import termios
 import time
 import unittest
 
-from test_ksym import bomb, output
+from harness import output, start, trace_command
+from hostile import bomb
 
 SIGNALS = [signal.SIGINT, signal.SIGTERM]
 
@@ -26,17 +26,12 @@ def has_read_everything(ksym):
 
 class Interrupts(unittest.TestCase):
     def setUp(self):
-        table = self.enterContext(tempfile.NamedTemporaryFile("w"))
-        table.write("1080 20 T _Kernel_start\n")
-        table.flush()
-        self.trace, self.filter = ["trace", table.name, "60"], ["filter", "60"]
+        self.trace, self.filter = trace_command("1080 20 T _Kernel_start\n"), ["filter", "60"]
 
-    def start(self, args, stdin=subprocess.PIPE, stdout=subprocess.PIPE, action=signal.SIG_DFL):
+    def start(self, args, action=signal.SIG_DFL, **streams):
         """The action is the one that ksym inherits for both signals."""
-        ksym = self.enterContext(subprocess.Popen(
-            [os.environ["KSYM"], *args], bufsize=0, stdin=stdin, stdout=stdout, stderr=subprocess.PIPE,
-            preexec_fn=lambda: [signal.signal(number, action) for number in SIGNALS],
-        ))
+        ksym = start(*args, preexec_fn=lambda: [signal.signal(number, action) for number in SIGNALS], **streams)
+        self.enterContext(ksym)
         self.addCleanup(ksym.kill)
         return ksym
 
@@ -79,7 +74,7 @@ class Interrupts(unittest.TestCase):
         for number, args in itertools.product(SIGNALS, [self.trace, self.filter]):
             with self.subTest(number=number, args=args):
                 with subprocess.Popen(["yes", "0x1084 _K1fFE"], stdout=subprocess.PIPE) as flood:
-                    ksym = self.start(args, flood.stdout, subprocess.DEVNULL)
+                    ksym = self.start(args, stdin=flood.stdout, stdout=subprocess.DEVNULL)
                     time.sleep(0.1)
                     ksym.send_signal(number)
                     self.assertEqual(ksym.wait(1), -number)

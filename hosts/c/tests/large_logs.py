@@ -3,8 +3,8 @@ import random
 import time
 import unittest
 
-from test_ksym import output
-from test_listing import Function, listing, symbol_file
+from harness import listing, output
+from test_listing import Function, symbol_file
 
 
 class LargeLogs(unittest.TestCase):

@@ -2,7 +2,8 @@
 import time
 import unittest
 
-from test_ksym import array_bomb, bomb, output
+from harness import output
+from hostile import array_bomb, bomb
 
 
 class LargeTexts(unittest.TestCase):

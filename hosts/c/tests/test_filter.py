@@ -2,11 +2,10 @@
 import os
 import random
 import re
-import subprocess
-import tempfile
 import unittest
 
-from test_ksym import HUGE, array_bomb, bomb, output, run
+from harness import cc, output, run
+from hostile import HUGE, array_bomb, bomb
 
 SIGNATURES = {"_K1fFE": "f()", "_K4swap3Vec1TG_dLCE": "swap(Vec<T>, ...)", "_K6__K1fFEFE": "_K1fFE()"}
 
@@ -57,9 +56,7 @@ class Filtering(unittest.TestCase):
         reader, writer = os.pipe()
         os.close(reader)
         with open(writer, "wb") as closed:
-            command = [os.environ["KSYM"], "filter", "60"]
-            done = subprocess.run(command, input=b"_K1fFE", stdout=closed, stderr=subprocess.PIPE, timeout=60)
-        self.assertEqual((done.returncode, done.stderr), (1, b"ksym: standard output: Broken pipe\n"))
+            self.assertEqual(run("filter", 60, text="_K1fFE", stdout=closed), (1, "", "ksym: standard output: Broken pipe\n"))
 
     def test_a_symbol_is_replaced_however_long_its_signature_is(self):
         self.assertEqual(output("filter", 30, text=f"<{bomb(100_000)}>"), "<f(P<P<P<...>, ...>, P<...>>)>")
@@ -75,9 +72,7 @@ class Filtering(unittest.TestCase):
 
     def test_a_real_linker_error_is_made_readable(self):
         source = "void _K2mm3oomN5usizeCE(void); void _K5kmainFE(void) { _K2mm3oomN5usizeCE(); } int main(void) {}"
-        with tempfile.TemporaryDirectory() as folder:
-            command = ["cc", "-Wmissing-prototypes", "-fdiagnostics-color=always", "-xc", "-", "-o", f"{folder}/kernel"]
-            errors = subprocess.run(command, input=source.encode(), capture_output=True).stderr.decode("latin-1")
+        _, errors = cc(source, "-Wmissing-prototypes", "-fdiagnostics-color=always")
         self.assertIn("_K2mm3oomN5usizeCE", errors)
         expected = errors.replace("_K2mm3oomN5usizeCE", "mm::oom(usize)").replace("_K5kmainFE", "kmain()")
         self.assertEqual(output("filter", 60, text=errors), expected)

@@ -1,60 +1,14 @@
-"""Runs the built ksym, whose path is in KSYM, and builds other callers with LIBRARY_FLAGS."""
-import os
-import pathlib
+"""Checks ksym's commands, README.md's examples and the library's use of memory."""
 import re
 import select
 import signal
 import subprocess
-import tempfile
 import unittest
 
-TOP = pathlib.Path(__file__).parents[3]
-
-
-def run(*args, text=""):
-    # Python's text mode would turn a CR in the output into an LF.
-    done = subprocess.run(
-        [os.environ["KSYM"], *map(str, args)],
-        input=text.encode("latin-1"), capture_output=True, timeout=60,
-    )
-    return done.returncode, done.stdout.decode("latin-1"), done.stderr.decode("latin-1")
-
-
-def output(*args, text):
-    status, out, err = run(*args, text=text)
-    assert (status, err) == (0, ""), (status, err)
-    return out
-
-
-def warning(path, line):
-    return f"ksym: {path}: line {line}: warning: not a whole line of `nm -S`, so names may be missing or wrong\n"
-
-
-def numeral(number):
-    return (numeral(number // 26) if number >= 26 else "") + chr(ord("a") + number % 26)
-
-
-def bomb(levels):
-    """Returns the symbol of f(P<P<T, T>, P<T, T>>) for 2 levels. Each level doubles the text."""
-    doubled = "".join(f"_{numeral(2 + 2 * i)}L" + ("_bG" if i else "G") for i in range(levels))
-    return f"_K1f1P1T{doubled}CE"
-
-
-def array_bomb(levels, name="T"):
-    """Returns the symbol of f([[T; T]; [T; T]]) for 2 levels. Its parameter can only be shown whole or not at all."""
-    return f"_K1f{len(name)}{name}" + "".join(f"_{numeral(1 + i)}A" for i in range(levels)) + "CE"
-
-
-# These nest deeper than any stack could recurse, or are long in some other way.
-COUNT = 200_000
-HUGE = [
-    "f(" + "Box<" * COUNT + "T" + ">" * COUNT + ")",
-    "f(" + "*" * COUNT + "T)",
-    "f(" + ", ".join(f"T{i}" for i in range(COUNT)) + ")",
-    "a::" * COUNT + "f()",
-    "f() -> " * COUNT + "T",
-    "f" * COUNT + "()",
-]
+from harness import FOLDER, TOP
+from harness import build_with_library, listing, output, real_table, run, run_program, start, trace_command
+from hostile import COUNT, HUGE, array_bomb, bomb, numeral
+from test_symbol_file import warning
 
 
 class Coding(unittest.TestCase):
@@ -115,19 +69,12 @@ class Coding(unittest.TestCase):
 
 
 class Tracing(unittest.TestCase):
-    def setUp(self):
-        folder = tempfile.TemporaryDirectory()
-        self.addCleanup(folder.cleanup)
-        self.folder = pathlib.Path(folder.name)
-        self.table = self.folder / "kernel.sym"
-
     def shown(self, symbol, width):
-        self.table.write_text(f"1000 10 T {symbol}\n", encoding="utf-8")
-        line = output("trace", self.table, width, text="1000").encode("latin-1").decode(errors="replace")
-        return line.removeprefix("0000000000001000  ").removesuffix(" +0x0\n")
+        [line] = listing(["1000"], f"1000 10 T {symbol}\n".encode().decode("latin-1"), width)
+        return line.encode("latin-1").decode(errors="replace").removeprefix("0000000000001000  ").removesuffix(" +0x0")
 
     def test_a_function_holds_only_its_own_addresses(self):
-        self.table.write_text(
+        table = (
             "0000000000002000 0000000000000010 t _K1gFE\n"
             "0000000000001000 0000000000000020 T _K1fFE\n"
             "0000000000001008 0000000000000004 T inner\n"
@@ -136,7 +83,7 @@ class Tracing(unittest.TestCase):
             "fffffffffffffff0 0000000000000010 T last\n"
         )
         log = "PANIC\n0xfff\n0x1000\n  1009 \n101f\n1020\n0x1021\n2001\n0x3000\nffffffffffffffff\n10000000000001000\n"
-        self.assertEqual(output("trace", self.table, 20, text=log).splitlines(), [
+        self.assertEqual(output(*trace_command(table, 20), text=log).splitlines(), [
             "PANIC",
             "0000000000000fff  ??",
             "0000000000001000  f() +0x0",
@@ -151,8 +98,7 @@ class Tracing(unittest.TestCase):
         ])
 
     def test_both_of_two_aliases_are_shown(self):
-        self.table.write_text("1000 10 T _K1gFE\n1000 10 T _K1fFE\n")
-        self.assertEqual(output("trace", self.table, 20, text="1000"), "0000000000001000  g() = f() +0x0\n")
+        self.assertEqual(listing(["1000"], "1000 10 T _K1gFE\n1000 10 T _K1fFE\n", 20), ["0000000000001000  g() = f() +0x0"])
 
     def test_foreign_and_damaged_names_are_still_shown(self):
         self.assertEqual(self.shown("interrupt_entry", 15), "interrupt_entry")
@@ -161,8 +107,7 @@ class Tracing(unittest.TestCase):
         self.assertEqual(self.shown("_K1fF", 3), "... (damaged symbol, at byte 5)")
 
     def test_a_plain_name_is_fitted_without_its_suffix_which_always_follows(self):
-        self.table.write_text("1000 20 t memcpy.part.0\n")
-        self.assertEqual(output("trace", self.table, 60, text="0x1004"), "0000000000001004  memcpy [clone .part.0] +0x4\n")
+        self.assertEqual(listing(["0x1004"], "1000 20 t memcpy.part.0\n"), ["0000000000001004  memcpy [clone .part.0] +0x4"])
         self.assertEqual(self.shown("memcpy.part.0", 12), "memcpy [clone .part.0]")
         for width, name in [(60, "handle_page_fault"), (20, "handle_page_fault"), (16, "handle_page_f...")]:
             self.assertEqual(self.shown("handle_page_fault.cold", width), f"{name} [clone .cold]")
@@ -194,43 +139,40 @@ class Tracing(unittest.TestCase):
         self.assertEqual(self.shown("_K5kmainFE.cold", 20), "kmain() [clone .cold]")
 
     def test_a_useless_symbol_file_is_reported(self):
-        self.assertEqual(run("trace", self.table, 20)[:2], (1, ""))
-        self.table.write_text("0000000000001000 T no_size\n")
-        self.assertEqual(run("trace", self.table, 20)[:2], (1, ""))
+        self.assertEqual(run("trace", FOLDER / "missing.sym", 20)[:2], (1, ""))
+        self.assertEqual(run(*trace_command("0000000000001000 T no_size\n"))[:2], (1, ""))
 
     def test_a_size_of_zero_is_no_size(self):
-        self.table.write_text("0000000000001000 0000000000000000 T isr\n")
-        self.assertEqual(run("trace", self.table, 20)[:2], (1, ""))
+        self.assertEqual(run(*trace_command("0000000000001000 0000000000000000 T isr\n"))[:2], (1, ""))
 
     def test_a_symbol_file_is_accepted_just_if_it_can_name_an_address(self):
         for size in ["", "0 ", "0000000000000000 ", "1 ", "0000000000000010 "]:
             for kind in "TtWwAaBbDdRrVU":
-                self.table.write_text(f"1000 {size}{kind} isr\n")
                 is_function = kind in "TtWw" and "1" in size
                 with self.subTest(size=size, kind=kind):
                     self.assertEqual(
-                        run("trace", self.table, 20, text="1000")[:2],
+                        run(*trace_command(f"1000 {size}{kind} isr\n", 20), text="1000")[:2],
                         (0, "0000000000001000  isr +0x0\n") if is_function else (1, ""),
                     )
 
     def test_a_symbol_file_that_cannot_be_read_is_reported(self):
-        self.assertEqual(run("trace", self.folder, 20), (1, "", f"ksym: {self.folder}: Is a directory\n"))
+        self.assertEqual(run("trace", FOLDER, 20), (1, "", f"ksym: {FOLDER}: Is a directory\n"))
 
     def test_a_line_of_the_symbol_file_may_end_anywhere(self):
         line = "0x2000 10 T _K1gFE"
         for size in range(len("0x2000 10 T ")):
-            self.table.write_text(f"\n\0\n\xff\n1000 10 T _K1fFE\n{line[:size]}", encoding="latin-1")
+            table = f"\n\0\n\xff\n1000 10 T _K1fFE\n{line[:size]}"
             self.assertEqual(
-                run("trace", self.table, 20, text="1000\n0x2000\n\n0x\n1000\0\n"),
-                (0, "0000000000001000  f() +0x0\n0000000000002000  ??\n\n0x\n1000\0\n", warning(self.table, 2)),
+                run(*trace_command(table, 20), text="1000\n0x2000\n\n0x\n1000\0\n"),
+                (0, "0000000000001000  f() +0x0\n0000000000002000  ??\n\n0x\n1000\0\n", warning(2)),
             )
 
     def test_a_large_table_keeps_every_function(self):
         numbers = range(2000)
         symbols = output("encode", text="".join(f"f{i}()\n" for i in numbers)).split()
-        self.table.write_text("".join(f"{16 * i:x} 10 T {symbols[i]}\n" for i in numbers))
+        table = "".join(f"{16 * i:x} 10 T {symbols[i]}\n" for i in numbers)
         self.assertEqual(
-            output("trace", self.table, 20, text="".join(f"{16 * i + 15:x}\n" for i in numbers)).splitlines(),
+            listing([f"{16 * i + 15:x}" for i in numbers], table, 20),
             [f"{16 * i + 15:016x}  f{i}() +0xf" for i in numbers],
         )
 
@@ -249,19 +191,16 @@ class Tracing(unittest.TestCase):
         signatures = ["mm::alloc(usize) -> *mut u8", "mm::alloc(u32) -> *mut u8", "_x::0<[T; 4]>(&[T; 4])"]
         symbols = output("encode", text="\n".join(signatures)).split()
         source = "".join(f"int {symbol}(void) {{ return {i}; }}\n" for i, symbol in enumerate(symbols))
-        program = self.folder / "kernel"
-        subprocess.run(["cc", "-xc", "-", "-o", program], input=source + "int main(void) {}", text=True, check=True)
+        table = real_table(source + "int main(void) {}")
 
-        listing = subprocess.check_output(["nm", "-S", program], text=True)
-        self.table.write_text(listing)
-        starts = {line.split()[-1]: line.split()[0] for line in listing.splitlines()}
+        starts = {line.split()[-1]: line.split()[0] for line in table.splitlines()}
         names = dict(zip(symbols, signatures))
         ends = {
             f"{int(start, 16) + int(size, 16):016x}": f", or {names.get(name, name)} +{int(size, 16):#x} [end]"
-            for start, size, name in re.findall(r"(\w+) (\w+) [Tt] (\w+)", listing)
+            for start, size, name in re.findall(r"(\w+) (\w+) [Tt] (\w+)", table)
         }
         self.assertEqual(
-            output("trace", self.table, 80, text="\n".join(starts[symbol] for symbol in symbols)).splitlines(),
+            listing([starts[symbol] for symbol in symbols], table, 80),
             [f"{starts[symbol]}  {names[symbol]} +0x0" + ends.get(starts[symbol], "") for symbol in symbols],
         )
 
@@ -279,17 +218,13 @@ class Tracing(unittest.TestCase):
             int main(int count, char **args) {{ return {unmap}(&count); }}
         """
         for flags in ["-O0", "-O2", "-O3", "-Os", "-O2 -flto", "-O2 -fPIC"]:
-            program = self.folder / "kernel"
-            command = ["cc", *flags.split(), "-fno-inline", "-xc", "-", "-o", program]
-            subprocess.run(command, input=source, text=True, check=True)
-            listing = subprocess.check_output(["nm", "-S", program], text=True)
-            self.table.write_text(listing)
+            table = real_table(source, *flags.split(), "-fno-inline")
             for symbol, signature in zip([unmap, check], signatures):
-                starts = [line.split()[0] for line in listing.splitlines() if symbol in line]
+                starts = [line.split()[0] for line in table.splitlines() if symbol in line]
                 self.assertTrue(starts)
-                for start in starts:
-                    with self.subTest(flags=flags, start=start):
-                        self.assertIn(f"  {signature} ", output("trace", self.table, 80, text=start))
+                for address in starts:
+                    with self.subTest(flags=flags, address=address):
+                        self.assertIn(f"  {signature} ", output(*trace_command(table, 80), text=address))
 
     def test_any_clone_is_shown_as_its_function_and_then_its_suffix(self):
         words = [".cold", ".isra", ".lto_priv", ".__uniq", ".0", ".8812345", ".E"]
@@ -320,22 +255,18 @@ class LiveInput(unittest.TestCase):
         (TRACE, b"RIP: ffffffff80100012\n", b"RIP: ffffffff80100012\n  ffffffff80100012  isr_common +0x12\n"),
     ]
 
-    def start(self, args, line, stdout):
-        command = [os.environ["KSYM"], *args]
-        ksym = subprocess.Popen(command, bufsize=0, stdin=subprocess.PIPE, stdout=stdout, stderr=subprocess.PIPE)
-        ksym.stdin.write(line)
-        return ksym
-
     def test_each_line_comes_out_before_the_input_ends(self):
         for args, line, shown in self.LINES:
-            with self.subTest(line), self.start(args, line, subprocess.PIPE) as ksym:
+            with self.subTest(line), start(*args) as ksym:
+                ksym.stdin.write(line)
                 for expected in shown.splitlines(keepends=True):
                     self.assertTrue(select.select([ksym.stdout], [], [], 10)[0], "nothing came out")
                     self.assertEqual(ksym.stdout.readline(), expected)
 
     def test_a_full_disk_is_reported_before_the_input_ends(self):
         for args, line, _ in self.LINES:
-            with self.subTest(line), open("/dev/full", "wb") as full, self.start(args, line, full) as ksym:
+            with self.subTest(line), open("/dev/full", "wb") as full, start(*args, stdout=full) as ksym:
+                ksym.stdin.write(line)
                 self.assertEqual(ksym.wait(10), 1)
                 self.assertEqual(ksym.stderr.read(), b"ksym: standard output: No space left on device\n")
 
@@ -346,16 +277,6 @@ def readme_code(language):
 
 
 class Readme(unittest.TestCase):
-    def build(self, source):
-        """Returns a function that runs the C program."""
-        folder = tempfile.TemporaryDirectory()
-        self.addCleanup(folder.cleanup)
-        program = pathlib.Path(folder.name) / "program"
-        program.with_suffix(".c").write_text(source)
-        flags = os.environ["LIBRARY_FLAGS"].split()
-        subprocess.run(["cc", program.with_suffix(".c"), *flags, "-o", program], cwd=TOP, check=True)
-        return lambda *args: subprocess.run([program, *args], cwd=folder.name, capture_output=True, text=True, timeout=60)
-
     def test_the_session_is_as_shown(self):
         for example in readme_code("console").split("$ ")[1:]:
             command, shown = example.split("\n", 1)
@@ -365,30 +286,27 @@ class Readme(unittest.TestCase):
     def test_the_c_example_prints_what_its_comment_says(self):
         source = readme_code("c")
         comment = source.split("// ")[1].splitlines(keepends=True)[0]
-        done = self.build(source)()
-        self.assertEqual((done.returncode, done.stdout, done.stderr), (0, comment, ""))
+        build_with_library(source)
+        self.assertEqual(run_program(), (0, comment, ""))
 
     def test_assembly_gets_a_name_just_if_it_is_given_a_size_as_shown(self):
         sized = readme_code("asm")
         for source, shown in [(sized, "isr_common +0x1"), (sized.split(".size")[0], "??")]:
-            with tempfile.TemporaryDirectory() as folder:
-                code, table = pathlib.Path(folder) / "isr.o", pathlib.Path(folder) / "isr.sym"
-                subprocess.run(["cc", "-c", "-xassembler", "-", "-o", code], input=source + "\n", text=True, check=True)
-                table.write_text(subprocess.check_output(["nm", "-S", code], text=True) + "1000 10 T other\n")
-                self.assertEqual(output("trace", table, 20, text="0x1"), f"0000000000000001  {shown}\n")
+            table = real_table(source + "\n", "-c", suffix=".s") + "1000 10 T other\n"
+            self.assertEqual(listing(["0x1"], table, 20), [f"0000000000000001  {shown}"])
 
     def test_running_out_of_memory_aborts_unless_it_is_inside_try(self):
-        program = self.build((TOP / "hosts/c/tests/out_of_memory.c").read_text())
+        build_with_library((TOP / "hosts/c/tests/out_of_memory.c").read_text())
         for args, status, out in [
             (["starved"], 0, "carried on\n"),
             (["capped", bomb(24)], 0, "carried on\n"),
             (["unguarded"], -signal.SIGABRT, ""),
         ]:
-            done = program(*args)
-            self.assertEqual((done.returncode, done.stdout), (status, out), done.stderr)
+            done = run_program(*args)
+            self.assertEqual(done[:2], (status, out), done)
 
     def test_the_filter_stops_at_its_limit_without_building_the_rest(self):
-        program = self.build((TOP / "hosts/c/tests/out_of_memory.c").read_text())
+        build_with_library((TOP / "hosts/c/tests/out_of_memory.c").read_text())
         scopes = "_K20000" + "m" * 20_000 + "_aN" + "aN" * 9_999  # These come to a little over 200 MB.
         for name, text, width in [
             ("many symbols", " ".join([bomb(40)] * 400), 100_000),
@@ -399,5 +317,5 @@ class Readme(unittest.TestCase):
             ("the inner scopes", scopes + "1fNaCE", 100_000_000),
         ]:
             with self.subTest(name):
-                done = program("limited", text, str(width))
-                self.assertEqual((done.returncode, done.stdout), (0, "carried on\n"), done.stderr)
+                done = run_program("limited", text, str(width))
+                self.assertEqual(done[:2], (0, "carried on\n"), done)

@@ -1,13 +1,10 @@
 """Checks which lines and addresses of a crash log `ksym trace` names, and for which functions."""
 import collections
-import pathlib
 import random
 import re
-import subprocess
-import tempfile
 import unittest
 
-from test_ksym import output
+from harness import listing, real_table, run_program
 
 KERNEL = """\
 1000 20 T _K2mm3oomN5usizeCE
@@ -18,15 +15,6 @@ ffffffffffffff00 100 T top
 
 # The addresses at the bottom, in the middle and at the top of memory.
 PLACES = [(middle + step) % 2**64 for middle in [0, 2**63] for step in range(-24, 24)]
-
-
-def listing(log, table=KERNEL, width=60):
-    """Takes and returns a list of lines."""
-    with tempfile.NamedTemporaryFile("w") as file:
-        file.write(table)
-        file.flush()
-        return output("trace", file.name, width, text="".join(line + "\n" for line in log)).split("\n")[:-1]
-
 
 Function = collections.namedtuple("Function", "start size name")
 
@@ -95,14 +83,14 @@ def drawn_word(draw):
 
 class LastCalls(unittest.TestCase):
     def test_both_readings_are_shown_and_each_gets_the_whole_width(self):
-        self.assertEqual(listing(["0x1020"]), ["0000000000001020  sched::idle() +0x0, or mm::oom(usize) +0x20 [end]"])
+        self.assertEqual(listing(["0x1020"], KERNEL), ["0000000000001020  sched::idle() +0x0, or mm::oom(usize) +0x20 [end]"])
         self.assertEqual(
-            listing(["0x1020"], width=12),
+            listing(["0x1020"], KERNEL, width=12),
             ["0000000000001020  ...::idle() +0x0, or mm::oom(...) +0x20 [end]"],
         )
 
     def test_a_function_ends_at_one_address_without_wrapping_around(self):
-        self.assertEqual(listing(["0x1030", "0x1031", "0x1048", "0x0"]), [
+        self.assertEqual(listing(["0x1030", "0x1031", "0x1048", "0x0"], KERNEL), [
             "0000000000001030  sched::idle() +0x10 [end]",
             "0000000000001031  ??",
             "0000000000001048  kmain() [clone .cold] +0x8 [end]",
@@ -131,12 +119,11 @@ class LastCalls(unittest.TestCase):
             int main(int count, char **args) { _K2mm3oomN5usizeCE(count); }
         """
         for level in ["-O0", "-Os", "-O2"]:
-            with self.subTest(level), tempfile.TemporaryDirectory() as folder:
-                program = pathlib.Path(folder) / "kernel"
-                command = ["cc", level, "-fno-inline", "-no-pie", "-xc", "-", "-o", program]
-                subprocess.run(command, input=source, text=True, check=True)
-                table = subprocess.check_output(["nm", "-S", program], text=True)
-                [line] = listing([subprocess.check_output(program, text=True)], table)
+            with self.subTest(level):
+                table = real_table(source, level, "-fno-inline", "-no-pie")
+                status, address, _ = run_program()
+                self.assertEqual(status, 0)
+                [line] = listing([address], table)
                 self.assertIn(" mm::oom(usize) ", line)
 
     def test_every_address_is_listed_as_the_model_lists_it(self):
@@ -199,16 +186,14 @@ class Twins(unittest.TestCase):
             void adc_irq(void) __attribute__((weak, alias("default_handler")));
             int main(void) {}
         """
-        with tempfile.TemporaryDirectory() as folder:
-            subprocess.run(["cc", "-xc", "-", "-o", f"{folder}/kernel"], input=source, text=True, check=True)
-            table = subprocess.check_output(["nm", "-S", f"{folder}/kernel"], text=True)
+        table = real_table(source)
         [line] = listing(re.findall(r"(\w+) \w+ T default_handler", table), table)
         self.assertIn("  adc_irq = default_handler +0x0", line)
 
 
 class StrayNumbers(unittest.TestCase):
     def test_a_short_number_is_looked_up_only_if_it_has_a_name(self):
-        self.assertEqual(listing(["14", "dead", "0000014", "00000014", "1004", "1030"]), [
+        self.assertEqual(listing(["14", "dead", "0000014", "00000014", "1004", "1030"], KERNEL), [
             "14",
             "dead",
             "0000014",
@@ -232,7 +217,7 @@ class StrayNumbers(unittest.TestCase):
 class LabelledAddresses(unittest.TestCase):
     def test_each_address_in_a_line_is_named_after_it(self):
         line = "RIP: 0x1004 RSP: 0x7000 from [<00001030>] RAX=0X1004"
-        self.assertEqual(listing([line]), [
+        self.assertEqual(listing([line], KERNEL), [
             line,
             "  0000000000001004  mm::oom(usize) +0x4",
             "  0000000000001030  sched::idle() +0x10 [end]",
@@ -241,11 +226,11 @@ class LabelledAddresses(unittest.TestCase):
 
     def test_other_words_add_nothing(self):
         line = "size 1004 at_0x1004 0x1004h 0x10000000000001004"
-        self.assertEqual(listing([line]), [line])
+        self.assertEqual(listing([line], KERNEL), [line])
 
     def test_an_added_line_has_both_readings_at_the_whole_width(self):
         self.assertEqual(
-            listing(["RIP: 0x1020"], width=12),
+            listing(["RIP: 0x1020"], KERNEL, width=12),
             ["RIP: 0x1020", "  0000000000001020  ...::idle() +0x0, or mm::oom(...) +0x20 [end]"],
         )
 
@@ -280,12 +265,12 @@ class ColourCodes(unittest.TestCase):
 
     def test_a_word_begins_where_a_colour_code_ends(self):
         for line in ["\x1b[m0x1004", "\x1b[01;31m\x1b[K00001004", "at\x1b[1m0x1004", "\x1b\x1b[1m0x1004"]:
-            self.assertEqual(listing([line]), [line, self.NAMED])
+            self.assertEqual(listing([line], KERNEL), [line, self.NAMED])
 
     def test_no_part_of_a_colour_code_is_an_address(self):
         log = ["\x1b[0x1004", "\x1b[0000100a", "\x1b[00001004;1m", "\x1b[1mm0x1004"]
-        self.assertEqual(listing(log), log)
+        self.assertEqual(listing(log, KERNEL), log)
 
     def test_a_colour_code_with_no_letter_is_ordinary_text(self):
         for line in ["\x1b[00001004", "\x1b[1;00001004;", "\x1b[00001004\0m", "\x1b[00001004\xe9"]:
-            self.assertEqual(listing([line]), [line, self.NAMED])
+            self.assertEqual(listing([line], KERNEL), [line, self.NAMED])

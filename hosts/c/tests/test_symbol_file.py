@@ -1,16 +1,20 @@
 """Checks which symbol files `ksym trace` warns of."""
-import os
-import pathlib
 import random
 import re
 import select
-import subprocess
-import tempfile
 import unittest
 
-from test_ksym import run, warning
+from harness import SYMBOL_FILE, real_table, run, start, trace_command
 
 START = "1000 20 T start\n"
+
+
+def trace(table, log=""):
+    return run(*trace_command(table), text=log)
+
+
+def warning(line):
+    return f"ksym: {SYMBOL_FILE}: line {line}: warning: not a whole line of `nm -S`, so names may be missing or wrong\n"
 
 
 def is_sound(line):
@@ -33,14 +37,6 @@ def drawn_line(draw):
 
 
 class Warnings(unittest.TestCase):
-    def setUp(self):
-        self.folder = pathlib.Path(self.enterContext(tempfile.TemporaryDirectory()))
-        self.table = self.folder / "kernel.sym"
-
-    def trace(self, table, log=""):
-        self.table.write_bytes(table.encode("latin-1"))
-        return run("trace", self.table, 60, text=log)
-
     def test_the_first_unsound_line_is_reported_and_the_file_is_still_used(self):
         for rest, shown in [
             ("1020 2? T kmain\n", "??"),
@@ -48,27 +44,24 @@ class Warnings(unittest.TestCase):
             ("1080 20 T memc", "memc +0x4"),
             ("1020 2? T kmain\n1080\t20 T memcpy\n", "memcpy +0x4"),
         ]:
-            self.assertEqual(self.trace(START + rest, "0x1084"), (0, f"0000000000001084  {shown}\n", warning(self.table, 2)))
+            self.assertEqual(trace(START + rest, "0x1084"), (0, f"0000000000001084  {shown}\n", warning(2)))
 
     def test_the_warning_comes_before_the_log_is_read(self):
-        self.table.write_text(START + "1020 2? T kmain\n")
-        command = [os.environ["KSYM"], "trace", self.table, "60"]
-        with subprocess.Popen(command, stdin=subprocess.PIPE, stderr=subprocess.PIPE, text=True) as ksym:
+        with start(*trace_command(START + "1020 2? T kmain\n")) as ksym:
             self.assertTrue(select.select([ksym.stderr], [], [], 10)[0], "nothing came out")
-            self.assertEqual(ksym.stderr.readline(), warning(self.table, 2))
+            self.assertEqual(ksym.stderr.readline().decode(), warning(2))
 
     def test_a_file_with_no_functions_is_warned_of_and_still_refused(self):
-        refusal = f"ksym: {self.table}: no functions with sizes, as `nm -S` lists them\n"
-        self.assertEqual(self.trace("1000 2? T start\n"), (1, "", warning(self.table, 1) + refusal))
+        refusal = f"ksym: {SYMBOL_FILE}: no functions with sizes, as `nm -S` lists them\n"
+        self.assertEqual(trace("1000 2? T start\n"), (1, "", warning(1) + refusal))
 
     def test_a_sound_file_gives_no_warning(self):
         table = "1000 20 T start\r\n\n    U puts\n2000 B __bss_start\n3000 8 D ticks\n4000 8 t max<a, b>\n"
-        self.assertEqual(self.trace(table), (0, "", ""))
+        self.assertEqual(trace(table), (0, "", ""))
 
     def test_what_nm_prints_gives_no_warning(self):
         source = '#include <stdio.h>\nint ticks = 1, a; int main(void) { puts("up"); }'
-        subprocess.run(["cc", "-xc", "-", "-o", self.folder / "kernel"], input=source, text=True, check=True)
-        self.assertEqual(self.trace(subprocess.check_output(["nm", "-S", self.folder / "kernel"], text=True)), (0, "", ""))
+        self.assertEqual(trace(real_table(source)), (0, "", ""))
 
     def test_any_file_is_warned_of_at_the_first_line_that_the_model_refuses(self):
         draw = random.Random(8)
@@ -77,11 +70,11 @@ class Warnings(unittest.TestCase):
             while is_sound(lines[-1]):
                 lines.append(drawn_line(draw))
             table = "".join(lines) + drawn_line(draw)
-            self.assertEqual(self.trace(table), (0, "", warning(self.table, len(lines))), table)
+            self.assertEqual(trace(table), (0, "", warning(len(lines))), table)
 
     def test_a_file_that_is_cut_is_warned_of_unless_that_is_between_lines(self):
         rest = "1020 20 T kmain\r\n  U puts\n\r\n"
         for size in range(len(rest) + 1):
             table = START + rest[:size]
-            expected = "" if table.endswith("\n") else warning(self.table, table.count("\n") + 1)
-            self.assertEqual(self.trace(table), (0, "", expected), table)
+            expected = "" if table.endswith("\n") else warning(table.count("\n") + 1)
+            self.assertEqual(trace(table), (0, "", expected), table)
