@@ -1,4 +1,4 @@
-// Tries what README.md says of running out of memory. test_ksym.py runs each case, by its name.
+// Tries what README.md says of running out of memory. test_library.py runs each case, by its name.
 #include <assert.h>
 #include <stdio.h>
 #include <stdlib.h>

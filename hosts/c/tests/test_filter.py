@@ -1,5 +1,4 @@
 """Checks `ksym filter`. The rules for finding symbols are the library's, and src/filter.tests has their cases."""
-import os
 import random
 import re
 import unittest
@@ -47,16 +46,6 @@ class Filtering(unittest.TestCase):
         text = "".join(draw.choices(pieces, k=200_000))
         self.assertTrue(output("filter", 18, text=text) == model(text, keep=False))
         self.assertTrue(output("filter", "--keep", 18, text=text) == model(text, keep=True))
-
-    def test_bad_usage(self):
-        for args in [(), (2,), (-1,), ("9x",), (2**32,), ("--keep",), ("--keep", 2), (60, "--keep"), ("-k", 60), (9, 9)]:
-            self.assertEqual(run("filter", *args, text="_K1fFE\n")[:2], (2, ""))
-
-    def test_a_closed_pipe_is_a_failed_write(self):
-        reader, writer = os.pipe()
-        os.close(reader)
-        with open(writer, "wb") as closed:
-            self.assertEqual(run("filter", 60, text="_K1fFE", stdout=closed), (1, "", "ksym: standard output: Broken pipe\n"))
 
     def test_a_symbol_is_replaced_however_long_its_signature_is(self):
         self.assertEqual(output("filter", 30, text=f"<{bomb(100_000)}>"), "<f(P<P<P<...>, ...>, P<...>>)>")

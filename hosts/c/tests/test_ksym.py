@@ -1,71 +1,10 @@
-"""Checks ksym's commands, README.md's examples and the library's use of memory."""
+"""Checks `ksym trace`."""
 import re
-import select
-import signal
-import subprocess
 import unittest
 
-from harness import FOLDER, TOP
-from harness import build_with_library, listing, output, real_table, run, run_program, start, trace_command
-from hostile import COUNT, HUGE, array_bomb, bomb, numeral
+from harness import FOLDER, listing, output, real_table, run, trace_command
+from hostile import HUGE, bomb
 from test_symbol_file import warning
-
-
-class Coding(unittest.TestCase):
-    def test_both_ways(self):
-        symbols = "_K5kmainFE\n_K4swap3Vec1TG_dLCE\n"
-        self.assertEqual(output("encode", text="kmain()\r\nswap(Vec<T>,Vec<T>)"), symbols)
-        self.assertEqual(output("decode", 20, text=symbols), "kmain()\nswap(Vec<T>, Vec<T>)\n")
-
-    def test_plain_names_go_through_among_signatures(self):
-        names, symbols = "_start\nswap(Vec<T>, Vec<T>)\nmemcpy\n", "_start\n_K4swap3Vec1TG_dLCE\nmemcpy\n"
-        self.assertEqual(output("encode", text=names), symbols)
-        self.assertEqual(output("decode", 100, text=symbols), names)
-
-    def test_a_plain_name_may_have_a_suffix_that_is_outside_the_limit(self):
-        self.assertEqual(output("decode", 6, text="memcpy.part.0"), "memcpy [clone .part.0]\n")
-        self.assertEqual(run("decode", 5, text="memcpy.part.0")[:2], (1, ""))
-
-    def test_a_refused_name_stops_the_run(self):
-        for name in ["mut", "mm::init", "16", "_K1fF", "memcpy.", "memcpy..cold", ".cold", ""]:
-            for command in [("encode",), ("decode", 100)]:
-                self.assertEqual(run(*command, text=f"_start\n{name}\nmemcpy\n")[:2], (1, "_start\n"))
-
-    def test_a_bad_line_stops_the_run(self):
-        self.assertEqual(
-            run("encode", text="f()\ng(\xff)\nh()\n"),
-            (1, "_K1fFE\n", "ksym: line 2: not a function's signature, at byte 2\n"),
-        )
-
-    def test_each_refusal_is_explained(self):
-        for symbol, why in [
-            ("mem-cpy", "not a packed symbol"),
-            ("_K1f\xff", "damaged symbol, at byte 4"),
-            ("_K1fbCE", "reference to a part that isn't complete, at byte 4"),
-            ("_K5kmainFE", "the signature is longer than the limit"),
-        ]:
-            self.assertEqual(run("decode", 6, text=symbol), (1, "", f"ksym: line 1: {why}\n"))
-
-    def test_bad_usage(self):
-        for args in [(), ("decode",), ("decode", -1), ("decode", "9x"), ("decode", 2**32), ("trace", "x", 2)]:
-            self.assertEqual(run(*args)[:2], (2, ""))
-
-    def test_a_bomb_is_refused_without_being_expanded(self):
-        self.assertEqual(output("decode", 99, text=bomb(2)), "f(P<P<T, T>, P<T, T>>)\n")
-        self.assertEqual(
-            run("decode", 2**32 - 1, text=bomb(100_000)),
-            (1, "", "ksym: line 1: the signature is longer than the limit\n"),
-        )
-
-    def test_a_huge_plain_name_is_restored(self):
-        name = "f" * COUNT
-        self.assertTrue(output("encode", text=" " * COUNT + name + "\t" * COUNT) == name + "\n")
-        self.assertTrue(output("decode", COUNT, text=name) == name + "\n")
-
-    def test_huge_signatures_are_restored(self):
-        for signature in HUGE:
-            symbol = output("encode", text=signature)
-            self.assertTrue(output("decode", len(signature), text=symbol) == signature + "\n")
 
 
 class Tracing(unittest.TestCase):
@@ -239,83 +178,3 @@ class Tracing(unittest.TestCase):
             self.assertEqual(run("decode", 20, text=f"_K1fFE{rest}")[:2], (1, ""))
         self.assertEqual(self.shown("_K1fF.cold", 20), "_K1fF.cold (damaged symbol, at byte 5)")
         self.assertEqual(self.shown("memcpy.cold", 20), "memcpy [clone .cold]")
-
-
-class LiveInput(unittest.TestCase):
-    """A kernel that has crashed just hangs, so its log stays open until someone kills the pipeline."""
-
-    # Each way that a line can come out, as the command, its input and its output.
-    TRACE = ["trace", TOP / "demo/kernel.sym", "60"]
-    LINES = [
-        (["encode"], b"f()\n", b"_K1fFE\n"),
-        (["decode", "9"], b"_K1fFE\n", b"f()\n"),
-        (["filter", "9"], b"in _K1fFE\r\n", b"in f()\r\n"),
-        (TRACE, b"PANIC\n", b"PANIC\n"),
-        (TRACE, b"ffffffff80100040\n", b"ffffffff80100040  kmain(&BootInfo) +0x0, or isr_common +0x40 [end]\n"),
-        (TRACE, b"RIP: ffffffff80100012\n", b"RIP: ffffffff80100012\n  ffffffff80100012  isr_common +0x12\n"),
-    ]
-
-    def test_each_line_comes_out_before_the_input_ends(self):
-        for args, line, shown in self.LINES:
-            with self.subTest(line), start(*args) as ksym:
-                ksym.stdin.write(line)
-                for expected in shown.splitlines(keepends=True):
-                    self.assertTrue(select.select([ksym.stdout], [], [], 10)[0], "nothing came out")
-                    self.assertEqual(ksym.stdout.readline(), expected)
-
-    def test_a_full_disk_is_reported_before_the_input_ends(self):
-        for args, line, _ in self.LINES:
-            with self.subTest(line), open("/dev/full", "wb") as full, start(*args, stdout=full) as ksym:
-                ksym.stdin.write(line)
-                self.assertEqual(ksym.wait(10), 1)
-                self.assertEqual(ksym.stderr.read(), b"ksym: standard output: No space left on device\n")
-
-
-def readme_code(language):
-    """Returns all of README.md's blocks in that language, as one."""
-    return "".join(rest.split("```")[0] for rest in (TOP / "README.md").read_text().split(f"```{language}\n")[1:])
-
-
-class Readme(unittest.TestCase):
-    def test_the_session_is_as_shown(self):
-        for example in readme_code("console").split("$ ")[1:]:
-            command, shown = example.split("\n", 1)
-            command = command.replace("out/ksym", '"$KSYM"')
-            self.assertEqual(subprocess.check_output(command, shell=True, cwd=TOP, text=True), shown)
-
-    def test_the_c_example_prints_what_its_comment_says(self):
-        source = readme_code("c")
-        comment = source.split("// ")[1].splitlines(keepends=True)[0]
-        build_with_library(source)
-        self.assertEqual(run_program(), (0, comment, ""))
-
-    def test_assembly_gets_a_name_just_if_it_is_given_a_size_as_shown(self):
-        sized = readme_code("asm")
-        for source, shown in [(sized, "isr_common +0x1"), (sized.split(".size")[0], "??")]:
-            table = real_table(source + "\n", "-c", suffix=".s") + "1000 10 T other\n"
-            self.assertEqual(listing(["0x1"], table, 20), [f"0000000000000001  {shown}"])
-
-    def test_running_out_of_memory_aborts_unless_it_is_inside_try(self):
-        build_with_library((TOP / "hosts/c/tests/out_of_memory.c").read_text())
-        for args, status, out in [
-            (["starved"], 0, "carried on\n"),
-            (["capped", bomb(24)], 0, "carried on\n"),
-            (["unguarded"], -signal.SIGABRT, ""),
-        ]:
-            done = run_program(*args)
-            self.assertEqual(done[:2], (status, out), done)
-
-    def test_the_filter_stops_at_its_limit_without_building_the_rest(self):
-        build_with_library((TOP / "hosts/c/tests/out_of_memory.c").read_text())
-        scopes = "_K20000" + "m" * 20_000 + "_aN" + "aN" * 9_999  # These come to a little over 200 MB.
-        for name, text, width in [
-            ("many symbols", " ".join([bomb(40)] * 400), 100_000),
-            ("a whole signature", bomb(28), 2**32 - 1),
-            ("many levels", bomb(40), 2**32 - 1),
-            ("a part of a level", array_bomb(29).removesuffix("CE") + f"_{numeral(30)}LCE", 2**32 - 1),
-            ("all the scopes", scopes + "1fNaCE", 10_001 * 20_002 + 4),
-            ("the inner scopes", scopes + "1fNaCE", 100_000_000),
-        ]:
-            with self.subTest(name):
-                done = run_program("limited", text, str(width))
-                self.assertEqual(done[:2], (0, "carried on\n"), done)
