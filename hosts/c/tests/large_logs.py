@@ -4,7 +4,7 @@ import time
 import unittest
 
 from harness import listing, output
-from test_listing import Function, symbol_file
+from listing_model import Function, symbol_file
 
 
 class LargeLogs(unittest.TestCase):

@@ -1,76 +1,11 @@
-"""Checks which lines and addresses of a crash log `ksym trace` names, and for which functions."""
-import collections
+"""Checks which lines and words of a log `ksym trace` looks up, and how it shows a function's name."""
 import random
 import re
 import unittest
 
-from harness import listing, real_table, run_program
-
-KERNEL = """\
-1000 20 T _K2mm3oomN5usizeCE
-1020 10 T _K5sched4idleNFE
-1040 8 t _K5kmainFE.cold
-ffffffffffffff00 100 T top
-"""
-
-# The addresses at the bottom, in the middle and at the top of memory.
-PLACES = [(middle + step) % 2**64 for middle in [0, 2**63] for step in range(-24, 24)]
-
-Function = collections.namedtuple("Function", "start size name")
-
-
-def symbol_file(functions):
-    return "".join(f"{start:x} {size:x} T {name}\n" for start, size, name in functions)
-
-
-def drawn_tables():
-    """Yields functions in no order, which nest, overlap, touch, tie, share places and names, and run past the top of memory."""
-    draw = random.Random(1)
-    for _ in range(200):
-        starts = [draw.choice(PLACES) for _ in range(draw.choice([1, 2, 3, 10, 40]))]
-        sizes = [1, 2, 3, 4, 8, 13] * 8 + [2**63, 2**64 - 1]
-        functions = [Function(start, draw.choice(sizes), f"f{i}") for i, start in enumerate(starts)]
-        for start, size, name in draw.choices(functions, k=draw.randrange(4)):
-            functions += [Function(start, size, draw.choice([name, "f0", *"abcde"])) for _ in range(draw.randrange(8))]
-        yield draw.sample(functions, len(functions))
-
-
-def names_at(functions, start, size):
-    names = list(dict.fromkeys(f.name for f in functions if (f.start, f.size) == (start, size)))
-    return " = ".join(names[:3]) + (f" [and {len(names) - 3} more]" if names[3:] else "")
-
-
-def named(functions, address):
-    """A slow model of the names for an address. Python's sums don't wrap, and min takes the first of a tie."""
-    holding = [f for f in functions if f.start <= address < f.start + f.size]
-    ending = [f for f in functions if f.start + f.size == address]
-    chosen = [(min(found, key=lambda f: f.size), end) for found, end in [(holding, ""), (ending, " [end]")] if found]
-    return ", or ".join(f"{names_at(functions, f.start, f.size)} +{address - f.start:#x}{end}" for f, end in chosen)
-
-
-def looked_up(functions, address):
-    return f"{address:016x}  {named(functions, address) or '??'}"
-
-
-def number(word):
-    """Returns the word's value, if it's a hexadecimal number of 64 bits."""
-    if re.fullmatch("(0[xX])?[0-9a-fA-F]+", word) and int(word, 16) < 2**64:
-        return int(word, 16)
-
-
-def is_full(word):
-    return word.startswith(("0x", "0X")) or len(word) >= 8
-
-
-def model(functions, line):
-    """Returns the lines that a line of the log should give."""
-    word = line.strip(" \t")
-    address = number(word)
-    if address is not None and (is_full(word) or named(functions, address)):
-        return [looked_up(functions, address)]
-    words = re.findall("[0-9A-Za-z_]+", re.sub(r"\x1b\[[0-9;]*[A-Za-z]", " ", line))
-    addresses = [number(word) for word in words if is_full(word)]
-    return [line] + [f"  {looked_up(functions, at)}" for at in addresses if at is not None and named(functions, at)]
+from harness import listing, output, real_table, run, trace_command
+from hostile import HUGE, bomb
+from listing_model import KERNEL, PLACES, Function, drawn_tables, model, symbol_file
 
 
 def drawn_word(draw):
@@ -81,114 +16,10 @@ def drawn_word(draw):
     return before + draw.choice([digits] * 15 + [""]) + draw.choice([""] * 15 + ["h", "_", "x"])
 
 
-class LastCalls(unittest.TestCase):
-    def test_both_readings_are_shown_and_each_gets_the_whole_width(self):
-        self.assertEqual(listing(["0x1020"], KERNEL), ["0000000000001020  sched::idle() +0x0, or mm::oom(usize) +0x20 [end]"])
-        self.assertEqual(
-            listing(["0x1020"], KERNEL, width=12),
-            ["0000000000001020  ...::idle() +0x0, or mm::oom(...) +0x20 [end]"],
-        )
-
-    def test_a_function_ends_at_one_address_without_wrapping_around(self):
-        self.assertEqual(listing(["0x1030", "0x1031", "0x1048", "0x0"], KERNEL), [
-            "0000000000001030  sched::idle() +0x10 [end]",
-            "0000000000001031  ??",
-            "0000000000001048  kmain() [clone .cold] +0x8 [end]",
-            "0000000000000000  ??",
-        ])
-
-    def test_the_smallest_that_ends_there_is_shown(self):
-        self.assertEqual(
-            listing(["0x1020"], KERNEL + "1018 8 t tail\n1018 8 t alias\n"),
-            ["0000000000001020  sched::idle() +0x0, or tail = alias +0x8 [end]"],
-        )
-
-    def test_each_name_has_its_own_note(self):
-        self.assertEqual(
-            listing(["0x1010"], "1000 10 T _K1fF\n1010 10 T _K1gFE.cold\n"),
-            ["0000000000001010  g() [clone .cold] +0x0, or _K1fF (damaged symbol, at byte 5) +0x10 [end]"],
-        )
-
-    def test_a_real_return_address_names_the_function_that_called_panic(self):
-        source = r"""
-            #include <stdio.h>
-            #include <stdlib.h>
-            _Noreturn void panic(void) { printf("%p", __builtin_return_address(0)); exit(0); }
-            void _K2mm3oomN5usizeCE(size_t size) { panic(); }
-            void _K5sched4idleNFE(void) {}
-            int main(int count, char **args) { _K2mm3oomN5usizeCE(count); }
-        """
-        for level in ["-O0", "-Os", "-O2"]:
-            with self.subTest(level):
-                table = real_table(source, level, "-fno-inline", "-no-pie")
-                status, address, _ = run_program()
-                self.assertEqual(status, 0)
-                [line] = listing([address], table)
-                self.assertIn(" mm::oom(usize) ", line)
-
-    def test_every_address_is_listed_as_the_model_lists_it(self):
-        for functions in drawn_tables():
-            self.assertEqual(
-                listing(map(hex, PLACES), symbol_file(functions)),
-                [looked_up(functions, address) for address in PLACES],
-                functions,
-            )
-
-    def test_no_name_is_false_or_hidden_and_no_reading_is_missed(self):
-        for functions in drawn_tables():
-            by_place = collections.defaultdict(set)
-            for start, size, name in functions:
-                by_place[start, size].add(name)
-            for address, line in zip(PLACES, listing(map(hex, PLACES), symbol_file(functions)), strict=True):
-                shown = set()
-                for names, more, offset, end in re.findall(r"(\w+(?: = \w+)*)(?: \[and (\d+) more])? \+(\w+)( \[end])?", line):
-                    names, offset = set(names.split(" = ")), int(offset, 16)
-                    self.assertTrue(any(
-                        start + offset == address and (offset == size if end else offset < size)
-                        and names <= there and len(names) + int(more or 0) == len(there)
-                        for (start, size), there in by_place.items()
-                    ), (line, functions))
-                    shown.add(bool(end))
-                possible = {address - start == size for start, size, _ in functions if 0 <= address - start <= size}
-                self.assertEqual(shown, possible, (line, functions))
-
-
-class Twins(unittest.TestCase):
-    TABLE = (
-        "1000 20 T get_disk_flags\n1000 20 T _K3nic5flagsNFE\n"
-        "1020 10 W adc_irq\n1020 10 W adc_irq\n1020 10 T default_handler\n1020 10 W timer_irq\n1020 10 W uart_irq\n"
-    )
-
-    def test_three_names_are_shown_at_most_and_the_rest_are_counted(self):
-        handlers = "adc_irq = default_handler = timer_irq [and 1 more]"
-        self.assertEqual(listing(["0x1004", "0x1020", "0x1024"], self.TABLE), [
-            "0000000000001004  get_disk_flags = nic::flags() +0x4",
-            f"0000000000001020  {handlers} +0x0, or get_disk_flags = nic::flags() +0x20 [end]",
-            f"0000000000001024  {handlers} +0x4",
-        ])
-
-    def test_each_name_gets_the_whole_width_and_its_own_note(self):
-        self.assertEqual(listing(["0x1004"], self.TABLE, 12), ["0000000000001004  get_disk_... = nic::flags() +0x4"])
-        self.assertEqual(
-            listing(["0x1004"], "1000 10 T _K1fF\n1000 10 t _K1gFE.cold\n1000 10 T _K1gFE\n"),
-            ["0000000000001004  _K1fF (damaged symbol, at byte 5) = g() [clone .cold] = g() +0x4"],
-        )
-
-    def test_names_that_are_cut_to_the_same_text_are_still_two(self):
-        self.assertEqual(listing(["0x1004"], self.TABLE, 3), ["0000000000001004  ... = ... +0x4"])
-
-    def test_another_size_or_data_is_no_twin(self):
-        self.assertEqual(listing(["0x1004"], self.TABLE + "1000 8 t entry\n1000 8 D table\n"), ["0000000000001004  entry +0x4"])
-
-    def test_real_aliases_are_all_shown(self):
-        source = """
-            void default_handler(void) {}
-            void adc_irq(void) __attribute__((weak, alias("default_handler")));
-            int main(void) {}
-        """
-        table = real_table(source)
-        [line] = listing(re.findall(r"(\w+) \w+ T default_handler", table), table)
-        self.assertIn("  adc_irq = default_handler +0x0", line)
+def shown(symbol, width):
+    """Returns what a listing shows for a function of that name. Both are in UTF-8."""
+    [line] = listing(["1000"], f"1000 10 T {symbol}\n".encode().decode("latin-1"), width)
+    return line.encode("latin-1").decode(errors="replace").removeprefix("0000000000001000  ").removesuffix(" +0x0")
 
 
 class StrayNumbers(unittest.TestCase):
@@ -274,3 +105,109 @@ class ColourCodes(unittest.TestCase):
     def test_a_colour_code_with_no_letter_is_ordinary_text(self):
         for line in ["\x1b[00001004", "\x1b[1;00001004;", "\x1b[00001004\0m", "\x1b[00001004\xe9"]:
             self.assertEqual(listing([line], KERNEL), [line, self.NAMED])
+
+
+class Names(unittest.TestCase):
+    def test_foreign_and_damaged_names_are_still_shown(self):
+        self.assertEqual(shown("interrupt_entry", 15), "interrupt_entry")
+        self.assertEqual(shown("interrupt_entry", 14), "interrupt_e...")
+        self.assertEqual(shown("_K1fF", 20), "_K1fF (damaged symbol, at byte 5)")
+        self.assertEqual(shown("_K1fF", 3), "... (damaged symbol, at byte 5)")
+
+    def test_a_plain_name_is_never_called_damaged(self):
+        for name in ["_KERNEL_END", "_Kernel", "_Kernel_start", "_K"]:
+            self.assertEqual(shown(name, 60), name)
+            self.assertEqual(shown(f"{name}.cold", 60), f"{name} [clone .cold]")
+
+    def test_a_name_that_is_neither_plain_nor_packed_is_shown_whole_with_any_damage(self):
+        for name in ["sys$open.cold", "const.cold", "2nd_stage.cold", "memcpy..cold", ".cold"]:
+            self.assertEqual(shown(name, 60), name)
+        self.assertEqual(shown("sys$open.cold", 12), "sys$open....")
+        self.assertEqual(shown("_K5kmainF", 60), "_K5kmainF (damaged symbol, at byte 9)")
+        self.assertEqual(shown("_KERNEL$END", 60), "_KERNEL$END (damaged symbol, at byte 2)")
+        self.assertEqual(shown("_KernelE", 60), "_KernelE (reference to a part that isn't complete, at byte 2)")
+
+    def test_a_foreign_name_is_cut_between_characters(self):
+        self.assertEqual(shown("größe_ändern", 6), "gr...")
+
+    def test_a_foreign_name_keeps_all_the_whole_characters_that_fit(self):
+        for name in ["aé中𝛼z" * 2, "𝛼中éa" * 2]:
+            lines = [name[:size] + "..." for size in range(len(name))] + [name]
+            for width in range(3, len(name.encode()) + 1):
+                with self.subTest(name=name, width=width):
+                    self.assertEqual(shown(name, width), [line for line in lines if len(line.encode()) <= width][-1])
+
+    def test_a_bomb_is_folded(self):
+        self.assertEqual(shown(bomb(100_000), 30), "f(P<P<P<...>, ...>, P<...>>)")
+        self.assertLessEqual(len(shown(bomb(100_000), 1_000_000)), 1_000_000)
+
+    def test_huge_signatures_are_folded(self):
+        for signature in HUGE:
+            symbol = output("encode", text=signature).strip()
+            for width in [40, len(signature) - 1]:
+                line = shown(symbol, width)
+                self.assertTrue(len(line) <= width and "..." in line)
+
+    def test_symbols_survive_a_real_linker(self):
+        signatures = ["mm::alloc(usize) -> *mut u8", "mm::alloc(u32) -> *mut u8", "_x::0<[T; 4]>(&[T; 4])"]
+        symbols = output("encode", text="\n".join(signatures)).split()
+        source = "".join(f"int {symbol}(void) {{ return {i}; }}\n" for i, symbol in enumerate(symbols))
+        table = real_table(source + "int main(void) {}")
+
+        starts = {line.split()[-1]: line.split()[0] for line in table.splitlines()}
+        names = dict(zip(symbols, signatures))
+        ends = {
+            f"{int(start, 16) + int(size, 16):016x}": f", or {names.get(name, name)} +{int(size, 16):#x} [end]"
+            for start, size, name in re.findall(r"(\w+) (\w+) [Tt] (\w+)", table)
+        }
+        self.assertEqual(
+            listing([starts[symbol] for symbol in symbols], table, 80),
+            [f"{starts[symbol]}  {names[symbol]} +0x0" + ends.get(starts[symbol], "") for symbol in symbols],
+        )
+
+
+class Clones(unittest.TestCase):
+    def test_a_cold_path_is_named_for_its_function(self):
+        self.assertEqual(shown("_K5kmainFE.cold", 20), "kmain() [clone .cold]")
+
+    def test_any_clone_is_shown_as_its_function_and_then_its_suffix(self):
+        words = [".cold", ".isra", ".lto_priv", ".__uniq", ".0", ".8812345", ".E"]
+        for suffix in words + [first + second for first in words for second in words]:
+            symbol = "_K4swap3Vec1TG_dLCE" + suffix
+            self.assertEqual(shown(symbol, 18), f"swap(Vec<T>, ...) [clone {suffix}]")
+            self.assertEqual(output("decode", 20, text=symbol), f"swap(Vec<T>, Vec<T>) [clone {suffix}]\n")
+
+    def test_a_plain_name_is_fitted_without_its_suffix_which_always_follows(self):
+        self.assertEqual(listing(["0x1004"], "1000 20 t memcpy.part.0\n"), ["0000000000001004  memcpy [clone .part.0] +0x4"])
+        self.assertEqual(shown("memcpy.part.0", 12), "memcpy [clone .part.0]")
+        for width, name in [(60, "handle_page_fault"), (20, "handle_page_fault"), (16, "handle_page_f...")]:
+            self.assertEqual(shown("handle_page_fault.cold", width), f"{name} [clone .cold]")
+
+    def test_a_suffix_hides_no_damage(self):
+        for rest in [".", "...", "..cold", ".cold.", ".cold x", ".\x1b", "cold", "cold.0"]:
+            self.assertEqual(shown(f"_K1fFE{rest}", 20), f"_K1fFE{rest} (damaged symbol, at byte 5)")
+            self.assertEqual(run("decode", 20, text=f"_K1fFE{rest}")[:2], (1, ""))
+        self.assertEqual(shown("_K1fF.cold", 20), "_K1fF.cold (damaged symbol, at byte 5)")
+        self.assertEqual(shown("memcpy.cold", 20), "memcpy [clone .cold]")
+
+    def test_all_the_code_that_an_optimizer_makes_of_a_function_is_named_for_it(self):
+        signatures = ["mm::unmap(*mut Page, usize)", "mm::check(*Page, usize) -> u32"]
+        unmap, check = output("encode", text="\n".join(signatures)).split()
+        source = f"""
+            #include <stdlib.h>
+            volatile int state;
+            static int {check}(int *page, int count) {{ return *page * state + count; }}
+            int {unmap}(int *page) {{
+              if (state) {{ state = 2; abort(); }}
+              return {check}(page, 7) + 1;
+            }}
+            int main(int count, char **args) {{ return {unmap}(&count); }}
+        """
+        for flags in ["-O0", "-O2", "-O3", "-Os", "-O2 -flto", "-O2 -fPIC"]:
+            table = real_table(source, *flags.split(), "-fno-inline")
+            for symbol, signature in zip([unmap, check], signatures):
+                starts = [line.split()[0] for line in table.splitlines() if symbol in line]
+                self.assertTrue(starts)
+                for address in starts:
+                    with self.subTest(flags=flags, address=address):
+                        self.assertIn(f"  {signature} ", output(*trace_command(table, 80), text=address))

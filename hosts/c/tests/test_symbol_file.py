@@ -1,10 +1,10 @@
-"""Checks which symbol files `ksym trace` warns of."""
+"""Checks which lines of a symbol file `ksym trace` uses, and which it warns of."""
 import random
 import re
 import select
 import unittest
 
-from harness import SYMBOL_FILE, real_table, run, start, trace_command
+from harness import FOLDER, SYMBOL_FILE, real_table, run, start, trace_command
 
 START = "1000 20 T start\n"
 
@@ -34,6 +34,37 @@ def drawn_line(draw):
     gaps = [" "] * 30 + ["   "] * 5 + ["\t", ""]
     text = draw.choice(["", draw.choice(gaps)]) + "".join(field + draw.choice(gaps) for field in fields[:-1]) + fields[-1]
     return draw.choice([text] * 9 + [text[:draw.randrange(len(text) + 1)]]) + draw.choice(["\n", "\r\n"])
+
+
+class Reading(unittest.TestCase):
+    def test_a_useless_symbol_file_is_reported(self):
+        self.assertEqual(run("trace", FOLDER / "missing.sym", 20)[:2], (1, ""))
+        self.assertEqual(run(*trace_command("0000000000001000 T no_size\n"))[:2], (1, ""))
+
+    def test_a_size_of_zero_is_no_size(self):
+        self.assertEqual(run(*trace_command("0000000000001000 0000000000000000 T isr\n"))[:2], (1, ""))
+
+    def test_a_symbol_file_is_accepted_just_if_it_can_name_an_address(self):
+        for size in ["", "0 ", "0000000000000000 ", "1 ", "0000000000000010 "]:
+            for kind in "TtWwAaBbDdRrVU":
+                is_function = kind in "TtWw" and "1" in size
+                with self.subTest(size=size, kind=kind):
+                    self.assertEqual(
+                        run(*trace_command(f"1000 {size}{kind} isr\n", 20), text="1000")[:2],
+                        (0, "0000000000001000  isr +0x0\n") if is_function else (1, ""),
+                    )
+
+    def test_a_symbol_file_that_cannot_be_read_is_reported(self):
+        self.assertEqual(run("trace", FOLDER, 20), (1, "", f"ksym: {FOLDER}: Is a directory\n"))
+
+    def test_a_line_of_the_symbol_file_may_end_anywhere(self):
+        line = "0x2000 10 T _K1gFE"
+        for size in range(len("0x2000 10 T ")):
+            table = f"\n\0\n\xff\n1000 10 T _K1fFE\n{line[:size]}"
+            self.assertEqual(
+                run(*trace_command(table, 20), text="1000\n0x2000\n\n0x\n1000\0\n"),
+                (0, "0000000000001000  f() +0x0\n0000000000002000  ??\n\n0x\n1000\0\n", warning(2)),
+            )
 
 
 class Warnings(unittest.TestCase):
