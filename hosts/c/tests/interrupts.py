@@ -1,4 +1,4 @@
-"""Sends signals to `ksym trace` and `ksym filter`, through Linux's pipes and /proc. test/interrupts.sh runs this."""
+"""Sends signals to ksym, through Linux's pipes and /proc. test/interrupts.sh runs this."""
 import fcntl
 import itertools
 import os
@@ -61,6 +61,17 @@ class Interrupts(unittest.TestCase):
             with self.subTest(number=number, log=log):
                 ksym = self.start(args)
                 self.give(ksym, log)
+                ksym.send_signal(number)
+                self.assertEqual(self.ending(ksym), (-number, shown, b""))
+
+    def test_encode_and_decode_are_ended_without_answering_an_unfinished_line(self):
+        for number, (args, text, shown) in itertools.product(SIGNALS, [
+            (["encode"], b"f()\nf()", b"_K1fFE\n"),
+            (["decode", "60"], b"_K1fFE\n_K1fFE", b"f()\n"),
+        ]):
+            with self.subTest(number=number, args=args):
+                ksym = self.start(args)
+                self.give(ksym, text)
                 ksym.send_signal(number)
                 self.assertEqual(self.ending(ksym), (-number, shown, b""))
 

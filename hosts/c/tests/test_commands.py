@@ -1,9 +1,23 @@
 """Checks what the four commands have in common: their arguments, their input and their output."""
 import os
 import select
+import signal
 import unittest
 
-from harness import TOP, run, start
+from harness import FOLDER, TOP, output, run, start, trace_command
+
+TABLE = "1000 20 T _K5kmainFE\n"
+
+
+def four_commands():
+    return [["encode"], ["decode", 60], trace_command(TABLE), ["filter", 60]]
+
+
+def closed_pipe():
+    """Returns the writing end of a pipe whose reader has closed it."""
+    reader, writer = os.pipe()
+    os.close(reader)
+    return open(writer, "wb")
 
 
 class Usage(unittest.TestCase):
@@ -17,10 +31,29 @@ class Usage(unittest.TestCase):
 
 
 class Streams(unittest.TestCase):
+    def test_empty_input_gives_nothing(self):
+        for args in four_commands():
+            self.assertEqual(run(*args), (0, "", ""), args)
+
+    def test_input_that_cannot_be_read_is_reported(self):
+        folder = os.open(FOLDER, os.O_RDONLY)
+        self.addCleanup(os.close, folder)
+        for args in four_commands():
+            self.assertEqual(run(*args, stdin=folder), (1, "", "ksym: standard input: Is a directory\n"), args)
+
+    def test_trace_drops_one_cr_from_the_end_of_a_line_and_adds_a_missing_lf(self):
+        self.assertEqual(
+            output(*trace_command(TABLE), text="boot\r\n0x1004\r\na\rb\r\r\nlast\r"),
+            "boot\n0000000000001004  kmain() +0x4\na\rb\r\nlast\n",
+        )
+
+    def test_a_closed_pipe_ends_any_command_but_the_filter_by_its_signal(self):
+        for args in [["encode"], ["decode", 60], trace_command(TABLE)]:
+            with closed_pipe() as closed:
+                self.assertEqual(run(*args, text="boot\n", stdout=closed), (-signal.SIGPIPE, "", ""), args)
+
     def test_a_closed_pipe_is_a_failed_write_to_the_filter(self):
-        reader, writer = os.pipe()
-        os.close(reader)
-        with open(writer, "wb") as closed:
+        with closed_pipe() as closed:
             self.assertEqual(run("filter", 60, text="_K1fFE", stdout=closed), (1, "", "ksym: standard output: Broken pipe\n"))
 
 

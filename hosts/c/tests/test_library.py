@@ -6,6 +6,20 @@ from harness import TOP, build_with_library, run_program
 from hostile import array_bomb, bomb, numeral
 
 
+class Refusals(unittest.TestCase):
+    @classmethod
+    def setUpClass(cls):
+        build_with_library((TOP / "hosts/c/tests/refusals.c").read_text())
+
+    def test_a_narrow_width_is_reported_before_any_damage(self):
+        for call in ["fit", "fit_packed"]:
+            self.assertEqual(run_program(call, "_K1fbCE", "2"), (0, "too_narrow: the width is less than 3\n", ""))
+
+    def test_a_clone_suffix_is_damage_to_decoding_and_fitting(self):
+        for call in ["decode", "fit", "fit_packed"]:
+            self.assertEqual(run_program(call, "_K5kmainFE.cold", "60"), (0, "bad_symbol: damaged symbol, at byte 9\n", ""))
+
+
 class Memory(unittest.TestCase):
     def test_running_out_of_memory_aborts_unless_it_is_inside_try(self):
         build_with_library((TOP / "hosts/c/tests/out_of_memory.c").read_text())

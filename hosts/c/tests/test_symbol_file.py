@@ -1,4 +1,5 @@
 """Checks which lines of a symbol file `ksym trace` uses, and which it warns of."""
+import os
 import random
 import re
 import select
@@ -54,8 +55,36 @@ class Reading(unittest.TestCase):
                         (0, "0000000000001000  isr +0x0\n") if is_function else (1, ""),
                     )
 
+    def test_the_file_may_be_a_pipe(self):
+        reader, writer = os.pipe()
+        self.addCleanup(os.close, reader)
+        with open(writer, "w") as pipe:
+            pipe.write("1000 20 T _K5kmainFE\n")
+        self.assertEqual(
+            run("trace", f"/dev/fd/{reader}", 60, text="0x1004", pass_fds=[reader]),
+            (0, "0000000000001004  kmain() +0x4\n", ""),
+        )
+
+    def test_a_missing_file_is_reported(self):
+        self.assertEqual(run("trace", "missing.sym", 60, cwd=FOLDER), (1, "", "ksym: missing.sym: No such file or directory\n"))
+
     def test_a_symbol_file_that_cannot_be_read_is_reported(self):
         self.assertEqual(run("trace", FOLDER, 20), (1, "", f"ksym: {FOLDER}: Is a directory\n"))
+
+    def test_a_line_may_have_spaces_first_prefixed_numbers_and_crlf(self):
+        self.assertEqual(
+            trace("  0x1000 0X20 t _K5kmainFE.cold\r\n1000 20 w boot\r\n", "0x1004"),
+            (0, "0000000000001004  kmain() [clone .cold] = boot +0x4\n", ""),
+        )
+
+    def test_a_line_is_used_with_tabs_after_its_numbers_but_not_with_one_after_its_type(self):
+        self.assertEqual(
+            trace("1000\t20\tT start\n1040 20 T\tlost\n", "0x1004\n0x1044"),
+            (0, "0000000000001004  start +0x4\n0000000000001044  ??\n", warning(1)),
+        )
+
+    def test_a_number_may_look_like_a_type(self):
+        self.assertEqual(trace("a b T f\n", "0xc"), (0, "000000000000000c  f +0x2\n", ""))
 
     def test_a_line_of_the_symbol_file_may_end_anywhere(self):
         line = "0x2000 10 T _K1gFE"
