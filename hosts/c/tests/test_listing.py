@@ -127,9 +127,6 @@ class Names(unittest.TestCase):
         self.assertEqual(shown("_KERNEL$END", 60), "_KERNEL$END (damaged symbol, at byte 2)")
         self.assertEqual(shown("_KernelE", 60), "_KernelE (reference to a part that isn't complete, at byte 2)")
 
-    def test_a_foreign_name_is_cut_between_characters(self):
-        self.assertEqual(shown("größe_ändern", 6), "gr...")
-
     def test_a_foreign_name_keeps_all_the_whole_characters_that_fit(self):
         for name in ["aé中𝛼z" * 2, "𝛼中éa" * 2]:
             lines = [name[:size] + "..." for size in range(len(name))] + [name]
@@ -167,9 +164,6 @@ class Names(unittest.TestCase):
 
 
 class Clones(unittest.TestCase):
-    def test_a_cold_path_is_named_for_its_function(self):
-        self.assertEqual(shown("_K5kmainFE.cold", 20), "kmain() [clone .cold]")
-
     def test_any_clone_is_shown_as_its_function_and_then_its_suffix(self):
         words = [".cold", ".isra", ".lto_priv", ".__uniq", ".0", ".8812345", ".E"]
         for suffix in words + [first + second for first in words for second in words]:

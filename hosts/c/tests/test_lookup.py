@@ -125,9 +125,6 @@ class Twins(unittest.TestCase):
         [line] = listing(re.findall(r"(\w+) \w+ T default_handler", table), table)
         self.assertIn("  adc_irq = default_handler +0x0", line)
 
-    def test_both_of_two_aliases_are_shown(self):
-        self.assertEqual(listing(["1000"], "1000 10 T _K1gFE\n1000 10 T _K1fFE\n", 20), ["0000000000001000  g() = f() +0x0"])
-
 
 class WholeLookup(unittest.TestCase):
     def test_every_address_is_listed_as_the_model_lists_it(self):

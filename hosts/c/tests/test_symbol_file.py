@@ -38,13 +38,6 @@ def drawn_line(draw):
 
 
 class Reading(unittest.TestCase):
-    def test_a_useless_symbol_file_is_reported(self):
-        self.assertEqual(run("trace", FOLDER / "missing.sym", 20)[:2], (1, ""))
-        self.assertEqual(run(*trace_command("0000000000001000 T no_size\n"))[:2], (1, ""))
-
-    def test_a_size_of_zero_is_no_size(self):
-        self.assertEqual(run(*trace_command("0000000000001000 0000000000000000 T isr\n"))[:2], (1, ""))
-
     def test_a_symbol_file_is_accepted_just_if_it_can_name_an_address(self):
         for size in ["", "0 ", "0000000000000000 ", "1 ", "0000000000000010 "]:
             for kind in "TtWwAaBbDdRrVU":
