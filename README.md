@@ -4,7 +4,7 @@ A library for C that packs function signatures into linker symbols, and unpacks 
 ## Try it
 ```sh
 stet release symbols.stet --lib c -o out
-cc -O2 -iquote out hosts/c/ksym.c out/libsymbols.a -pthread -o out/ksym
+cc -O2 -iquote out hosts/c/*.c out/libsymbols.a -pthread -o out/ksym
 ```
 ```console
 $ echo 'swap(Vec<T>, Vec<T>)' | out/ksym encode

@@ -4,18 +4,15 @@
 #include <ctype.h>
 #include <errno.h>
 #include <inttypes.h>
-#include <poll.h>
 #include <signal.h>
 #include <stdio.h>
 #include <stdlib.h>
 #include <string.h>
-#include <sys/select.h>
-#include <sys/time.h>
 #include <unistd.h>
 
+#include "output.h"
+#include "stopping.h"
 #include "symbols.h"
-
-enum { OK = 0, BAD_INPUT = 1, BAD_USAGE = 2 };
 
 static const char MARK[] = "...";
 
@@ -28,91 +25,9 @@ typedef struct {
   bool is_log;  // It's standard input, and a signal can end it.
 } Lines;
 
-static _Noreturn void die(const char *what) {
-  fprintf(stderr, "ksym: %s: %s\n", what, strerror(errno));
-  exit(BAD_INPUT);
-}
-
-// A kernel that hangs may leave its last line unfinished, and its log open until someone stops us.
-// So SIGINT or SIGTERM first ends a log that we're waiting for, and ends us once that line is handled.
-//
-// Even a flood of input has short waits, and its line may be huge. So only a wait of PAUSE_MS earns
-// all the time that the line takes. Otherwise, or after a second signal, we have GRACE_MS at most.
-// A second signal can't end us at once, since `timeout` sends each of its signals twice.
-enum { PAUSE_MS = 100, GRACE_MS = 250 };
-enum { BUSY, WAITING, PAUSED };
-
-static sigset_t stop_signals;
-static volatile sig_atomic_t activity = BUSY, stop_signal, has_deadline;
-
-static bool input_comes_within(int ms) {
-  struct pollfd input = {.fd = STDIN_FILENO, .events = POLLIN};
-  return poll(&input, 1, ms) > 0 && (input.revents & POLLIN);
-}
-
-static void end_if_stopped(void) {
-  if (!stop_signal) return;
-  signal(stop_signal, SIG_DFL);
-  raise(stop_signal);
-}
-
-static void on_deadline(int number) {
-  (void)number;
-  end_if_stopped();
-}
-
-static void on_stop_signal(int number) {
-  int saved_errno = errno;
-  bool is_first = !stop_signal;
-  stop_signal = number;
-  signal(SIGPIPE, SIG_IGN);  // Ctrl-C may have ended our reader too, and then the loss is reported.
-  if (is_first && activity == BUSY && input_comes_within(0)) {
-    end_if_stopped();
-  } else if (!(is_first && activity == PAUSED) && !has_deadline) {
-    has_deadline = true;
-    signal(SIGALRM, on_deadline);
-    setitimer(ITIMER_REAL, &(struct itimerval){.it_value.tv_usec = GRACE_MS * 1000}, NULL);
-  }
-  errno = saved_errno;
-}
-
-static void catch_unless_ignored(int number) {
-  struct sigaction action;
-  sigaction(number, NULL, &action);
-  if (action.sa_handler == SIG_IGN) return;
-  action = (struct sigaction){.sa_handler = on_stop_signal, .sa_mask = stop_signals, .sa_flags = SA_RESTART};
-  sigaction(number, &action, NULL);
-}
-
 static void follow_log(Lines *input) {
   input->is_log = true;
-  sigemptyset(&stop_signals);
-  sigaddset(&stop_signals, SIGINT);
-  sigaddset(&stop_signals, SIGTERM);
-  catch_unless_ignored(SIGINT);
-  catch_unless_ignored(SIGTERM);
-  atexit(end_if_stopped);
-
-  sigset_t deadline;  // Whoever started us may have blocked it.
-  sigemptyset(&deadline);
-  sigaddset(&deadline, SIGALRM);
-  sigprocmask(SIG_UNBLOCK, &deadline, NULL);
-}
-
-// Returns false if a signal has come. Signals are held back until pselect, so none slips in before it.
-static bool wait_for_log(void) {
-  sigset_t usual;
-  sigprocmask(SIG_BLOCK, &stop_signals, &usual);
-  if (!stop_signal && !input_comes_within(0)) {
-    activity = input_comes_within(PAUSE_MS) ? WAITING : PAUSED;
-    fd_set input;
-    FD_ZERO(&input);
-    FD_SET(STDIN_FILENO, &input);
-    pselect(STDIN_FILENO + 1, &input, NULL, NULL, NULL, &usual);
-  }
-  sigprocmask(SIG_SETMASK, &usual, NULL);
-  activity = BUSY;
-  return !stop_signal;
+  catch_stop_signals();
 }
 
 // Does what getline does, which would hide its waits from us.
@@ -125,7 +40,7 @@ static ssize_t get_log_line(Lines *log) {
   for (char *ending = NULL; !ending && !is_over;) {
     if (at == end) {
       at = 0;
-      end = wait_for_log() ? read(STDIN_FILENO, chunk, sizeof chunk) : 0;
+      end = wait_for_input() ? read(STDIN_FILENO, chunk, sizeof chunk) : 0;
       if (end < 0) die(log->name);
       is_over = end == 0;
     }
@@ -165,24 +80,8 @@ static bool next_line(Lines *lines) {
   return true;
 }
 
-// A crashed kernel's log may never end, so a line can't wait for more, and nor can a failed write.
-static void flush_line(void) {
-  if (fflush(stdout) != 0 || ferror(stdout)) die("standard output");
-}
-
-static void end_line(void) {
-  putchar('\n');
-  flush_line();
-}
-
 static symbols_Bytes bytes(const char *text, size_t size) {
   return (symbols_Bytes){.data = (const uint8_t *)text, .size = size};
-}
-
-// The library's text has no zero byte after it, and is ours to free.
-static void put_and_drop(symbols_Text *text, FILE *file) {
-  fwrite(text->data, 1, text->size, file);
-  symbols_drop_Text(text);
 }
 
 static bool is_word_byte(char byte) { return isalnum((unsigned char)byte) || byte == '_'; }
@@ -199,11 +98,6 @@ static size_t symbol_size(const char *name, size_t size) {
     }
   }
   return end;
-}
-
-// An offset is from the start of the piece, so the reader has to know which one it is.
-static void put_suffix(const char *suffix) {
-  if (*suffix) printf(" [clone %s]", suffix);
 }
 
 // Prints a result as a line, or reports why there's none and returns false.
