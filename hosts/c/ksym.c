@@ -8,77 +8,13 @@
 #include <stdio.h>
 #include <stdlib.h>
 #include <string.h>
-#include <unistd.h>
 
+#include "line.h"
+#include "live_log.h"
 #include "output.h"
-#include "stopping.h"
 #include "symbols.h"
 
 static const char MARK[] = "...";
-
-typedef struct {
-  FILE *file;
-  const char *name;
-  char *text;  // The current line.
-  size_t size, capacity, number;
-  bool has_ending;
-  bool is_log;  // It's standard input, and a signal can end it.
-} Lines;
-
-static void follow_log(Lines *input) {
-  input->is_log = true;
-  catch_stop_signals();
-}
-
-// Does what getline does, which would hide its waits from us.
-static ssize_t get_log_line(Lines *log) {
-  static char chunk[1 << 16];
-  static ssize_t at, end;
-  static bool is_over;
-
-  size_t size = 0;
-  for (char *ending = NULL; !ending && !is_over;) {
-    if (at == end) {
-      at = 0;
-      end = wait_for_input() ? read(STDIN_FILENO, chunk, sizeof chunk) : 0;
-      if (end < 0) die(log->name);
-      is_over = end == 0;
-    }
-
-    ending = memchr(chunk + at, '\n', end - at);
-    size_t more = (ending ? ending + 1 - chunk : end) - at;
-    if (size + more >= log->capacity) {
-      log->capacity = 2 * (size + more) + 1;
-      log->text = realloc(log->text, log->capacity);
-      if (!log->text) die(log->name);
-    }
-    memcpy(log->text + size, chunk + at, more);
-    size += more;
-    at += more;
-  }
-  return size > 0 ? (ssize_t)size : -1;
-}
-
-static bool next_line_with_ending(Lines *lines) {
-  ssize_t size = lines->is_log ? get_log_line(lines) : getline(&lines->text, &lines->capacity, lines->file);
-  if (size < 0) {
-    if (!lines->is_log && !feof(lines->file)) die(lines->name);
-    free(lines->text);
-    return false;
-  }
-  lines->size = (size_t)size;
-  lines->has_ending = lines->text[size - 1] == '\n';
-  lines->number++;
-  return true;
-}
-
-static bool next_line(Lines *lines) {
-  if (!next_line_with_ending(lines)) return false;
-  if (lines->has_ending) lines->size--;
-  if (lines->size > 0 && lines->text[lines->size - 1] == '\r') lines->size--;
-  lines->text[lines->size] = '\0';
-  return true;
-}
 
 static symbols_Bytes bytes(const char *text, size_t size) {
   return (symbols_Bytes){.data = (const uint8_t *)text, .size = size};
@@ -101,7 +37,7 @@ static size_t symbol_size(const char *name, size_t size) {
 }
 
 // Prints a result as a line, or reports why there's none and returns false.
-static bool print_result(symbols_TextOrProblem result, const char *suffix, const Lines *input) {
+static bool print_result(symbols_TextOrProblem result, const char *suffix, const Line *line) {
   if (result.kind == symbols_TextOrProblem_ok) {
     put_and_drop(&result.ok, stdout);
     put_suffix(suffix);
@@ -109,40 +45,43 @@ static bool print_result(symbols_TextOrProblem result, const char *suffix, const
     return true;
   }
   symbols_Text why = symbols_explain(&result.failed);
-  fprintf(stderr, "ksym: line %zu: ", input->number);
+  fprintf(stderr, "ksym: line %zu: ", line->number);
   put_and_drop(&why, stderr);
   fputc('\n', stderr);
   return false;
 }
 
 // These two stop at the first bad line, so that each line of output matches its line of input.
-static int encode(Lines *input) {
-  while (next_line(input)) {
-    if (!print_result(symbols_encode(bytes(input->text, input->size)), "", input)) return BAD_INPUT;
+static int encode(Line *line) {
+  while (read_line(stdin, STANDARD_INPUT, line)) {
+    strip_ending(line);
+    if (!print_result(symbols_encode(bytes(line->text, line->size)), "", line)) return BAD_INPUT;
   }
   return OK;
 }
 
-static int decode(Lines *input, uint32_t limit) {
-  while (next_line(input)) {
-    size_t end = symbol_size(input->text, input->size);
-    if (!print_result(symbols_decode(bytes(input->text, end), limit), input->text + end, input)) return BAD_INPUT;
+static int decode(Line *line, uint32_t limit) {
+  while (read_line(stdin, STANDARD_INPUT, line)) {
+    strip_ending(line);
+    size_t end = symbol_size(line->text, line->size);
+    if (!print_result(symbols_decode(bytes(line->text, end), limit), line->text + end, line)) return BAD_INPUT;
   }
   return OK;
 }
 
 // No word, colour code or suffix has a line's ending in it, so each line can be filtered by itself.
-static int filter(Lines *input, uint32_t width, bool keep_symbols) {
+static int filter(Line *line, uint32_t width, bool keep_symbols) {
   signal(SIGPIPE, SIG_IGN);  // A closed pipe is then a failed write like any other.
-  follow_log(input);
-  while (next_line_with_ending(input)) {
-    symbols_U8ListOrProblem line = symbols_filter(bytes(input->text, input->size), width, UINT32_MAX, keep_symbols);
-    if (line.kind != symbols_U8ListOrProblem_ok) {
-      fprintf(stderr, "ksym: line %zu: the filtered line is longer than the limit\n", input->number);
+  LiveLog log;
+  follow_log(&log);
+  while (read_log_line(&log, line)) {
+    symbols_U8ListOrProblem shown = symbols_filter(bytes(line->text, line->size), width, UINT32_MAX, keep_symbols);
+    if (shown.kind != symbols_U8ListOrProblem_ok) {
+      fprintf(stderr, "ksym: line %zu: the filtered line is longer than the limit\n", line->number);
       return BAD_INPUT;
     }
-    fwrite(line.ok.data, 1, line.ok.size, stdout);
-    symbols_drop_U8List(&line.ok);
+    fwrite(shown.ok.data, 1, shown.ok.size, stdout);
+    symbols_drop_U8List(&shown.ok);
     flush_line();
   }
   return OK;
@@ -221,8 +160,8 @@ static bool is_type_and_name(const char *text, const char *end) {
 }
 
 // Whether `nm -S` could have printed the line, for a symbol of any kind.
-static bool is_sound(const Lines *line) {
-  if (!line->has_ending || memchr(line->text, '\t', line->size)) return false;
+static bool is_sound(const Line *line, bool has_ending) {
+  if (!has_ending || memchr(line->text, '\t', line->size)) return false;
   char *at = line->text + strspn(line->text, " "), *end = line->text + line->size;
   if (at == end) return true;
 
@@ -235,16 +174,18 @@ static bool is_sound(const Lines *line) {
 }
 
 static Table load_table(const char *path) {
-  Lines lines = {.file = fopen(path, "r"), .name = path};
-  if (!lines.file) die(path);
+  FILE *file = fopen(path, "r");
+  if (!file) die(path);
 
   Table table = {0};
   size_t capacity = 0;
   bool has_warned = false;
-  while (next_line(&lines)) {
-    if (!has_warned && !is_sound(&lines)) {
+  Line line = {0};
+  while (read_line(file, path, &line)) {
+    bool has_ending = strip_ending(&line);
+    if (!has_warned && !is_sound(&line, has_ending)) {
       fprintf(stderr, "ksym: %s: line %zu: warning: not a whole line of `nm -S`, so names may be missing or wrong\n",
-              path, lines.number);
+              path, line.number);
       has_warned = true;
     }
     if (table.count == capacity) {
@@ -252,9 +193,10 @@ static Table load_table(const char *path) {
       table.functions = realloc(table.functions, capacity * sizeof(Function));
       if (!table.functions) die("reading the symbols");
     }
-    if (parse_function(lines.text, &table.functions[table.count])) table.count++;
+    if (parse_function(line.text, &table.functions[table.count])) table.count++;
   }
-  fclose(lines.file);
+  free_line(&line);
+  fclose(file);
   return table;
 }
 
@@ -435,7 +377,7 @@ static size_t colour_code_size(const char *text) {
 }
 
 // A word that has no name adds nothing, since most numbers in a register dump aren't code.
-static void trace_words(const Lines *line, Table table, uint32_t width) {
+static void trace_words(const Line *line, Table table, uint32_t width) {
   for (const char *at = line->text; at < line->text + line->size;) {
     if (!is_word_byte(*at)) {
       size_t code = colour_code_size(at);
@@ -457,7 +399,7 @@ static void trace_words(const Lines *line, Table table, uint32_t width) {
 }
 
 // A line that isn't just an address is passed through, so a whole crash log can be piped in.
-static void trace_line(const Lines *line, Table table, uint32_t width) {
+static void trace_line(const Line *line, Table table, uint32_t width) {
   char *start = line->text + strspn(line->text, " \t"), *rest = start;
   uint64_t address;
   if (take_hex(&rest, &address) && rest == line->text + line->size) {
@@ -473,7 +415,7 @@ static void trace_line(const Lines *line, Table table, uint32_t width) {
   trace_words(line, table, width);
 }
 
-static int trace(Lines *input, const char *path, uint32_t width) {
+static int trace(Line *line, const char *path, uint32_t width) {
   Table table = load_table(path);
   if (table.count == 0) {
     fprintf(stderr, "ksym: %s: no functions with sizes, as `nm -S` lists them\n", path);
@@ -484,8 +426,12 @@ static int trace(Lines *input, const char *path, uint32_t width) {
   gather_names(&table);
   list_edges(&table);
   enter_holders(&table);
-  follow_log(input);
-  while (next_line(input)) trace_line(input, table, width);
+  LiveLog log;
+  follow_log(&log);
+  while (read_log_line(&log, line)) {
+    strip_ending(line);
+    trace_line(line, table, width);
+  }
   free_table(table);
   return OK;
 }
@@ -499,18 +445,15 @@ static bool parse_count(const char *text, uint32_t *count) {
 
 static bool parse_width(const char *text, uint32_t *width) { return parse_count(text, width) && *width >= strlen(MARK); }
 
-int main(int argc, char **argv) {
-  static Lines input = {.name = "standard input"};
-  input.file = stdin;
-
+static int run_command(int argc, char **argv, Line *line) {
   uint32_t count;
-  if (argc == 2 && strcmp(argv[1], "encode") == 0) return encode(&input);
-  if (argc == 3 && strcmp(argv[1], "decode") == 0 && parse_count(argv[2], &count)) return decode(&input, count);
-  if (argc == 4 && strcmp(argv[1], "trace") == 0 && parse_width(argv[3], &count)) return trace(&input, argv[2], count);
+  if (argc == 2 && strcmp(argv[1], "encode") == 0) return encode(line);
+  if (argc == 3 && strcmp(argv[1], "decode") == 0 && parse_count(argv[2], &count)) return decode(line, count);
+  if (argc == 4 && strcmp(argv[1], "trace") == 0 && parse_width(argv[3], &count)) return trace(line, argv[2], count);
 
   bool keep_symbols = argc == 4 && strcmp(argv[2], "--keep") == 0;
   if ((argc == 3 || keep_symbols) && strcmp(argv[1], "filter") == 0 && parse_width(argv[argc - 1], &count)) {
-    return filter(&input, count, keep_symbols);
+    return filter(line, count, keep_symbols);
   }
 
   fputs("usage: ksym encode < SIGNATURES\n"
@@ -519,4 +462,11 @@ int main(int argc, char **argv) {
         "       ksym filter [--keep] WIDTH < TEXT           (WIDTH is at least 3)\n",
         stderr);
   return BAD_USAGE;
+}
+
+int main(int argc, char **argv) {
+  Line line = {0};
+  int status = run_command(argc, argv, &line);
+  free_line(&line);
+  return status;
 }
