@@ -24,7 +24,8 @@ fn token_size(rest: [u8]) -> Size {
 }
 
 // Returns the size of the clone suffix that `rest` begins with, which is words that each follow a
-// dot.
+// dot. `size_without_clone_suffix` in hosts/c/words.c has the same rule, so change the two
+// together.
 fn suffix_size(rest: [u8]) -> Size {
   claim result == clone_suffix_size(rest)
 

@@ -2,7 +2,6 @@
 // Each command handles its input line by line.
 #define _POSIX_C_SOURCE 200809L
 #include <ctype.h>
-#include <errno.h>
 #include <inttypes.h>
 #include <signal.h>
 #include <stdio.h>
@@ -13,28 +12,9 @@
 #include "live_log.h"
 #include "output.h"
 #include "symbols.h"
+#include "words.h"
 
 static const char MARK[] = "...";
-
-static symbols_Bytes bytes(const char *text, size_t size) {
-  return (symbols_Bytes){.data = (const uint8_t *)text, .size = size};
-}
-
-static bool is_word_byte(char byte) { return isalnum((unsigned char)byte) || byte == '_'; }
-
-// An optimizer names the pieces and copies of a function by adding words to its symbol, each after
-// a dot, as in `.cold` or `.isra.0`. Returns the size of the name without those.
-static size_t symbol_size(const char *name, size_t size) {
-  size_t end = size;
-  for (size_t at = size; at-- > 0;) {
-    if (name[at] == '.' && at + 1 < end) {
-      end = at;
-    } else if (!is_word_byte(name[at])) {
-      return size;
-    }
-  }
-  return end;
-}
 
 // Prints a result as a line, or reports why there's none and returns false.
 static bool print_result(symbols_TextOrProblem result, const char *suffix, const Line *line) {
@@ -63,7 +43,7 @@ static int encode(Line *line) {
 static int decode(Line *line, uint32_t limit) {
   while (read_line(stdin, STANDARD_INPUT, line)) {
     strip_ending(line);
-    size_t end = symbol_size(line->text, line->size);
+    size_t end = size_without_clone_suffix(line->text, line->size);
     if (!print_result(symbols_decode(bytes(line->text, end), limit), line->text + end, line)) return BAD_INPUT;
   }
   return OK;
@@ -127,25 +107,9 @@ typedef struct {
   const Function **holders;
 } Table;
 
-// Reads a hexadecimal number, with or without 0x. Returns its end, or NULL if there's none that fits.
-static char *read_hex(const char *text, uint64_t *number) {
-  if (!isxdigit((unsigned char)*text)) return NULL;
-  char *end;
-  errno = 0;
-  *number = strtoull(text, &end, 16);
-  return errno == 0 ? end : NULL;
-}
-
-// Reads a hexadecimal number that stands alone, and moves past it and any spaces around it.
-static bool take_hex(char **text, uint64_t *number) {
-  char *end = read_hex(*text + strspn(*text, " \t"), number);
-  if (!end) return false;
-  *text = end + strspn(end, " \t");
-  return *text > end || *end == '\0';
-}
-
 // Reads "ADDRESS SIZE TYPE NAME", as `nm -S` prints it, if the type is one of those for code.
-static bool parse_function(char *line, Function *function) {
+static bool parse_function(const char *line, Function *function) {
+  line = skip_blanks(line);
   if (!take_hex(&line, &function->start) || !take_hex(&line, &function->size)) return false;
   if (function->size == 0) return false;  // That's how llvm-nm shows that there's no size.
   if (line[0] == '\0' || !strchr("TtWw", line[0]) || line[1] != ' ') return false;
@@ -162,7 +126,7 @@ static bool is_type_and_name(const char *text, const char *end) {
 // Whether `nm -S` could have printed the line, for a symbol of any kind.
 static bool is_sound(const Line *line, bool has_ending) {
   if (!has_ending || memchr(line->text, '\t', line->size)) return false;
-  char *at = line->text + strspn(line->text, " "), *end = line->text + line->size;
+  const char *at = line->text + strspn(line->text, " "), *end = line->text + line->size;
   if (at == end) return true;
 
   // A type such as B is a number too, so each field is first tried as the type.
@@ -322,7 +286,7 @@ static bool continues_character(char byte) { return (byte & 0xc0) == 0x80; }
 
 // A name that the library refuses is printed as it is, since that's still the best clue.
 static void print_name(const char *name, uint32_t width) {
-  size_t size = strlen(name), end = symbol_size(name, size);
+  size_t size = strlen(name), end = size_without_clone_suffix(name, size);
   symbols_TextOrProblem line = symbols_fit(bytes(name, end), width);
   if (line.kind == symbols_TextOrProblem_ok) {
     put_and_drop(&line.ok, stdout);
@@ -400,7 +364,7 @@ static void trace_words(const Line *line, Table table, uint32_t width) {
 
 // A line that isn't just an address is passed through, so a whole crash log can be piped in.
 static void trace_line(const Line *line, Table table, uint32_t width) {
-  char *start = line->text + strspn(line->text, " \t"), *rest = start;
+  const char *start = skip_blanks(line->text), *rest = start;
   uint64_t address;
   if (take_hex(&rest, &address) && rest == line->text + line->size) {
     Readings found = look_up(table, address);
