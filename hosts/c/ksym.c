@@ -11,6 +11,7 @@
 #include "line.h"
 #include "live_log.h"
 #include "output.h"
+#include "symbol_file.h"
 #include "symbols.h"
 #include "words.h"
 
@@ -70,17 +71,10 @@ static int filter(Line *line, uint32_t width, bool keep_symbols) {
 enum { MAX_SHOWN = 3 };
 
 // The different names of all functions with one start and size, which an address can't tell apart.
-typedef struct {
+typedef struct Names {
   const char *shown[MAX_SHOWN];  // The first ones in the file.
   size_t count;
 } Names;
-
-typedef struct {
-  uint64_t start, size;
-  char *name;
-  Names *names;
-  bool is_repeat;  // An earlier function has the same start, size and name.
-} Function;
 
 // A log doesn't say which of its addresses are return addresses, and that of a function's last call
 // is one past its last byte. So an address has two readings, and either may be NULL.
@@ -107,66 +101,8 @@ typedef struct {
   const Function **holders;
 } Table;
 
-// Reads "ADDRESS SIZE TYPE NAME", as `nm -S` prints it, if the type is one of those for code.
-static bool parse_function(const char *line, Function *function) {
-  line = skip_blanks(line);
-  if (!take_hex(&line, &function->start) || !take_hex(&line, &function->size)) return false;
-  if (function->size == 0) return false;  // That's how llvm-nm shows that there's no size.
-  if (line[0] == '\0' || !strchr("TtWw", line[0]) || line[1] != ' ') return false;
-  function->name = strdup(line + 2);
-  if (!function->name) die("reading the symbols");
-  return true;
-}
-
-static bool is_type_and_name(const char *text, const char *end) {
-  bool is_type = isalpha((unsigned char)text[0]) || text[0] == '?';
-  return is_type && text[1] == ' ' && text + 1 + strspn(text + 1, " ") < end;
-}
-
-// Whether `nm -S` could have printed the line, for a symbol of any kind.
-static bool is_sound(const Line *line, bool has_ending) {
-  if (!has_ending || memchr(line->text, '\t', line->size)) return false;
-  const char *at = line->text + strspn(line->text, " "), *end = line->text + line->size;
-  if (at == end) return true;
-
-  // A type such as B is a number too, so each field is first tried as the type.
-  for (int numbers = 0; !is_type_and_name(at, end); numbers++) {
-    uint64_t number;
-    if (numbers == 2 || !take_hex(&at, &number)) return false;
-  }
-  return true;
-}
-
-static Table load_table(const char *path) {
-  FILE *file = fopen(path, "r");
-  if (!file) die(path);
-
-  Table table = {0};
-  size_t capacity = 0;
-  bool has_warned = false;
-  Line line = {0};
-  while (read_line(file, path, &line)) {
-    bool has_ending = strip_ending(&line);
-    if (!has_warned && !is_sound(&line, has_ending)) {
-      fprintf(stderr, "ksym: %s: line %zu: warning: not a whole line of `nm -S`, so names may be missing or wrong\n",
-              path, line.number);
-      has_warned = true;
-    }
-    if (table.count == capacity) {
-      capacity = capacity ? 2 * capacity : 256;
-      table.functions = realloc(table.functions, capacity * sizeof(Function));
-      if (!table.functions) die("reading the symbols");
-    }
-    if (parse_function(line.text, &table.functions[table.count])) table.count++;
-  }
-  free_line(&line);
-  fclose(file);
-  return table;
-}
-
 static void free_table(Table table) {
-  for (size_t i = 0; i < table.count; i++) free(table.functions[i].name);
-  free(table.functions);
+  free_functions((Functions){table.functions, table.count});
   free(table.names);
   free(table.edges);
   free(table.holders);
@@ -189,7 +125,7 @@ static int compare_functions(const void *left, const void *right) {
 static void gather_names(Table *table) {
   Function **sorted = calloc(table->count, sizeof(Function *));
   Names *unused = table->names = calloc(table->count, sizeof(Names));
-  if (!sorted || !unused) die("reading the symbols");
+  if (!sorted || !unused) die(READING_THE_SYMBOLS);
   for (size_t i = 0; i < table->count; i++) sorted[i] = &table->functions[i];
   qsort(sorted, table->count, sizeof(Function *), compare_functions);
   for (size_t i = 0; i < table->count; i++) {
@@ -223,7 +159,7 @@ static int compare_edges(const void *left, const void *right) {
 
 static void list_edges(Table *table) {
   Edge *edges = table->edges = calloc(1 + 2 * table->count, sizeof(Edge));
-  if (!edges) die("reading the symbols");
+  if (!edges) die(READING_THE_SYMBOLS);
   size_t count = 1;
   for (size_t i = 0; i < table->count; i++) {
     const Function *function = &table->functions[i];
@@ -259,7 +195,7 @@ static size_t stretch_of(Table table, uint64_t address) {
 
 static void enter_holders(Table *table) {
   table->holders = calloc(2 * table->edge_count, sizeof(Function *));
-  if (!table->holders) die("reading the symbols");
+  if (!table->holders) die(READING_THE_SYMBOLS);
   for (size_t i = 0; i < table->count; i++) {
     const Function *function = &table->functions[i];
     size_t from = stretch_of(*table, function->start);
@@ -380,7 +316,8 @@ static void trace_line(const Line *line, Table table, uint32_t width) {
 }
 
 static int trace(Line *line, const char *path, uint32_t width) {
-  Table table = load_table(path);
+  Functions functions = read_symbol_file(path);
+  Table table = {.functions = functions.items, .count = functions.count};
   if (table.count == 0) {
     fprintf(stderr, "ksym: %s: no functions with sizes, as `nm -S` lists them\n", path);
     free_table(table);
