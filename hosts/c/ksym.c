@@ -13,6 +13,7 @@
 #include "output.h"
 #include "symbol_file.h"
 #include "symbols.h"
+#include "table.h"
 #include "words.h"
 
 static const char MARK[] = "...";
@@ -68,153 +69,6 @@ static int filter(Line *line, uint32_t width, bool keep_symbols) {
   return OK;
 }
 
-enum { MAX_SHOWN = 3 };
-
-// The different names of all functions with one start and size, which an address can't tell apart.
-typedef struct Names {
-  const char *shown[MAX_SHOWN];  // The first ones in the file.
-  size_t count;
-} Names;
-
-// A log doesn't say which of its addresses are return addresses, and that of a function's last call
-// is one past its last byte. So an address has two readings, and either may be NULL.
-typedef struct {
-  const Function *holding, *ending;
-} Readings;
-
-// The edges are the addresses at which functions start or end, and they cut memory into stretches.
-// All of a stretch is held by the same functions, however those overlap.
-typedef struct {
-  uint64_t address;
-  const Function *ending;
-} Edge;
-
-typedef struct {
-  Function *functions;  // In the file's order.
-  size_t count;
-  Names *names;  // One for each different start and size.
-  Edge *edges;  // In rising order with no repeats, from an edge at 0.
-  size_t edge_count;
-
-  // A segment tree. Node edge_count + i is the stretch from edge i, and node n lies under node n / 2.
-  // A function is entered at the few nodes that together cover its stretches, and each keeps its best.
-  const Function **holders;
-} Table;
-
-static void free_table(Table table) {
-  free_functions((Functions){table.functions, table.count});
-  free(table.names);
-  free(table.edges);
-  free(table.holders);
-}
-
-static int compare(uint64_t a, uint64_t b) { return (a > b) - (a < b); }
-
-static int compare_places(const Function *a, const Function *b) {
-  return a->start != b->start ? compare(a->start, b->start) : compare(a->size, b->size);
-}
-
-// Sorts pointers to functions by start and size, then by name, and then in the file's order.
-static int compare_functions(const void *left, const void *right) {
-  const Function *a = *(Function *const *)left, *b = *(Function *const *)right;
-  int order = compare_places(a, b);
-  if (order == 0) order = strcmp(a->name, b->name);
-  return order != 0 ? order : (a > b) - (a < b);
-}
-
-static void gather_names(Table *table) {
-  Function **sorted = calloc(table->count, sizeof(Function *));
-  Names *unused = table->names = calloc(table->count, sizeof(Names));
-  if (!sorted || !unused) die(READING_THE_SYMBOLS);
-  for (size_t i = 0; i < table->count; i++) sorted[i] = &table->functions[i];
-  qsort(sorted, table->count, sizeof(Function *), compare_functions);
-  for (size_t i = 0; i < table->count; i++) {
-    bool is_twin = i > 0 && compare_places(sorted[i - 1], sorted[i]) == 0;
-    sorted[i]->names = is_twin ? sorted[i - 1]->names : unused++;
-    sorted[i]->is_repeat = is_twin && strcmp(sorted[i - 1]->name, sorted[i]->name) == 0;
-  }
-  free(sorted);
-
-  for (size_t i = 0; i < table->count; i++) {
-    const Function *function = &table->functions[i];
-    if (function->is_repeat) continue;
-    Names *names = function->names;
-    if (names->count < MAX_SHOWN) names->shown[names->count] = function->name;
-    names->count++;
-  }
-}
-
-// The smallest function wins, since one in assembly may lie inside another, and then the first in the file.
-static void keep_better(const Function **best, const Function *other) {
-  if (!other) return;
-  if (!*best || other->size < (*best)->size || (other->size == (*best)->size && other < *best)) *best = other;
-}
-
-// A function that reaches the top of memory ends at no address.
-static bool has_end(const Function *function) { return function->size <= UINT64_MAX - function->start; }
-
-static int compare_edges(const void *left, const void *right) {
-  return compare(((const Edge *)left)->address, ((const Edge *)right)->address);
-}
-
-static void list_edges(Table *table) {
-  Edge *edges = table->edges = calloc(1 + 2 * table->count, sizeof(Edge));
-  if (!edges) die(READING_THE_SYMBOLS);
-  size_t count = 1;
-  for (size_t i = 0; i < table->count; i++) {
-    const Function *function = &table->functions[i];
-    edges[count++].address = function->start;
-    if (has_end(function)) edges[count++] = (Edge){.address = function->start + function->size, .ending = function};
-  }
-  qsort(edges, count, sizeof(Edge), compare_edges);
-
-  size_t last = 0;
-  for (size_t i = 1; i < count; i++) {
-    if (edges[i].address == edges[last].address) {
-      keep_better(&edges[last].ending, edges[i].ending);
-    } else {
-      edges[++last] = edges[i];
-    }
-  }
-  table->edge_count = last + 1;
-}
-
-// Returns the index of the last edge at or before the address.
-static size_t stretch_of(Table table, uint64_t address) {
-  size_t low = 0, high = table.edge_count;
-  while (high - low > 1) {
-    size_t middle = low + (high - low) / 2;
-    if (table.edges[middle].address <= address) {
-      low = middle;
-    } else {
-      high = middle;
-    }
-  }
-  return low;
-}
-
-static void enter_holders(Table *table) {
-  table->holders = calloc(2 * table->edge_count, sizeof(Function *));
-  if (!table->holders) die(READING_THE_SYMBOLS);
-  for (size_t i = 0; i < table->count; i++) {
-    const Function *function = &table->functions[i];
-    size_t from = stretch_of(*table, function->start);
-    size_t to = has_end(function) ? stretch_of(*table, function->start + function->size) : table->edge_count;
-    for (from += table->edge_count, to += table->edge_count; from < to; from /= 2, to /= 2) {
-      if (from % 2) keep_better(&table->holders[from++], function);
-      if (to % 2) keep_better(&table->holders[--to], function);
-    }
-  }
-}
-
-static Readings look_up(Table table, uint64_t address) {
-  size_t stretch = stretch_of(table, address);
-  Readings found = {0};
-  for (size_t node = table.edge_count + stretch; node > 0; node /= 2) keep_better(&found.holding, table.holders[node]);
-  if (table.edges[stretch].address == address) found.ending = table.edges[stretch].ending;
-  return found;
-}
-
 static bool has_name(Readings found) { return found.holding || found.ending; }
 
 // A C function's name may be in UTF-8.
@@ -242,23 +96,23 @@ static void print_name(const char *name, uint32_t width) {
   }
 }
 
-static void print_names(const Names *names, uint32_t width) {
-  for (size_t i = 0; i < names->count && i < MAX_SHOWN; i++) {
+static void print_names(const Place *place, uint32_t width) {
+  for (size_t i = 0; i < place->name_count && i < MAX_SHOWN; i++) {
     if (i > 0) fputs(" = ", stdout);
-    print_name(names->shown[i], width);
+    print_name(place->shown[i]->name, width);
   }
-  if (names->count > MAX_SHOWN) printf(" [and %zu more]", names->count - MAX_SHOWN);
+  if (place->name_count > MAX_SHOWN) printf(" [and %zu more]", place->name_count - MAX_SHOWN);
 }
 
 static void print_address(uint64_t address, Readings found, uint32_t width) {
   printf("%016" PRIx64 "  ", address);
   if (found.holding) {
-    print_names(found.holding->names, width);
+    print_names(found.holding, width);
     printf(" +0x%" PRIx64, address - found.holding->start);
   }
   if (found.ending) {
     if (found.holding) fputs(", or ", stdout);
-    print_names(found.ending->names, width);
+    print_names(found.ending, width);
     printf(" +0x%" PRIx64 " [end]", found.ending->size);
   }
   if (!has_name(found)) fputs("??", stdout);
@@ -277,7 +131,7 @@ static size_t colour_code_size(const char *text) {
 }
 
 // A word that has no name adds nothing, since most numbers in a register dump aren't code.
-static void trace_words(const Line *line, Table table, uint32_t width) {
+static void trace_words(const Line *line, const Table *table, uint32_t width) {
   for (const char *at = line->text; at < line->text + line->size;) {
     if (!is_word_byte(*at)) {
       size_t code = colour_code_size(at);
@@ -299,7 +153,7 @@ static void trace_words(const Line *line, Table table, uint32_t width) {
 }
 
 // A line that isn't just an address is passed through, so a whole crash log can be piped in.
-static void trace_line(const Line *line, Table table, uint32_t width) {
+static void trace_line(const Line *line, const Table *table, uint32_t width) {
   const char *start = skip_blanks(line->text), *rest = start;
   uint64_t address;
   if (take_hex(&rest, &address) && rest == line->text + line->size) {
@@ -317,16 +171,13 @@ static void trace_line(const Line *line, Table table, uint32_t width) {
 
 static int trace(Line *line, const char *path, uint32_t width) {
   Functions functions = read_symbol_file(path);
-  Table table = {.functions = functions.items, .count = functions.count};
-  if (table.count == 0) {
+  if (functions.count == 0) {
     fprintf(stderr, "ksym: %s: no functions with sizes, as `nm -S` lists them\n", path);
-    free_table(table);
+    free_functions(functions);
     return BAD_INPUT;
   }
 
-  gather_names(&table);
-  list_edges(&table);
-  enter_holders(&table);
+  Table *table = build_table(functions);
   LiveLog log;
   follow_log(&log);
   while (read_log_line(&log, line)) {
@@ -334,6 +185,7 @@ static int trace(Line *line, const char *path, uint32_t width) {
     trace_line(line, table, width);
   }
   free_table(table);
+  free_functions(functions);
   return OK;
 }
 

@@ -1,6 +1,5 @@
 // Reads the functions from a symbol file, which is what `nm -S` prints.
 #pragma once
-#include <stdbool.h>
 #include <stddef.h>
 #include <stdint.h>
 
@@ -10,8 +9,6 @@
 typedef struct {
   uint64_t start, size;  // The size is never 0.
   char *name;
-  struct Names *names;  // gather_names sets these two.
-  bool is_repeat;       // An earlier function has the same start, size and name.
 } Function;
 
 typedef struct {
