@@ -1,22 +1,19 @@
 // ksym makes a kernel's symbols, makes them readable in any text, and names the addresses in its crash logs.
-// Each command handles its input line by line.
+// This file has its arguments and its four commands, each of which handles its input line by line.
 #define _POSIX_C_SOURCE 200809L
-#include <ctype.h>
-#include <inttypes.h>
 #include <signal.h>
 #include <stdio.h>
 #include <stdlib.h>
 #include <string.h>
 
 #include "line.h"
+#include "listing.h"
 #include "live_log.h"
 #include "output.h"
 #include "symbol_file.h"
 #include "symbols.h"
 #include "table.h"
 #include "words.h"
-
-static const char MARK[] = "...";
 
 // Prints a result as a line, or reports why there's none and returns false.
 static bool print_result(symbols_TextOrProblem result, const char *suffix, const Line *line) {
@@ -69,106 +66,6 @@ static int filter(Line *line, uint32_t width, bool keep_symbols) {
   return OK;
 }
 
-static bool has_name(Readings found) { return found.holding || found.ending; }
-
-// A C function's name may be in UTF-8.
-static bool continues_character(char byte) { return (byte & 0xc0) == 0x80; }
-
-// A name that the library refuses is printed as it is, since that's still the best clue.
-static void print_name(const char *name, uint32_t width) {
-  size_t size = strlen(name), end = size_without_clone_suffix(name, size);
-  symbols_TextOrProblem line = symbols_fit(bytes(name, end), width);
-  if (line.kind == symbols_TextOrProblem_ok) {
-    put_and_drop(&line.ok, stdout);
-    put_suffix(name + end);
-    return;
-  }
-
-  size_t kept = size <= width ? size : width - strlen(MARK);
-  while (kept > 0 && continues_character(name[kept])) kept--;
-  fwrite(name, 1, kept, stdout);
-  if (size > width) fputs(MARK, stdout);
-  if (line.failed.kind != symbols_Problem_not_a_symbol) {
-    symbols_Text why = symbols_explain(&line.failed);
-    fputs(" (", stdout);
-    put_and_drop(&why, stdout);
-    putchar(')');
-  }
-}
-
-static void print_names(const Place *place, uint32_t width) {
-  for (size_t i = 0; i < place->name_count && i < MAX_SHOWN; i++) {
-    if (i > 0) fputs(" = ", stdout);
-    print_name(place->shown[i]->name, width);
-  }
-  if (place->name_count > MAX_SHOWN) printf(" [and %zu more]", place->name_count - MAX_SHOWN);
-}
-
-static void print_address(uint64_t address, Readings found, uint32_t width) {
-  printf("%016" PRIx64 "  ", address);
-  if (found.holding) {
-    print_names(found.holding, width);
-    printf(" +0x%" PRIx64, address - found.holding->start);
-  }
-  if (found.ending) {
-    if (found.holding) fputs(", or ", stdout);
-    print_names(found.ending, width);
-    printf(" +0x%" PRIx64 " [end]", found.ending->size);
-  }
-  if (!has_name(found)) fputs("??", stdout);
-}
-
-// Takes the text of a hexadecimal number. One that isn't full may well be an error code or a word.
-static bool is_full(const char *number) {
-  return strspn(number, "0123456789abcdefABCDEF") >= 8 || (number[0] == '0' && tolower((unsigned char)number[1]) == 'x');
-}
-
-// Returns the size of the colour code that the text begins with, or 0 if there's none.
-static size_t colour_code_size(const char *text) {
-  if (text[0] != '\033' || text[1] != '[') return 0;
-  size_t letter = 2 + strspn(text + 2, "0123456789;");
-  return isalpha((unsigned char)text[letter]) ? letter + 1 : 0;
-}
-
-// A word that has no name adds nothing, since most numbers in a register dump aren't code.
-static void trace_words(const Line *line, const Table *table, uint32_t width) {
-  for (const char *at = line->text; at < line->text + line->size;) {
-    if (!is_word_byte(*at)) {
-      size_t code = colour_code_size(at);
-      at += code > 0 ? code : 1;
-      continue;
-    }
-
-    const char *word = at;
-    while (is_word_byte(*at)) at++;
-    uint64_t address;
-    if (read_hex(word, &address) != at || !is_full(word)) continue;
-
-    Readings found = look_up(table, address);
-    if (!has_name(found)) continue;
-    fputs("  ", stdout);
-    print_address(address, found, width);
-    end_line();
-  }
-}
-
-// A line that isn't just an address is passed through, so a whole crash log can be piped in.
-static void trace_line(const Line *line, const Table *table, uint32_t width) {
-  const char *start = skip_blanks(line->text), *rest = start;
-  uint64_t address;
-  if (take_hex(&rest, &address) && rest == line->text + line->size) {
-    Readings found = look_up(table, address);
-    if (is_full(start) || has_name(found)) {
-      print_address(address, found, width);
-      end_line();
-      return;
-    }
-  }
-  fwrite(line->text, 1, line->size, stdout);
-  end_line();
-  trace_words(line, table, width);
-}
-
 static int trace(Line *line, const char *path, uint32_t width) {
   Functions functions = read_symbol_file(path);
   if (functions.count == 0) {
@@ -182,7 +79,7 @@ static int trace(Line *line, const char *path, uint32_t width) {
   follow_log(&log);
   while (read_log_line(&log, line)) {
     strip_ending(line);
-    trace_line(line, table, width);
+    list_line(line, table, width);
   }
   free_table(table);
   free_functions(functions);
