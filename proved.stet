@@ -1,8 +1,9 @@
 // The rules that take more than one call to state. Each function makes the real calls, and returns
 // whether its rule held. None of this is in the built library.
 
-import ./src/filtering { break_stays, is_break, other_text_stays }
-import ./src/grammar { is_plain_name, tokens_of }
+import ./src/proofs/filtering_keeps_text { break_stays, other_text_stays }
+import ./src/rules/filtered { is_break }
+import ./src/rules/grammar { is_plain_name, tokens_of }
 import ./src/scheme { signature_of, symbols_are_reserved, write_symbol }
 import ./src/tokens { in_standard_spacing }
 import ./symbols { decode, encode, filter, fit }

@@ -10,16 +10,18 @@ must terminate
 
 import ./src/expand { expand }
 import ./src/filter { replace_symbols }
-import ./src/filtering { filtered_text }
 import ./src/fold { fills, fitted, fold }
-import ./src/grammar { is_plain_name, is_signature, tokens_of }
-import ./src/grammatical { is_grammatical }
 import ./src/marks { abridges, mark, whole_or_marked }
 import ./src/parse { parse }
 import ./src/parts { Signature, has_no_repeats, spelling_has_no_dot }
 import ./src/plain { plain_name, shorten }
 import ./src/problem { Problem }
-import ./src/scheme { is_plain, is_symbol_of, read_symbol, symbols_are_reserved, write_symbol }
+import ./src/proofs/spelling_is_grammatical { is_grammatical }
+import ./src/rules/filtered { filtered_text }
+import ./src/rules/grammar { is_plain_name, is_signature, tokens_of }
+import ./src/scheme {
+  has_only_identifier_bytes, is_symbol_of, read_symbol, symbols_are_reserved, write_symbol,
+}
 import ./src/tokens { in_standard_spacing, name_stands_alone }
 
 // Returns the linker symbol for a signature such as `mm::alloc(usize) -> *mut u8`. A plain name
@@ -30,7 +32,7 @@ export fn encode(signature: [u8]) -> Text fails Problem {
 
   // A linker takes any identifier.
   claim if succeeds {
-    is_plain(result) and result.size > 0 and not result[0].is_digit()
+    has_only_identifier_bytes(result) and result.size > 0 and not result[0].is_digit()
   }
 
   claim if is_plain_name(trimmed) {

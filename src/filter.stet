@@ -1,10 +1,10 @@
 // Finds the symbols in any text, and puts their signatures in their place.
 
-import ./filtering { clone_suffix_size, filtered_text, first_token_size }
 import ./fold { fold }
 import ./marks { mark }
 import ./parts { name_bytes }
 import ./problem { Problem }
+import ./rules/filtered { clone_suffix_size, filtered_text, first_token_size }
 import ./scheme { signature_of }
 
 const colour_start = "\u{1b}["

@@ -4,13 +4,13 @@
 
 part proofs/parse
 
-import ./grammar { is_signature, tokens_of }
 import ./parts {
   Binary, Id, Part, Parts, Signature, Unary, can_follow, has_no_repeats, is_name, is_one_function,
   is_used, refers_to, spelling,
 }
 import ./problem { Problem }
-import ./shapes { Form, Shape, takes_every_function, takes_only_tokens }
+import ./proofs/parser_shapes { Form, Shape, takes_every_function, takes_only_tokens }
+import ./rules/grammar { is_signature, tokens_of }
 import ./tokens {
   as_typed, Lexeme, Sign, in_standard_spacing, keeps_words_apart, tokenize, tokens_read_back,
   tokens_text,

@@ -1,8 +1,8 @@
 // A plain name, such as `memcpy`, is its own symbol.
 
-import ./grammar { is_plain_name }
 import ./marks { abridges, mark }
 import ./parts { is_name }
+import ./rules/grammar { is_plain_name }
 import ./scheme { looks_packed }
 
 // Returns none unless all of `word` is a name that can be its own symbol. No identifier begins with

@@ -6,10 +6,10 @@
 
 part proofs/scheme
 
-import ./grammar { is_reserved }
 import ./numerals { Base, first_numeral, numeral, put_numeral, starts_with_numeral }
 import ./parts { Binary, Id, Part, Parts, Signature, Unary, can_follow, refers_only_below }
 import ./problem { Problem }
+import ./rules/grammar { is_reserved }
 
 const prefix = "_K"
 const end_mark = 'E'
@@ -90,7 +90,7 @@ spec fn operand_bytes(id: Id, unused: [Int], tag: [u8]) -> [u8] {
   if is_newest(unused, id) { [] } else { tag + numeral(id, :letters) }
 }
 
-pub spec fn is_plain(bytes: [u8]) -> Bool {
+pub spec fn has_only_identifier_bytes(bytes: [u8]) -> Bool {
   every byte in bytes { byte is 'a'..='z' | 'A'..='Z' | '0'..='9' | '_' }
 }
 
@@ -98,7 +98,7 @@ pub spec fn is_plain(bytes: [u8]) -> Bool {
 
 pub fn write_symbol(signature: Signature) -> Text {
   claim is_symbol_of(result, signature)
-  claim is_plain(result)
+  claim has_only_identifier_bytes(result)
 
   var out: Text = prefix, unused = List<Id>()
   for id, part in signature.parts.list {
@@ -116,8 +116,9 @@ pub fn write_symbol(signature: Signature) -> Text {
 fn put_part(edit out: Text, edit unused: List<Id>, part: Part) {
   claim out.bytes == old out.bytes + part_bytes(part, old unused)
   claim unused == without_operands(old unused, part)
-  claim if is_plain(old out) and (if part is :name(name) { is_plain(name) } else { true }) {
-    is_plain(out)
+  claim if has_only_identifier_bytes(old out)
+      and (if part is :name(name) { has_only_identifier_bytes(name) } else { true }) {
+    has_only_identifier_bytes(out)
   }
 
   match part {

@@ -2,9 +2,11 @@
 
 part proofs/tokens
 
-import ./grammar { is_keyword, is_name_token, is_signature, is_word_byte, tokens_of, word_size }
 import ./parts { is_name, name_bytes }
 import ./problem { Problem }
+import ./rules/grammar {
+  is_keyword, is_name_token, is_signature, is_word_byte, tokens_of, word_size,
+}
 
 // `typed` is what is looked for, and `standard` is how a decoded signature spaces it.
 pub table Sign | typed: Str | standard: Str {

@@ -1,12 +1,12 @@
 // The parser's state with its parts left out, for the proof that it refuses no signature.
-// proofs/shapes.stet shows that these steps take all of the grammar, and parse.stet claims to
-// succeed wherever they do.
+// shapes_take_grammar.stet shows that these steps take all of the grammar, and src/parse.stet
+// claims to succeed wherever they do.
 
-part proofs/shapes
+part shapes_take_grammar
 
-import ./grammar { Rule, is_name_token, is_prefix, matches }
-import ./parts { Binary, Rank, Unary }
-import ./tokens { is_token }
+import ../parts { Binary, Rank, Unary }
+import ../rules/grammar { Rule, is_name_token, is_prefix, matches }
+import ../tokens { is_token }
 
 // What kind of part something is.
 pub type Form = name | unary(Unary) | binary(Binary)

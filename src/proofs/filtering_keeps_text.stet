@@ -1,6 +1,8 @@
 // What follows from the rules for filtering, for proved.stet.
 
-part of filtering
+import ../rules/filtered { clone_suffix_size, filtered_text, first_token_size, is_break }
+import ../rules/grammar { word_size }
+import ../scheme { signature_of }
 
 pub proof fn break_stays(before: [u8], byte: u8, after: [u8], width: Int, keep: Bool) {
   spec text = before + [byte] + after

@@ -1,6 +1,6 @@
 // Each rule of the grammar is taken, whatever is open around it.
 
-part of shapes
+part of parser_shapes
 
 pub proof fn takes_every_function(tokens: [[u8]]) {
   require matches(:function, tokens)

@@ -1,11 +1,11 @@
 // Proves that whatever parts can spell is in the grammar. So the ranks in parts.stet allow nothing
 // that README.md doesn't.
 
-import ./grammar { Rule, is_signature, matches, tokens_of }
-import ./parts {
+import ../parts {
   Binary, Part, Parts, Rank, Signature, Unary, can_follow, refers_only_below, spelling,
 }
-import ./tokens { name_reads_back, sign_reads_back, starts_with_word }
+import ../rules/grammar { Rule, is_signature, matches, tokens_of }
+import ../tokens { name_reads_back, sign_reads_back, starts_with_word }
 
 pub proof fn is_grammatical(signature: Signature) {
   claim is_signature(signature.text())
