@@ -232,7 +232,7 @@ Filtering:
 
 Encoding, decoding, fitting and filtering always end, and never panic.
 
-The claims are in symbols.stet, proved.stet and src/parts.stet. They compare the code with separate statements of the rules: src/rules/grammar.stet for signatures and plain names, src/marks.stet and src/fitted.stet for folded lines, and src/rules/filtered.stet for the filter. The last shares the filter's code for reading a symbol, which has claims of its own.
+The claims are in symbols.stet, proved.stet and src/parts.stet. They compare the code with separate statements of the rules: src/rules/grammar.stet for signatures and plain names, src/rules/abridged.stet and src/rules/fitted.stet for folded lines, and src/rules/filtered.stet for the filter. The last shares the filter's code for reading a symbol, which has claims of its own.
 
 ## What's only tested
 - That a symbol is spelled as "The scheme" says. The proofs would hold for other letters too, so known symbols pin these.

@@ -10,14 +10,17 @@ must terminate
 
 import ./src/expand { expand }
 import ./src/filter { replace_symbols }
-import ./src/fold { fills, fitted, fold }
-import ./src/marks { abridges, mark, whole_or_marked }
+import ./src/fold { fold }
+import ./src/mark { mark }
 import ./src/parse { parse }
 import ./src/parts { Signature, has_no_repeats, spelling_has_no_dot }
 import ./src/plain { plain_name, shorten }
 import ./src/problem { Problem }
+import ./src/proofs/abridging { whole_or_marked }
 import ./src/proofs/spelling_is_grammatical { is_grammatical }
+import ./src/rules/abridged { abridges }
 import ./src/rules/filtered { filtered_text }
+import ./src/rules/fitted { fills, fitted }
 import ./src/rules/grammar { is_plain_name, is_signature, tokens_of }
 import ./src/scheme {
   has_only_identifier_bytes, is_symbol_of, read_symbol, symbols_are_reserved, write_symbol,

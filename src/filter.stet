@@ -1,7 +1,7 @@
 // Finds the symbols in any text, and puts their signatures in their place.
 
 import ./fold { fold }
-import ./marks { mark }
+import ./mark { mark }
 import ./parts { name_bytes }
 import ./problem { Problem }
 import ./rules/filtered { clone_suffix_size, filtered_text, first_token_size }

@@ -4,53 +4,23 @@
 // level 1, the details inside those are at level 2, and so on. This works on the parts, and never
 // expands more than the width, so it can show a signature of any size.
 
-part fitted, proofs/fold
+part proofs/fold
 
 import ./expand { CappedSize, expand, full_sizes, too_large }
-import ./marks { abridged_in_turn, abridges, folding_more, mark, mark_hides, whole_is_kept }
+import ./mark { mark }
 import ./parts {
   Binary, Id, Part, Parts, Signature, expanded_count, is_name, refers_only_below, spelling,
   spelling_has_no_dot,
 }
+import ./proofs/abridging { abridged_in_turn, folding_more, mark_hides, whole_is_kept }
+import ./proofs/levels { deeper_is_longer }
+import ./rules/abridged { abridges }
+import ./rules/fitted {
+  after_name, fills, fitted, folded_size, folded_text, inner_text, leading_items, name_line,
+  next_level_size, scope_of, short_or_mark, unfolded, up_to_name,
+}
 
 fn has_detail(form: Binary) -> Bool { form is :arguments | :parameters | :returning }
-
-// The size of a part's text, with this many levels of its details shown. This doesn't call
-// `has_detail`, so that the claims judge that too.
-pub spec fn folded_size(parts: [Part], id: Int, levels: Int) -> Int {
-  claim min(spelling(parts, id).size, mark.size) <= result <= spelling(parts, id).size
-  decreases max(id, 0)
-
-  if not 0 <= id < parts.size or not refers_only_below(parts[id], id) { return 0 }
-  match parts[id] {
-    :name(name) => name.size
-    :unary(form, operand) =>
-      form.before.size + folded_size(parts, operand, levels) + form.after.size
-    :binary(form, first, second) => {
-      second_size = if form is :member | :array | :list {
-        folded_size(parts, second, levels)
-      } else if levels > 0 {
-        folded_size(parts, second, levels - 1)
-      } else {
-        min(spelling(parts, second).size, mark.size)
-      }
-
-      form.before.size
-        + folded_size(parts, first, levels)
-        + form.between.size
-        + second_size
-        + form.after.size
-    }
-  }
-}
-
-// Whether a line is as long as the signature would be, shown down to any level that fits.
-pub spec fn fills(line: [u8], signature: Signature, width: Int) -> Bool {
-  every levels: Size {
-    size = folded_size(signature.parts.list, signature.root, levels)
-    size > width or size <= line.size
-  }
-}
 
 type Layout {
   parts: read Parts,

@@ -1,7 +1,8 @@
 // A plain name, such as `memcpy`, is its own symbol.
 
-import ./marks { abridges, mark }
+import ./mark { mark }
 import ./parts { is_name }
+import ./rules/abridged { abridges }
 import ./rules/grammar { is_plain_name }
 import ./scheme { looks_packed }
 

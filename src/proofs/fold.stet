@@ -158,23 +158,6 @@ spec fn qualifier(parts: [Part], scope: Id?) -> [u8] {
   if scope is some(id) { spelling(parts, id) + "::".bytes } else { [] }
 }
 
-// The text of a function or a path, as far as the end of its own name.
-spec fn up_to_name(parts: [Part], id: Int) -> [u8] {
-  claim spelling(parts, id).starts_with(result)
-  decreases max(id, 0)
-
-  if not 0 <= id < parts.size or not refers_only_below(parts[id], id) { return [] }
-  match parts[id] {
-    :unary(:no_parameters, first) => up_to_name(parts, first)
-    :binary(:arguments | :parameters | :returning, first, _) => up_to_name(parts, first)
-    else => spelling(parts, id)
-  }
-}
-
-spec fn after_name(parts: [Part], id: Int) -> [u8] {
-  spelling(parts, id)[up_to_name(parts, id).size..]
-}
-
 spec fn last_first(texts: [Text]) -> [u8] {
   last = texts.last() else return []
   last.bytes + last_first(texts[..texts.size - 1])
@@ -194,52 +177,4 @@ proof fn ends_are_kept(before: [u8], line: [u8], text: [u8], after: [u8]) {
 
   whole_is_kept(after)
   abridged_in_turn(before, before, line, text)
-}
-
-// Showing more levels never shortens a text, and it has no more levels than there are parts.
-proof fn deeper_is_longer(parts: Parts, id: Int) {
-  require 0 <= id < parts.list.size
-  claim folded_size(parts.list, id, parts.list.size) == spelling(parts.list, id).size
-  claim every fewer: Size {
-    every more: Size {
-      if fewer <= more {
-        folded_size(parts.list, id, fewer) <= folded_size(parts.list, id, more)
-      }
-    }
-  }
-
-  all_levels_are_whole(parts.list, id, parts.list.size)
-}
-
-proof fn all_levels_are_whole(parts: [Part], id: Int, levels: Int) {
-  require levels >= id
-  claim folded_size(parts, id, levels) == spelling(parts, id).size
-  decreases max(id, 0)
-
-  if not 0 <= id < parts.size or not refers_only_below(parts[id], id) { return }
-  match parts[id] {
-    :name(_) => {}
-    :unary(_, operand) => all_levels_are_whole(parts, operand, levels)
-    :binary(_, first, second) => {
-      all_levels_are_whole(parts, first, levels)
-      all_levels_are_whole(parts, second, levels)
-      all_levels_are_whole(parts, second, levels - 1)
-    }
-  }
-}
-
-proof fn next_level_is_longer(parts: [Part], id: Int, levels: Int) {
-  claim folded_size(parts, id, levels) <= folded_size(parts, id, levels + 1)
-  decreases max(id, 0)
-
-  if not 0 <= id < parts.size or not refers_only_below(parts[id], id) { return }
-  match parts[id] {
-    :name(_) => {}
-    :unary(_, operand) => next_level_is_longer(parts, operand, levels)
-    :binary(_, first, second) => {
-      next_level_is_longer(parts, first, levels)
-      next_level_is_longer(parts, second, levels)
-      next_level_is_longer(parts, second, levels - 1)
-    }
-  }
 }

@@ -1,8 +1,8 @@
 // What a filtered text is, by README.md's rules. This is only for claims. It shares just the
 // reading of a symbol with the code that it judges, and that has claims of its own.
 
-import ../fold { fitted }
 import ../scheme { signature_of }
+import ./fitted { fitted }
 import ./grammar { is_word_byte, word_size }
 
 pub spec fn filtered_text(text: [u8], width: Int, keep_symbols: Bool) -> [u8] {

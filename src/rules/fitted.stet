@@ -1,8 +1,12 @@
-// The very line that folding gives for a signature and a width. This is only for claims. It knows
-// of no limit, so it says that `fit` and `filter` show a signature in the same way.
+// What a folded line should be. This is only for claims. It shares the parts, their spelling and
+// the mark with the code that it judges, but none of the folding.
 
-part of fold
+import ../mark { mark }
+import ../parts { Id, Part, Signature, refers_only_below, spelling }
+import ../proofs/levels { next_level_is_longer }
 
+// The very line for a signature and a width. It knows of no limit, so it also says that `fit` and
+// `filter` show a signature in the same way.
 pub spec fn fitted(signature: Signature, width: Int) -> [u8] {
   opaque
 
@@ -14,6 +18,45 @@ pub spec fn fitted(signature: Signature, width: Int) -> [u8] {
   if folded_size(parts, root, 0) > width { return name_line(parts, root, width) }
   depth = deepest_within(parts, root, width, parts.size)
   folded_text(parts, root, depth, width - folded_size(parts, root, depth))
+}
+
+// Whether a line is as long as the signature would be, shown down to any level that fits.
+pub spec fn fills(line: [u8], signature: Signature, width: Int) -> Bool {
+  every levels: Size {
+    size = folded_size(signature.parts.list, signature.root, levels)
+    size > width or size <= line.size
+  }
+}
+
+// ## Folding by levels
+
+// The size of a part's text, with this many levels of its details shown. This doesn't call the
+// code's `has_detail`, so that the claims judge that too.
+pub spec fn folded_size(parts: [Part], id: Int, levels: Int) -> Int {
+  claim min(spelling(parts, id).size, mark.size) <= result <= spelling(parts, id).size
+  decreases max(id, 0)
+
+  if not 0 <= id < parts.size or not refers_only_below(parts[id], id) { return 0 }
+  match parts[id] {
+    :name(name) => name.size
+    :unary(form, operand) =>
+      form.before.size + folded_size(parts, operand, levels) + form.after.size
+    :binary(form, first, second) => {
+      second_size = if form is :member | :array | :list {
+        folded_size(parts, second, levels)
+      } else if levels > 0 {
+        folded_size(parts, second, levels - 1)
+      } else {
+        min(spelling(parts, second).size, mark.size)
+      }
+
+      form.before.size
+        + folded_size(parts, first, levels)
+        + form.between.size
+        + second_size
+        + form.after.size
+    }
+  }
 }
 
 // The most levels, up to `most`, that can be shown in `width`.
@@ -33,7 +76,7 @@ spec fn deepest_within(parts: [Part], id: Int, width: Int, most: Int) -> Int {
 
 // The text of a part with this many levels of its details shown, and as much of the next level,
 // from the left, as adds at most `spare` bytes.
-spec fn folded_text(parts: [Part], id: Int, levels: Int, spare: Int) -> [u8] {
+pub spec fn folded_text(parts: [Part], id: Int, levels: Int, spare: Int) -> [u8] {
   claim if levels >= 0 { result.size >= folded_size(parts, id, levels) }
   decreases (max(id, 0), 0)
 
@@ -62,14 +105,14 @@ spec fn folded_text(parts: [Part], id: Int, levels: Int, spare: Int) -> [u8] {
 }
 
 // How many bytes the level after these adds to a part.
-spec fn next_level_size(parts: [Part], id: Int, levels: Int) -> Int {
+pub spec fn next_level_size(parts: [Part], id: Int, levels: Int) -> Int {
   claim result >= 0 by { next_level_is_longer(parts, id, levels) }
 
   folded_size(parts, id, levels + 1) - folded_size(parts, id, levels)
 }
 
 // As many of a detail's items as are at most `spare` bytes longer than a mark.
-spec fn unfolded(parts: [Part], detail: Int, spare: Int) -> [u8] {
+pub spec fn unfolded(parts: [Part], detail: Int, spare: Int) -> [u8] {
   claim result.size >= min(spelling(parts, detail).size, mark.size)
   decreases (max(detail, 0), 2)
 
@@ -82,7 +125,7 @@ spec fn unfolded(parts: [Part], detail: Int, spare: Int) -> [u8] {
 }
 
 // As many of a list's items as fit in `width`, short of all, each with a comma after it.
-spec fn leading_items(parts: [Part], id: Int, width: Int) -> [u8] {
+pub spec fn leading_items(parts: [Part], id: Int, width: Int) -> [u8] {
   decreases (max(id, 0), 1)
 
   if not 0 <= id < parts.size or not refers_only_below(parts[id], id) { return [] }
@@ -94,8 +137,10 @@ spec fn leading_items(parts: [Part], id: Int, width: Int) -> [u8] {
   folded_text(parts, leading, 0, 0) + ", ".bytes
 }
 
+// ## When even the outline is too wide
+
 // The line for a function whose outline is too wide.
-spec fn name_line(parts: [Part], function: Int, width: Int) -> [u8] {
+pub spec fn name_line(parts: [Part], function: Int, width: Int) -> [u8] {
   require width >= mark.size
 
   room = width - mark.size
@@ -117,12 +162,29 @@ spec fn name_line(parts: [Part], function: Int, width: Int) -> [u8] {
   lead + name.first_items(room - lead.size) + mark.bytes
 }
 
-spec fn short_or_mark(text: [u8]) -> [u8] {
+// The text of a function or a path, as far as the end of its own name.
+pub spec fn up_to_name(parts: [Part], id: Int) -> [u8] {
+  claim spelling(parts, id).starts_with(result)
+  decreases max(id, 0)
+
+  if not 0 <= id < parts.size or not refers_only_below(parts[id], id) { return [] }
+  match parts[id] {
+    :unary(:no_parameters, first) => up_to_name(parts, first)
+    :binary(:arguments | :parameters | :returning, first, _) => up_to_name(parts, first)
+    else => spelling(parts, id)
+  }
+}
+
+pub spec fn after_name(parts: [Part], id: Int) -> [u8] {
+  spelling(parts, id)[up_to_name(parts, id).size..]
+}
+
+pub spec fn short_or_mark(text: [u8]) -> [u8] {
   if text.size <= mark.size { text } else { mark.bytes }
 }
 
 // The scope that a function's name is in.
-spec fn scope_of(parts: [Part], id: Int) -> Id? {
+pub spec fn scope_of(parts: [Part], id: Int) -> Id? {
   claim if result is some(outer) { spelling(parts, outer).size <= up_to_name(parts, id).size }
   decreases max(id, 0)
 
@@ -136,7 +198,7 @@ spec fn scope_of(parts: [Part], id: Int) -> Id? {
 }
 
 // The longest end of a scope's outline that fits in `width` and begins with a scope's `::`.
-spec fn inner_text(parts: [Part], id: Int, width: Int) -> [u8] {
+pub spec fn inner_text(parts: [Part], id: Int, width: Int) -> [u8] {
   decreases max(id, 0)
 
   if not 0 <= id < parts.size or not refers_only_below(parts[id], id) { return [] }

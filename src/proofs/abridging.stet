@@ -1,21 +1,7 @@
-// What it means for a line to show a text with some of it folded away.
+// The steps that keep a line an abridgement of its text.
 
-// No signature has a dot, so this can't be taken for part of one.
-pub const mark = "..."
-
-// Whether `line` is `text`, with any number of its stretches each replaced by a mark. All else is
-// kept, in order, and each mark stands for more than its own size.
-pub spec fn abridges(line: [u8], text: [u8]) -> Bool {
-  opaque
-
-  decreases line.size
-
-  if line.is_empty() { return text.is_empty() }
-  (line.last() == text.last() and abridges(line[..line.size - 1], text[..text.size - 1]))
-    or (line.ends_with(mark) and any cut in 0..text.size - mark.size {
-      abridges(line[..line.size - mark.size], text[..cut])
-    })
-}
+import ../mark { mark }
+import ../rules/abridged { abridges }
 
 pub proof fn whole_is_kept(text: [u8]) {
   claim abridges(text, text)
