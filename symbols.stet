@@ -112,6 +112,9 @@ export fn fit(symbol: [u8], width: u32) -> Text fails Problem {
 
   // A narrower line would leave something out with no room to mark it.
   claim if width < 3 { fails :too_narrow }
+
+  // `fitted` gives the very line. The rest would catch a slip that it shared with the code:
+  // `abridges` one that shows wrong text, and `fills` one that folds a level too many.
   claim every stored: Signature {
     if is_symbol_of(symbol, stored) and width >= 3 {
       succeeds

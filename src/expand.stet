@@ -43,7 +43,8 @@ spec fn pending_text(parts: [Part], pending: [Piece]) -> [u8] {
   text + pending_text(parts, pending[..pending.size - 1])
 }
 
-// An upper bound on the passes that a stack of pieces takes to write.
+// An upper bound on the passes that a stack of pieces takes to write. A part takes one for
+// itself, and one for each of the two texts that it may push, so three apart from its operands.
 spec fn passes_left(parts: [Part], pending: [Piece]) -> Int {
   pending.sum(piece => if piece is :part(id) { 3 * expanded_count(parts, id) } else { 1 })
 }

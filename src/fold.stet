@@ -68,6 +68,8 @@ pub fn fold(signature: Signature, width: u32, limit: u32) -> Text? {
   }
 
   claim if limit >= width { result is not none }
+
+  // These don't rest on `fitted`, so they would catch a slip that it shared with this code.
   claim if result is some(line) {
     line.size <= min(width, limit)
       and abridges(line, signature.text())
@@ -179,27 +181,28 @@ fn Layout.folded_details(self, take shown: List<Id>) -> List<Id> {
 type Piece = text(Str) | part(Id, Size) | detail(Id, Size)
 
 fn second_piece(form: Binary, second: Id, level: Size) -> Piece {
-  proved require level + 1 <= 1 << 56
+  proved require level < Size.largest()  // The next level has to be a Size too.
 
   if has_detail(form) { :detail(second, level + 1) } else { :part(second, level) }
 }
 
 // Writes out the levels down to `depth`, and then as much of the next one, from the left, as makes
-// the line at most `spare` bytes longer. Returns none as soon as the line is wider than `width`.
-fn Layout.draw(self, start: Piece, width: Size, depth: Size = 0, spare: Size = 0) -> Text? {
+// the line at most `spare` bytes longer. Returns none as soon as the line is longer than
+// `max_size`, which only refuses a line and never changes it.
+fn Layout.draw(self, start: Piece, max_size: Size, depth: Size = 0, spare: Size = 0) -> Text? {
   proved require is_in(@parts.list, start) and spare < too_large - mark.size
   spec least = piece_size(@parts.list, start, depth)
   spec whole = piece_text(@parts.list, start)
-  claim if result is some(line) { least <= line.size <= min(width, least + spare) }
-  claim if least + spare <= width { result is not none }
+  claim if result is some(line) { least <= line.size <= min(max_size, least + spare) }
+  claim if least + spare <= max_size { result is not none }
   claim if result is some(line) { abridges(line, whole) }
   spec drawn = piece_line(@parts.list, start, depth, spare)
-  claim if result is some(line) { line.bytes == drawn } else { drawn.size > width }
+  claim if result is some(line) { line.bytes == drawn } else { drawn.size > max_size }
 
   proof whole_is_kept(whole)
   var out = "", pending: List<Piece> = [start], room = spare
   while pending.pop() is some(piece) {
-    invariant out.size <= width
+    invariant out.size <= max_size
       and room <= spare
       and every waiting in pending { is_in(@parts.list, waiting) }
     invariant out.size + pending_size(@parts.list, pending, depth) + room <= least + spare
@@ -211,7 +214,7 @@ fn Layout.draw(self, start: Piece, width: Size, depth: Size = 0, spare: Size = 0
     spec rest = pending_text(@parts.list, pending)
     match piece {
       :text(text) => {
-        if out.size + text.size > width { return none }
+        if out.size + text.size > max_size { return none }
         out.add(text)
       }
       :part(id, level) => @push_pieces(edit pending, id, level)
@@ -241,7 +244,7 @@ fn Layout.push_pieces(self, edit pending: List<Piece>, id: Id, level: Size) {
 
   // Without these, the proof of `draw` takes several times as long.
   claim passes_left(@parts.list, pending)
-    < passes_left(@parts.list, old pending) + 6 * expanded_count(@parts.list, id)
+    < passes_left(@parts.list, old pending) + passes_per_part * expanded_count(@parts.list, id)
   claim pending_text(@parts.list, pending)
     == spelling(@parts.list, id) + pending_text(@parts.list, old pending)
   claim every depth: Size {
@@ -287,7 +290,7 @@ fn Layout.unfold(self, edit pending: List<Piece>, detail: Id, level: Size, room:
   claim pending_size(@parts.list, pending, level - 1)
     >= pending_size(@parts.list, old pending, level - 1) + mark.size
   claim passes_left(@parts.list, pending)
-    <= passes_left(@parts.list, old pending) + 6 * expanded_count(@parts.list, detail)
+    <= passes_left(@parts.list, old pending) + passes_per_part * expanded_count(@parts.list, detail)
   claim is_whole_or_cut(
     pending_text(@parts.list, pending),
     spelling(@parts.list, detail),

@@ -65,7 +65,8 @@ spec fn room_after(parts: [Part], piece: Piece, depth: Int, room: Int) -> Int {
 
 // A part with two operands comes to what its pieces do.
 proof fn binary_line(parts: [Part], rest: [Piece], id: Id, level: Size, depth: Size, room: Size) {
-  require is_in(parts, :part(id, level)), refers_only_below(parts[id], id), parts.size <= 1 << 48
+  require is_in(parts, :part(id, level)), refers_only_below(parts[id], id)
+  require parts.size <= 1 << 48  // No list in memory is longer.
   claim if parts[id] is :binary(form, first, second) {
     pending_line(parts, rest + [:part(id, level)], depth, room) == pending_line(
       parts,
@@ -107,12 +108,16 @@ spec fn is_in(parts: [Part], piece: Piece) -> Bool {
   }
 }
 
+// The most passes of `draw` that a part takes, apart from its operands: one for itself, one for
+// each of its three texts, and one to turn its detail into a part.
+const passes_per_part = 5
+
 // An upper bound on the passes that a stack of pieces takes to draw.
 spec fn passes_left(parts: [Part], pending: [Piece]) -> Int {
   pending.sum(piece => match piece {
     :text(_) => 1
-    :part(id, _) => 6 * expanded_count(parts, id)
-    :detail(id, _) => 6 * expanded_count(parts, id) + 1
+    :part(id, _) => passes_per_part * expanded_count(parts, id)
+    :detail(id, _) => passes_per_part * expanded_count(parts, id) + 1
   })
 }
 

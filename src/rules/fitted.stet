@@ -21,6 +21,9 @@ pub spec fn fitted(signature: Signature, width: Int) -> [u8] {
 }
 
 // Whether a line is as long as the signature would be, shown down to any level that fits.
+// `fitted` implies this, but it's long, and could share a slip with the code. This is a short,
+// separate check on the length alone. `abridges` would allow a bare mark at any width, and this
+// doesn't.
 pub spec fn fills(line: [u8], signature: Signature, width: Int) -> Bool {
   every levels: Size {
     size = folded_size(signature.parts.list, signature.root, levels)
