@@ -20,7 +20,6 @@ None.
 ## Other rules that a user would notice
 Symbols:
 - A symbol is refused if it has a padded number, a needless reference or a part that's never used. One that spells a repeated part out again, or has its parts in another order, is accepted, though `encode` never writes one.
-- A symbol has no checksum, so a changed byte, above all in a name, often gives another valid symbol. One among the first three may give a plain name.
 - To `ksym decode` and in a symbol file, anything after a symbol but a clone suffix is damage. The suffix doesn't count toward `ksym decode`'s limit.
 
 Input and output:

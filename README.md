@@ -1,16 +1,148 @@
 # Compact symbol names
-A library for C that packs function signatures into linker symbols, and unpacks them for crash listings or inside any other text. Repeated parts are written once and then referred back to. `ksym` is a small C tool that uses it, and does the symbol files and address lookup.
+This project makes the addresses in a kernel's crash log readable. You give each function a signature, such as `mm::alloc(usize) -> *mut u8`, and it packs that into a symbol that any linker accepts. After a crash, it finds the function at each address, and prints its signature in the width that you choose.
 
-## Try it
+It has two parts. A library, which is written in Stet and called from C, packs, unpacks and folds the signatures. `ksym` is a command in C that uses the library, and reads the symbol files and the logs. The library's main rules are [proved](#whats-proved), and `ksym` is [only tested](#whats-only-tested).
+
+## Building it
+You need Stet and a C compiler. Run these in the project's folder, to build the library and then `out/ksym`:
 ```sh
 stet release symbols.stet --lib c -o out
 cc -O2 -iquote out hosts/c/*.c out/libsymbols.a -pthread -o out/ksym
 ```
+
+## From signatures to a readable crash
+First, encode your functions' signatures. Each line gives one symbol.
 ```console
-$ echo 'swap(Vec<T>, Vec<T>)' | out/ksym encode
-_K4swap3Vec1TG_dLCE
-$ echo _K4swap3Vec1TG_dLCE | out/ksym decode 100
-swap(Vec<T>, Vec<T>)
+$ cat demo/signatures.txt
+mm::unmap(*mut PageTable, usize)
+fs::Cache<Map<InodeId, List<Page>>>::evict(usize) -> Result<Page, Errno>
+kmain()
+$ out/ksym encode < demo/signatures.txt
+_K2mm5unmapN9PageTableMP5usizeLCE
+_K2fs5CacheN3Map7InodeId4List4PageGLGG5evictN5usizeC6Result5Errno_gLGTE
+_K5kmainFE
+```
+Next, give each function its symbol, which `__asm__` does in C. Link the kernel, and save what `nm -S` prints for it as the *symbol file*. The flags here just put this tiny kernel's functions at known addresses, on Linux, so link your own as you always do.
+```console
+$ cat demo/kernel.c
+void unmap(long *table, long page) __asm__("_K2mm5unmapN9PageTableMP5usizeLCE");
+void evict(long page) __asm__("_K2fs5CacheN3Map7InodeId4List4PageGLGG5evictN5usizeC6Result5Errno_gLGTE");
+void kmain(void) __asm__("_K5kmainFE");
+
+void unmap(long *table, long page) { *table = page; }
+void evict(long page) { unmap(0, page); }
+void kmain(void) { evict(1); }
+$ cc -nostdlib -static -falign-functions=256 -Wl,-Ttext=0x100000,-e,_K5kmainFE demo/kernel.c -o out/kernel.elf
+$ nm -S out/kernel.elf > out/kernel.sym
+```
+When the kernel crashes, pass its log to `ksym trace`, with the symbol file and a width for each signature.
+```console
+$ cat demo/panic.log
+PANIC: page fault, RIP=0x100014
+called from
+0x10011d
+0x10020e
+$ out/ksym trace out/kernel.sym 60 < demo/panic.log
+PANIC: page fault, RIP=0x100014
+  0000000000100014  mm::unmap(*mut PageTable, usize) +0x14
+called from
+000000000010011d  fs::Cache<Map<InodeId, ...>>::evict(usize) -> Result<...> +0x1d
+000000000010020e  kmain() +0xe
+```
+Each address now has its function, and its offset in that function. One signature was wider than 60 columns, so its deepest details are folded into `...`. To read a symbol in full, decode it, with the most bytes that it may expand to:
+```console
+$ echo _K2fs5CacheN3Map7InodeId4List4PageGLGG5evictN5usizeC6Result5Errno_gLGTE | out/ksym decode 100
+fs::Cache<Map<InodeId, List<Page>>>::evict(usize) -> Result<Page, Errno>
+```
+
+## Reading a crash log
+`ksym trace SYMBOL_FILE WIDTH` copies a log, and names the addresses in it. A hexadecimal number is *full* if it begins with `0x` or `0X`, or has eight digits or more. Only a number that fits in 64 bits can be an address.
+- A line that is just a full number is looked up, and replaced by the answer. Spaces and tabs around the number don't matter.
+- A line that is just a shorter number, such as `14` or `dead`, is looked up only if a function holds it or ends at it, and otherwise passes through unchanged.
+- Any other line passes through unchanged. After it comes a line for each of its words that is a full number and that a function holds or ends at, from left to right, repeats included. A word is the same as in [Filtering any text](#filtering-any-text), so it may directly follow a colour code. An added line is two spaces and then what the address would give alone. Other words add nothing, so a register dump gains no `??`.
+
+A function *holds* the addresses of its bytes, and *ends at* its start plus its size, with no wrapping around. If its last instruction is a call, as of `panic()`, the return address is the one that it ends at. A log doesn't say which addresses are return addresses, so `ksym trace` shows both readings:
+
+| The address | Is shown as |
+|-|-|
+| A function holds it | `NAME +0xOFFSET` |
+| A function ends at it | `NAME +0xSIZE [end]` |
+| Both | `NAME +0xOFFSET, or NAME +0xSIZE [end]` |
+| Neither | `??` |
+
+Where several functions hold it, or several end at it, the smallest is chosen, and then the first in the file.
+
+An optimizer adds a *clone suffix*, such as `.cold` or `.isra.0`, to the symbol when it splits or copies a function. `ksym` shows that after the signature, as in `kmain() [clone .cold]`.
+
+Aliases, and functions that an optimizer has merged, have the same start and size. So `NAME` is the names of all functions with the chosen one's start and size, in the file's order, as in `get_disk_flags = nic::flags()`. A repeated name counts once. Three are shown at most, and then ` [and N more]` if any are left. Each name gets the whole width, and its own note on a clone or on damage.
+
+```console
+$ cat demo/fault.log
+error code
+14
+RIP: 0xffffffff8010082c RSP: 0xffffc90000013f58
+0xffffffff80100040
+0xffffffff80100900
+0xffffffff80100901
+$ out/ksym trace demo/kernel.sym 60 < demo/fault.log
+error code
+14
+RIP: 0xffffffff8010082c RSP: 0xffffc90000013f58
+  ffffffff8010082c  mm::unmap(*mut PageTable, usize) +0x4c
+ffffffff80100040  kmain(&BootInfo) +0x0, or isr_common +0x40 [end]
+ffffffff80100900  mm::unmap(*mut PageTable, usize) +0x120 [end]
+ffffffff80100901  ??
+```
+These rules can still take a plain number for an address. A full number alone on a line is always looked up, even if it's a decimal count. A shorter one alone, or a full one inside a line, gets a name if it happens to fall in a function or at its end:
+```console
+$ cat demo/low.sym
+1000 20 T start
+$ printf '12345678\n1004\nflags 0x1010\n' | out/ksym trace demo/low.sym 60
+0000000012345678  ??
+0000000000001004  start +0x4
+flags 0x1010
+  0000000000001010  start +0x10
+```
+
+## The symbol file
+The symbol file must come from the linked kernel, and its types alone say what is code: `T`, `t`, `W` and `w`. So weak data can get a name, as can a constant that the linker script puts in `.text`, and code outside an executable section gets none.
+
+Use `nm -S` without `-l`, whose source lines would make every packed symbol look damaged. An object file is accepted, but may give wrong names, since its functions can all start at 0.
+
+A line is *sound* if it has a line ending and no tab, and is either blank or has these, parted by spaces: at most two hexadecimal numbers that fit in 64 bits, a type that is one ASCII letter or `?`, and a name, which is the rest of the line. Spaces may come first. If any line isn't sound, `ksym trace` writes one warning to standard error before it reads the log, with the file's name and the number of the first such line. It still uses what it can read, and the status doesn't change. A file that's cut between two lines gives no warning.
+
+Assembly with no size gets no name, since a wild address would otherwise get one too. Give it a size with `.size`, after its last instruction:
+```asm
+    .text
+    .globl isr_common
+    .type isr_common, @function
+isr_common:
+    nop
+    nop
+    .size isr_common, . - isr_common
+```
+
+## Following a live log
+`ksym trace` and `ksym filter` handle each line as it comes. An unfinished line waits for its ending, the end of input, SIGINT or SIGTERM. So if your kernel hangs in the middle of a line, press Ctrl-C. A command that's waiting for input handles that line as it would at the end of its input, and then the signal ends it. A busy command stops promptly, and a second signal stops one that's stuck on that last line.
+
+Ctrl-C also ends the commands after `ksym` in a pipeline, so use `tee -i` to save its output.
+
+## Signatures
+A signature is a `function` in this grammar:
+```text
+function = path "(" [types] ")" ["->" type]
+path     = [(path | path "(" [types] ")") "::"] name ["<" types ">"]
+type     = path | function | prefix type | "[" type "]" | "[" type ";" type "]"
+prefix   = "*" | "&" | "const" | "mut" | "volatile"
+types    = type {"," type}
+```
+A name is ASCII letters, digits and `_`, so `16` is one too, but `const`, `mut` and `volatile` aren't. A function can be a scope, as in `run(CpuId)::helper()`, and a type, as in `*fn(&Frame) -> bool`. Spaces between tokens don't matter, and a signature always decodes with the spacing shown here.
+
+There are no tuples, negative numbers or variadic parameters, and a type of two words, such as `unsigned long`, needs a name of one.
+
+## Folding
+To *fit* a signature to a width, the library folds some of its details into the mark `...`, unless it fits already. A list of generic arguments, a list of parameters and a result are each one level deeper than what they belong to. The deepest level is folded first, an item at a time from the right. If that isn't enough, all that follows the function's name goes, then its scopes from the outside in, and last the end of the name. Whatever is no longer than `...` is never folded by itself, be it a detail, a scope such as `mm`, or the `()` after the name.
+```console
 $ out/ksym trace demo/kernel.sym 60 < demo/crash.log
 PANIC: page fault
 ffffffff80100012  isr_common +0x12
@@ -19,9 +151,6 @@ ffffffff80100518  fs::Cache<Map<...>>::evict(&mut fs::Cache<...>, ...) -> ... +0
 ffffffff801002a4  sched::run(CpuId)::pick_next(&mut sched::Queue<...>) -> ... +0xa4
 ffffffff801000f1  kmain(&BootInfo) +0xb1
 ```
-100 is the most bytes to expand, and 60 is the width for each signature. For your own kernel, make the symbol file with `nm -S kernel.elf > kernel.sym`.
-
-An optimizer adds a suffix such as `.cold` or `.isra.0` to the symbol when it splits or copies a function. `ksym` shows that after the signature, as in `kmain() [clone .cold]`. Decoding and fitting take just the symbol, so a caller of your own has to cut the suffix off too, or use the filter.
 
 ## Plain names
 A *plain name* is one name by itself, with no scope, generic arguments or parameters. It's its own symbol, so a C or assembly function can stay in the same list as your signatures, whose symbols are *packed*.
@@ -76,75 +205,9 @@ mode Hz() in kmain() [clone .o]
 
 The library's call refuses a width under 3 as `too_narrow`, whatever the text. Otherwise it gives `too_long` just when its whole answer would have more bytes than the limit, and stops there without building the rest. The command gives each line the largest limit, 4,294,967,295 bytes, and writes it as soon as it has read it. Bad usage gives status 2, and a failed write or a line that's too long stops it with status 1.
 
-## Reading a crash log
-A hexadecimal number is *full* if it begins with `0x` or `0X`, or has eight digits or more. Only a number that fits in 64 bits can be an address.
-- A line that is just a full number is looked up, and replaced by the answer. Spaces and tabs around the number don't matter.
-- A line that is just a shorter number, such as `14` or `dead`, is looked up only if a function holds it or ends at it, and otherwise passes through unchanged.
-- Any other line passes through unchanged. After it comes a line for each of its words that is a full number and that a function holds or ends at, from left to right, repeats included. A word is the same as for the filter, so it may directly follow a colour code. An added line is two spaces and then what the address would give alone. Other words add nothing, so a register dump gains no `??`.
-
-A function *holds* the addresses of its bytes, and *ends at* its start plus its size, with no wrapping around. If its last instruction is a call, as of `panic()`, the return address is the one that it ends at. A log doesn't say which addresses are return addresses, so `ksym trace` shows both readings:
-
-| The address | Is shown as |
-|-|-|
-| A function holds it | `NAME +0xOFFSET` |
-| A function ends at it | `NAME +0xSIZE [end]` |
-| Both | `NAME +0xOFFSET, or NAME +0xSIZE [end]` |
-| Neither | `??` |
-
-Where several functions hold it, or several end at it, the smallest is chosen, and then the first in the file.
-
-Aliases, and functions that an optimizer has merged, have the same start and size. So `NAME` is the names of all functions with the chosen one's start and size, in the file's order, as in `get_disk_flags = nic::flags()`. A repeated name counts once. Three are shown at most, and then ` [and N more]` if any are left. Each name gets the whole width, and its own note on a clone or on damage.
-
-```console
-$ cat demo/fault.log
-error code
-14
-RIP: 0xffffffff8010082c RSP: 0xffffc90000013f58
-0xffffffff80100040
-0xffffffff80100900
-0xffffffff80100901
-$ out/ksym trace demo/kernel.sym 60 < demo/fault.log
-error code
-14
-RIP: 0xffffffff8010082c RSP: 0xffffc90000013f58
-  ffffffff8010082c  mm::unmap(*mut PageTable, usize) +0x4c
-ffffffff80100040  kmain(&BootInfo) +0x0, or isr_common +0x40 [end]
-ffffffff80100900  mm::unmap(*mut PageTable, usize) +0x120 [end]
-ffffffff80100901  ??
-```
-These rules can still take a plain number for an address. A full number alone on a line is always looked up, even if it's a decimal count. A shorter one alone, or a full one inside a line, gets a name if it happens to fall in a function or at its end:
-```console
-$ cat demo/low.sym
-1000 20 T start
-$ printf '12345678\n1004\nflags 0x1010\n' | out/ksym trace demo/low.sym 60
-0000000012345678  ??
-0000000000001004  start +0x4
-flags 0x1010
-  0000000000001010  start +0x10
-```
-
-## The symbol file
-The symbol file must come from the linked kernel, and its types alone say what is code: `T`, `t`, `W` and `w`. So weak data can get a name, and code outside an executable section gets none.
-
-A line is *sound* if it has a line ending and no tab, and is either blank or has these, parted by spaces: at most two hexadecimal numbers that fit in 64 bits, a type that is one ASCII letter or `?`, and a name, which is the rest of the line. Spaces may come first. If any line isn't sound, `ksym trace` writes one warning to standard error before it reads the log, with the file's name and the number of the first such line. It still uses what it can read, and the status doesn't change. A file that's cut between two lines gives no warning.
-
-Assembly with no size gets no name, since a wild address would otherwise get one too. Give it a size with `.size`, after its last instruction:
-```asm
-    .text
-    .globl isr_common
-    .type isr_common, @function
-isr_common:
-    nop
-    nop
-    .size isr_common, . - isr_common
-```
-
-## Following a live log
-`ksym trace` and `ksym filter` handle each line as it comes. An unfinished line waits for its ending, the end of input, SIGINT or SIGTERM. So if your kernel hangs in the middle of a line, press Ctrl-C. A command that's waiting for input handles that line as it would at the end of its input, and then the signal ends it. A busy command stops promptly, and a second signal stops one that's stuck on that last line.
-
-Ctrl-C also ends the commands after `ksym` in a pipeline, so use `tee -i` to save its output.
-
 ## Calling it from C
+Include out/symbols.h, and link out/libsymbols.a as the command for `ksym` does.
+
 | Call | Gives |
 |-|-|
 | `symbols_encode(signature)` | The symbol of a signature or a plain name |
@@ -153,6 +216,8 @@ Ctrl-C also ends the commands after `ksym` in a pipeline, so use `tee -i` to sav
 | `symbols_fit_packed(symbol, width)` | The same for a packed symbol, and for any other name the reason that it isn't one |
 | `symbols_filter(text, width, limit, keep_symbols)` | The text with signatures in place of its symbols, or `too_long` if that has more than `limit` bytes |
 | `symbols_explain(&problem)` | A message for a refusal |
+
+Decoding and fitting take just the symbol, so cut any clone suffix off first, or use the filter.
 
 ```c
 #include <stdio.h>
@@ -171,21 +236,8 @@ int main(void) {
 ```
 Text has no zero byte after it, and is yours to free with `symbols_drop_Text`. The filter gives bytes instead, in a `symbols_U8ListOrProblem`, and those are freed with `symbols_drop_U8List`. The library keeps no state. It aborts if memory runs out, unless the call is inside `symbols_TRY`, so choose a limit that you can afford. Text that was made inside `symbols_TRY` has to be freed inside one too, with the same heap, and is lost if a later call on that heap runs out.
 
-## Signatures
-```text
-function = path "(" [types] ")" ["->" type]
-path     = [(path | path "(" [types] ")") "::"] name ["<" types ">"]
-type     = path | function | prefix type | "[" type "]" | "[" type ";" type "]"
-prefix   = "*" | "&" | "const" | "mut" | "volatile"
-types    = type {"," type}
-```
-A name is ASCII letters, digits and `_`, so `16` is one too, but `const`, `mut` and `volatile` aren't. A function can be a scope, as in `run(CpuId)::helper()`, and a type, as in `*fn(&Frame) -> bool`. Spaces between tokens don't matter, and a signature always decodes with the spacing shown here.
-
-## Folding
-A list of generic arguments, a list of parameters and a result are each one level deeper than what they belong to. The deepest level is folded first, an item at a time from the right. If that isn't enough, all that follows the function's name goes, then its scopes from the outside in, and last the end of the name. Whatever is no longer than `...` is never folded by itself, be it a detail, a scope such as `mm`, or the `()` after the name.
-
 ## The scheme
-A packed symbol is `_K`, then the signature's distinct parts, and then `E`. A part comes after the parts that it's built from, and parts are numbered in that order, in base 26: `a`, `b`, … `z`, `ba`, `bb`.
+Repeated parts of a signature are written once, and then referred back to. A packed symbol is `_K`, then the signature's distinct parts, and then `E`. A part comes after the parts that it's built from, and parts are numbered in that order, in base 26: `a`, `b`, … `z`, `ba`, `bb`.
 
 A name is its size and then its bytes, as in `5alloc`, with `_` between them if the name begins with a digit or `_`. Any other part is a capital letter:
 
@@ -203,6 +255,13 @@ An operand takes no bytes if it's the newest part that hasn't been taken that wa
 
 So `swap(Vec<T>, Vec<T>)` is `_K4swap3Vec1TG_dLCE`. Its parts are `swap`, `Vec`, `T`, `Vec<T>`, the list and the call, and `_d` refers back to `Vec<T>`.
 
+## Known limits
+- A symbol has no checksum. A changed byte, above all in a name, often gives another valid symbol, and one among the first three may give a plain name.
+- A list that's cut short inside a name may still be encoded, since `kmai` is a plain name.
+- A C name with other bytes than a plain name's, such as `sys$open` or `größe`, stops `ksym encode` and `ksym decode`, though a listing shows it. So does a name that looks packed, such as `_K8_init`, and the message doesn't say that it's reserved.
+- Any word after a dot is taken for a clone suffix, so `ksym decode` shows `boot.o` as `boot [clone .o]`.
+- A listing slows down with the length of its symbols, since it unpacks them again for each address.
+
 ## What's proved
 These hold for every input, as long as there's enough memory. They're about the library's calls, so they don't cover `ksym`, or the C that's generated around those calls.
 
@@ -219,7 +278,8 @@ Encoding and decoding:
 Fitting:
 - Any symbol that decodes can be fitted to any width from 3 up, and the line is never wider than that. A width under 3 is refused.
 - The line is the whole signature if that fits. Otherwise it's the signature with one or more stretches each replaced by `...`, and nothing else is dropped, added or moved. Each mark stands for more than three bytes, and no signature has a dot of its own.
-- If there's room for the signature with its details folded from some level down, the line is at least as long as that. This is only about the line's length. The choice of what to fold is only tested.
+- If there's room for the signature with its details folded from some level down, the line is at least as long as that.
+- The line is exactly the one that src/rules/fitted.stet defines, and that covers the choice of what to fold. The definition shows the most levels that fit and then items of the next one from the left, or else shortens the scopes and the name. It's long, and follows the same plan as the code, so the two could share a mistake. That it says what "Folding" says is only tested.
 - A plain name is shown whole if it fits. Otherwise the line is as many of its first bytes as leave room for `...`, and then that mark.
 - `fit_packed` accepts only packed symbols, and gives the same line for them as `fit`.
 
@@ -232,12 +292,13 @@ Filtering:
 
 Encoding, decoding, fitting and filtering always end, and never panic.
 
-The claims are in symbols.stet, proved.stet and src/parts.stet. They compare the code with separate statements of the rules: src/rules/grammar.stet for signatures and plain names, src/rules/abridged.stet and src/rules/fitted.stet for folded lines, and src/rules/filtered.stet for the filter. The last shares the filter's code for reading a symbol, which has claims of its own.
+The claims are in symbols.stet, proved.stet and src/parts.stet. They compare the code with the separate statements of the rules in src/rules/. The one for the filter shares the code that reads a symbol, which has claims of its own.
 
 ## What's only tested
+These are checked on chosen or generated inputs, and aren't proved:
 - That a symbol is spelled as "The scheme" says. The proofs would hold for other letters too, so known symbols pin these.
 - That spaces between tokens never change the symbol.
-- Which stretches are folded: the deepest details, from the right, and no more than the width calls for. This is compared with a slow model, on generated signatures with names of up to 120 bytes, and down to 40 levels.
+- That the folded line, and so src/rules/fitted.stet, is as "Folding" says: the deepest details go first, from the right, and no more than the width calls for. The line is compared with a slow model, on generated signatures with names of up to 120 bytes, and down to 40 levels.
 - That a packed symbol that's cut short is refused, if more than `_K` is left.
 - Which problem a refusal reports, and at which byte, apart from `too_long` and `too_narrow` as above.
 - That it's quick on hostile input: nesting 200,000 deep, and a symbol that doubles its text 100,000 times.
@@ -246,6 +307,21 @@ The claims are in symbols.stet, proved.stet and src/parts.stet. They compare the
 - That `ksym trace` lists 250,000 lines of four numbers each, among 100,000 functions, in under 10 seconds, and 250,000 addresses in a function with 100,000 names. test/large_logs.sh times those, with symbols of under 50 bytes. Longer ones take longer.
 - That the filter stops at its limit without building the rest, however large the width is. Signatures of 200 MB and more are refused within 16 MB of memory.
 - That `ksym filter` takes under 10 seconds for a million lines of disassembly, for a line of a million symbols, and for 10,000 symbols that each double their text 40 times. test/large_logs.sh times those too.
-- The examples above, and running out of memory, both outside `symbols_TRY` and at each allocation of a call inside it.
+- That the examples above run as shown, apart from the two commands under "Building it".
+- That running out of memory ends as "Calling it from C" says, both outside `symbols_TRY` and at each allocation of a call inside it.
 
-test/hosts.sh runs the tests from C twice, once under the address, leak and undefined-behavior sanitizers. It needs cc with those, nm and Python 3.11 or later.
+`stet prove` checks the proofs, and `stet test --scripts` runs all of the tests. test/hosts.sh runs the tests from C twice, once under the address, leak and undefined-behavior sanitizers. It needs cc with those, nm and Python 3.11 or later.
+
+## Where things are
+| Place | What it holds |
+|-|-|
+| symbols.stet | The calls that C can make, and their claims |
+| proved.stet | The claims that take more than one call to state |
+| src/ | The library's running code, with its tests beside it. parse.stet reads a signature into parts, and scheme.stet writes and reads its symbol. expand.stet, fold.stet, name_only.stet and filter.stet print it |
+| src/rules/ | Statements of the rules, which the claims use and which never run: the grammar, and what an abridged, a fitted and a filtered text are |
+| src/proofs/ | The terms and steps that only the proofs need |
+| hosts/c/ | `ksym`, whose commands are in ksym.c. For `trace`, symbol_file.c reads the functions, table.c looks addresses up and listing.c prints the answers. live_log.c and stopping.c follow a log until a signal comes |
+| hosts/c/tests/ | The tests of `ksym` and of calls from C, in a file for each subject. harness.py runs the programs for them |
+| test/ | The scripts that build `ksym` and run those tests |
+| demo/ | The files for the examples here |
+| NOTES.md | The rules that must always hold, and the finer ones that this page leaves out |

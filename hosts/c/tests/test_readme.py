@@ -1,8 +1,10 @@
 """Runs the examples in README.md."""
+import pathlib
 import subprocess
+import tempfile
 import unittest
 
-from harness import TOP, build_with_library, listing, real_table, run_program
+from harness import KSYM, TOP, build_with_library, listing, real_table, run_program
 
 
 def readme_code(language):
@@ -12,10 +14,14 @@ def readme_code(language):
 
 class Examples(unittest.TestCase):
     def test_the_session_is_as_shown(self):
+        # The session writes in out/, so it gets a folder of its own.
+        top = pathlib.Path(self.enterContext(tempfile.TemporaryDirectory()))
+        (top / "demo").symlink_to(TOP / "demo")
+        (top / "out").mkdir()
+        (top / "out/ksym").symlink_to(KSYM)
         for example in readme_code("console").split("$ ")[1:]:
             command, shown = example.split("\n", 1)
-            command = command.replace("out/ksym", '"$KSYM"')
-            self.assertEqual(subprocess.check_output(command, shell=True, cwd=TOP, text=True), shown)
+            self.assertEqual(subprocess.check_output(command, shell=True, cwd=top, text=True), shown)
 
     def test_the_c_example_prints_what_its_comment_says(self):
         source = readme_code("c")

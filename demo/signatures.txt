@@ -1,0 +1,3 @@
+mm::unmap(*mut PageTable, usize)
+fs::Cache<Map<InodeId, List<Page>>>::evict(usize) -> Result<Page, Errno>
+kmain()
